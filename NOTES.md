@@ -1,0 +1,14 @@
+# Notes
+
+## Open questions about the spec
+- **Is aliasing declared, or found?** The spec's first line lists it among the things declared, but its programmer only marks directions and lengths. Here overlaps are found from the addresses in each call, and a pointer may also be declared exclusive, which refuses them.
+- **How does a reply claim an amount of data?** The spec doesn't say. Here it's the number that the caller will go by: the function's result, or a count stored through another pointer, as the signature declares.
+- **Does a null output have no room, or take no part?** Here it takes no part, so no count is held against it. Otherwise a call that passes null to ask how much room it needs would always be refused.
+
+## Rules that must always hold
+1. Bytes that are only output are never sent to the callee, and nor is any byte outside my buffers.
+2. Bytes that are only input are never copied back, and no reply changes a byte outside my output buffers.
+3. Overlapping arguments keep their exact relative positions, and the bytes that they share travel once.
+4. A reply that claims more data than I have room for changes nothing, and nor does any other reply that's refused.
+5. The callee sees the input that I passed, and I get the output that it wrote.
+6. No message can crash the side that reads it, or give the callee a buffer that's shorter than its length says.
