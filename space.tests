@@ -1,0 +1,77 @@
+test "a block starts as zeros, and keeps what's written to it" {
+  var space = Space.new(100)
+  address = space.allocate(4)
+  space.write(address + 1, [7, 8])
+  expect space.read(address, 4) == [0, 7, 8, 0]
+}
+
+test "an access that leaves its block faults, and writes nothing" {
+  var space = Space.new(1000)
+  first = space.allocate(alignment)
+  second = space.place("abc")
+  expect space.read(first, alignment + 1) fails Fault { .. }
+  expect space.read(second - 1, 2) fails Fault { .. }
+  expect space.write(second + 1, "xyz") fails Fault { .. }
+  expect space.read(second, 3) == "abc".bytes
+}
+
+test "null, negative and huge numbers fault" {
+  var space = Space.new(100, lowest: 0)
+  address = space.allocate(8)
+  expect space.read(each(0, -1, Int.min_value(), Int.max_value()), 1) fails Fault { .. }
+  expect space.read(address, each(-1, Int.min_value(), Int.max_value())) fails Fault { .. }
+}
+
+test "freeing a block unmaps it, and gives its bytes back" {
+  var space = Space.new(10)
+  address = space.allocate(8)
+  expect space.allocate(3) fails OutOfMemory { size: 3, available: 2 }
+  expect space.free(address + 1) fails Fault { .. }
+  space.free(address)
+  expect not space.has(address, 1) and space.available == 10
+  expect space.free(address) fails Fault { .. }
+}
+
+test "a block can't pass the last address" {
+  var space = Space.new(1000, lowest: address_limit - 100)
+  expect space.allocate(65) fails OutOfMemory { .. }
+  expect space.allocate(64) == address_limit - 64
+}
+
+type Step = allocate(u8) | free(u8) | write(u8, u8, List<u8>)
+
+test "a space behaves like a map from addresses to bytes" (steps: List<Step>) {
+  var space = Space.new(1 << 20, lowest: 0)
+  var model = Map<Int, u8>(), blocks = List<(Int, Int)>()
+  for step in steps {
+    match step {
+      :allocate(size) => {
+        start = space.allocate(size)
+        expect start % alignment == 0
+        for address in start..start + size {
+          expect not model.has(address)
+          model[address] = 0
+        }
+
+        blocks.push((start, Int(size)))
+      }
+      :free(pick) => if not blocks.is_empty() {
+        (start, size) = blocks.remove(Int(pick) % blocks.size)
+        space.free(start)
+        for address in start..start + size { _ = model.swap_remove(address) }
+      }
+      :write(pick, offset, bytes) => if not blocks.is_empty() {
+        start = blocks[Int(pick) % blocks.size].0 + offset
+        if every i in 0..bytes.size { model.has(start + i) } {
+          space.write(start, bytes)
+          for i, byte in bytes { model[start + i] = byte }
+        } else {
+          expect space.write(start, bytes) fails Fault { .. }
+        }
+      }
+    }
+  }
+
+  expect space.available == (1 << 20) - model.size
+  for address, byte in model { expect space.read(address, 1) == [byte] }
+}
