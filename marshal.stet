@@ -2,9 +2,41 @@
 
 pub module
 
+import ./signature
 import ./space
 
 pub type Space = space.Space
 pub type Address = space.Address
 pub type Fault = space.Fault
 pub type OutOfMemory = space.OutOfMemory
+
+pub type Signature = signature.Signature
+pub type Parameter = signature.Parameter
+pub type Pointer = signature.Pointer
+pub type Direction = signature.Direction
+pub type Length = signature.Length
+pub type Filled = signature.Filled
+pub type ItemSize = signature.ItemSize
+pub type BadSignature = signature.BadSignature
+pub type Mistake = signature.Mistake
+
+// Declares a pointer to bytes that the callee reads.
+pub fn input(length: Length, item_size: ItemSize = 1) -> Parameter {
+  :pointer(Pointer { direction: :input, length, item_size })
+}
+
+// Declares a pointer to bytes that the callee writes. It finds zeros there.
+pub fn output(length: Length, filled: Filled = :all, item_size: ItemSize = 1) -> Parameter {
+  :pointer(Pointer { direction: :output, length, filled, item_size })
+}
+
+// Declares a pointer to bytes that the callee reads and writes.
+pub fn both(length: Length, filled: Filled = :all, item_size: ItemSize = 1) -> Parameter {
+  :pointer(Pointer { direction: :both, length, filled, item_size })
+}
+
+// Declares a pointer to one unsigned little-endian integer, such as a `size_t *`. If its width in
+// bytes is 1, 2, 4 or 8, other parameters can name it with `:stored_at`.
+pub fn integer(direction: Direction, width: ItemSize) -> Parameter {
+  :pointer(Pointer { direction, length: :fixed(1), item_size: width })
+}

@@ -1,0 +1,90 @@
+// What the programmer declares about a function: which arguments are pointers, which way their
+// bytes go, and how many there are. Parameters refer to each other by position, counting from 0.
+
+pub table Direction | is_sent: Bool | is_returned: Bool {
+  input             | true          | false
+  output            | false         | true
+  both              | true          | true
+}
+
+// How many items a buffer has room for.
+pub type Length =
+  | fixed(Size)
+  // The value of another argument, as in `write(file, buffer, count)`.
+  | argument(Size)
+  // The number that another argument points to, as in `uncompress(buffer, &count, …)`.
+  | stored_at(Size)
+
+// How many of a buffer's items are copied back, counting from its start.
+pub type Filled =
+  | all
+  // As many as the function's result says, or none if that's negative, as with `read`.
+  | by_result
+  // As many as the number that another argument points to when the function returns.
+  | stored_at(Size)
+
+pub type ItemSize = Size where it >= 1
+
+pub data Pointer {
+  direction: Direction,
+  length: Length,
+  filled: Filled = :all,
+  item_size: ItemSize = 1,
+}
+
+pub type Parameter = value | pointer(Pointer)
+
+// A declaration that has been checked. Both sides of a call need the same one.
+pub type Signature { pub readonly id: u32, pub readonly parameters: List<Parameter> }
+
+pub table Mistake     | text: Str {
+  length_not_a_value  | "its length has to come from a parameter that's a value"
+  length_not_sent     | "its length has to be stored in an integer that's sent"
+  filled_not_returned | "its count of filled items has to be stored in an integer that's returned"
+  filled_input        | "it's only input, so it can't be partly filled"
+}
+
+pub data BadSignature { parameter: Size, mistake: Mistake }
+
+BadSignature is Shown {
+  fn text(self) -> Text {
+    "parameter {@parameter} is declared wrongly: {@mistake.text}"
+  }
+}
+
+// The id is any number that tells this function from the others that the callee offers.
+pub fn Signature.new(id: u32, parameters: [Parameter]) -> Signature fails BadSignature {
+  for index, parameter in parameters {
+    if parameter is :pointer(pointer) and pointer.mistake(parameters) is some(mistake) {
+      fail BadSignature { parameter: index, mistake }
+    }
+  }
+
+  Signature { id, parameters }
+}
+
+fn Pointer.mistake(self, parameters: [Parameter]) -> Mistake? {
+  if @length is :argument(index) and parameters.get(index) is not some(:value) {
+    return :length_not_a_value
+  }
+
+  if @length is :stored_at(index) {
+    if not (integer_at(parameters, index)?.direction.is_sent else false) { return :length_not_sent }
+  }
+
+  if @filled is not :all and not @direction.is_returned { return :filled_input }
+  if @filled is :stored_at(index) {
+    if not (integer_at(parameters, index)?.direction.is_returned else false) {
+      return :filled_not_returned
+    }
+  }
+
+  none
+}
+
+// Returns the parameter if it points to one integer, all of which is copied.
+fn integer_at(parameters: [Parameter], index: Size) -> Pointer? {
+  :pointer(pointer) = try parameters.get(index) else return none
+  is_one_item = pointer.length == :fixed(1) and pointer.filled == :all
+  if is_one_item and pointer.item_size is 1 | 2 | 4 | 8 { pointer } else { none }
+}

@@ -1,0 +1,45 @@
+import ./marshal { both, input, integer, output }
+
+fn mistake_in(parameters: [Parameter]) -> Mistake? {
+  _ = Signature.new(1, parameters) catch e { return e.mistake }
+  none
+}
+
+test "the usual shapes of C functions are accepted" {
+  expect mistake_in([]) is none
+  expect mistake_in([output(:argument(2)), input(:argument(2)), :value]) is none
+  expect mistake_in([:value, output(:argument(2), :by_result), :value]) is none
+  expect mistake_in([output(:stored_at(1), :stored_at(1)), integer(:both, each(1, 2, 4, 8))])
+    is none
+  expect mistake_in([both(:argument(1), :stored_at(2)), :value, integer(:output, 4)]) is none
+}
+
+test "a length can't come from a pointer, or from a parameter that isn't there" {
+  expect mistake_in([input(:argument(each(0, 1, 2))), input(:fixed(4))]) == :length_not_a_value
+}
+
+test "a stored length has to be one whole integer that's sent" {
+  holder = each(
+    :value,
+    integer(:output, 8),
+    integer(:input, 3),
+    input(:fixed(2)),
+    both(:fixed(1), :by_result),
+  )
+  expect mistake_in([input(:stored_at(1)), holder]) == :length_not_sent
+  expect mistake_in([input(:stored_at(each(0, 1)))]) == :length_not_sent
+}
+
+test "a stored count of filled items has to be one whole integer that's returned" {
+  holder = each(:value, integer(:input, 8), integer(:both, 16))
+  expect mistake_in([output(:fixed(4), :stored_at(1)), holder]) == :filled_not_returned
+  expect mistake_in([output(:fixed(1), :stored_at(each(0, 1)))]) == :filled_not_returned
+}
+
+test "an input can't be partly filled, and the failure names it" {
+  pointer = Pointer { direction: :input, length: :fixed(4), filled: :by_result }
+  expect Signature.new(1, [:value, :pointer(pointer)]) fails BadSignature {
+    parameter: 1,
+    mistake: :filled_input,
+  }
+}
