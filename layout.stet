@@ -16,6 +16,9 @@ pub data Buffer {
   piece: Piece = Piece { start: 0, size: 0 },
 }
 
+// How many items it has room for.
+pub fn Buffer.room(self) -> Size { @size / @pointer.item_size }
+
 pub data Piece { start: Address, size: Size }
 
 // Buffers that start together stay in the order of their parameters, so both sides get one order.

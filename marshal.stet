@@ -2,6 +2,8 @@
 
 pub module
 
+import ./layout { Buffer }
+import ./request
 import ./signature
 import ./space
 
@@ -19,6 +21,9 @@ pub type Filled = signature.Filled
 pub type ItemSize = signature.ItemSize
 pub type BadSignature = signature.BadSignature
 pub type Mistake = signature.Mistake
+
+pub type BadArgument = request.BadArgument
+pub type Problem = request.Problem
 
 // Declares a pointer to bytes that the callee reads.
 pub fn input(length: Length, item_size: ItemSize = 1) -> Parameter {
@@ -39,4 +44,16 @@ pub fn both(length: Length, filled: Filled = :all, item_size: ItemSize = 1) -> P
 // bytes is 1, 2, 4 or 8, other parameters can name it with `:stored_at`.
 pub fn integer(direction: Direction, width: ItemSize) -> Parameter {
   :pointer(Pointer { direction, length: :fixed(1), item_size: width })
+}
+
+// What the caller remembers about a call until its reply comes.
+pub unique type Pending { buffers: List<Buffer> }
+
+// Begins a call on the caller's side, by appending its request to the message. Each argument is a
+// 64-bit word, and a pointer is an address in `memory`, or 0 for null. A failure appends nothing.
+pub fn pack(function: Signature, memory: Space, arguments: [Int], edit message: List<u8>) -> Pending
+    fails BadArgument {
+  require arguments.size == function.parameters.size
+
+  Pending { buffers: request.write(function, memory, arguments, edit message) }
 }

@@ -63,6 +63,11 @@ pub fn Signature.new(id: u32, parameters: [Parameter]) -> Signature fails BadSig
   Signature { id, parameters }
 }
 
+// Returns the width in bytes of an integer that some parameter names with `:stored_at`.
+internal fn Signature.width_of(self, holder: Size) -> ItemSize {
+  integer_at(@parameters, holder)?.item_size else panic("Signature.new checked each :stored_at")
+}
+
 fn Pointer.mistake(self, parameters: [Parameter]) -> Mistake? {
   if @length is :argument(index) and parameters.get(index) is not some(:value) {
     return :length_not_a_value

@@ -1,0 +1,115 @@
+// The message from the caller to the callee. Its numbers are little-endian.
+//
+//   4 bytes        the signature's id
+//   8 bytes each   the arguments. A pointer is sent as its position in the frame, or 0 for null
+//   8 bytes each   the length of each buffer whose length is stored, in order of address
+//   the rest       each input byte once, in order of address
+
+import ./layout { Buffer }
+import ./signature { Pointer, Signature }
+import ./space { Address, Space, address_limit }
+
+const id_size = 4
+const word_size = 8
+
+pub table Problem | text: Str {
+  bad_length      | "its length is negative, or passes the end of the address space"
+  unmapped        | "it doesn't lie within one block of memory"
+  no_count        | "the pointer to its length or its count of filled items is null or unmapped"
+}
+
+// A pointer argument that can't be sent.
+pub data BadArgument { parameter: Size, problem: Problem }
+
+BadArgument is Shown {
+  fn text(self) -> Text { "argument {@parameter} can't be sent: {@problem.text}" }
+}
+
+// Appends a request to the message, and returns the call's buffers in order of address.
+pub fn write(
+  signature: Signature,
+  memory: Space,
+  arguments: [Int],
+  edit message: List<u8>,
+) -> List<Buffer> fails BadArgument {
+  require arguments.size == signature.parameters.size
+
+  var buffers = find_buffers(signature, arguments)
+  for edit buffer in buffers {
+    parameter = buffer.parameter
+    measure(edit buffer, arguments, holder => {
+      width = signature.width_of(holder)
+      bytes = memory.read(arguments[holder], width) catch _ {
+        fail BadArgument { parameter, problem: :no_count }
+      }
+
+      bytes.load_le64_padded()
+    })
+
+    // Outputs are checked too, so that the callee doesn't do work whose results can't be kept.
+    if not memory.has(buffer.start, buffer.size) {
+      fail BadArgument { parameter, problem: :unmapped }
+    }
+  }
+
+  data_size = layout.assign_pieces(edit buffers)
+  message.reserve(id_size + (arguments.size + buffers.size) * word_size + data_size)
+  message.put_le32(signature.id)
+  words_at = message.size
+  for argument in arguments { message.put_le_i64(argument) }
+
+  // The caller's addresses are written over, so that the callee doesn't learn them.
+  layout.each_position(buffers, (parameter, position) => {
+    message.store_le64(words_at + parameter * word_size, u64(position))
+  })
+
+  for buffer in buffers {
+    if buffer.pointer.length is :stored_at(_) { message.put_le64(u64(buffer.room())) }
+  }
+
+  for buffer in buffers {
+    message.extend(memory.read(buffer.piece.start, buffer.piece.size) catch _ {
+      panic("a piece lies within its buffer, which is mapped")
+    })
+  }
+
+  buffers
+}
+
+// Returns a buffer of no size yet for each pointer that isn't null, in order of address.
+fn find_buffers(signature: Signature, arguments: [Int]) -> List<Buffer> fails BadArgument {
+  require arguments.size == signature.parameters.size
+
+  var buffers = List<Buffer>()
+  for parameter, declared in signature.parameters {
+    :pointer(pointer) = declared else continue
+    if arguments[parameter] == 0 { continue }
+    start = Address.of(arguments[parameter]) else fail BadArgument { parameter, problem: :unmapped }
+    if pointer.filled is :stored_at(holder) and arguments[holder] == 0 {
+      fail BadArgument { parameter, problem: :no_count }
+    }
+
+    buffers.push(Buffer { parameter, pointer, start })
+  }
+
+  layout.sort(edit buffers)
+  buffers
+}
+
+// Sets a buffer's size from its declared length, and marks its bytes as wanted if it's an input.
+// `stored_at` returns the integer that an argument points to.
+inline fn measure<E>(edit buffer: Buffer, arguments: [Int], stored_at: fn(Size) -> u64 fails E)
+    fails E | BadArgument {
+  length = match buffer.pointer.length {
+    :fixed(count) => some(count)
+    :argument(index) => Size.of(arguments[index])
+    :stored_at(index) => Size.of(stored_at(index))
+  }
+
+  bad_length = BadArgument { parameter: buffer.parameter, problem: :bad_length }
+  size = length?.checked_mul(buffer.pointer.item_size) else fail bad_length
+  if size > address_limit - buffer.start { fail bad_length }
+
+  buffer.size = size
+  buffer.wanted = if buffer.pointer.direction.is_sent { size } else { 0 }
+}
