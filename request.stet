@@ -7,10 +7,10 @@
 
 import ./layout { Buffer }
 import ./signature { Pointer, Signature }
-import ./space { Address, Space, address_limit }
+import ./space { Address, OutOfMemory, Space, address_limit }
+import ./wire { BadMessage, word_size }
 
 const id_size = 4
-const word_size = 8
 
 pub table Problem | text: Str {
   bad_length      | "its length is negative, or passes the end of the address space"
@@ -18,11 +18,11 @@ pub table Problem | text: Str {
   no_count        | "the pointer to its length or its count of filled items is null or unmapped"
 }
 
-// A pointer argument that can't be sent.
+// A pointer argument that can't be passed.
 pub data BadArgument { parameter: Size, problem: Problem }
 
 BadArgument is Shown {
-  fn text(self) -> Text { "argument {@parameter} can't be sent: {@problem.text}" }
+  fn text(self) -> Text { "argument {@parameter} can't be passed: {@problem.text}" }
 }
 
 // Appends a request to the message, and returns the call's buffers in order of address.
@@ -67,14 +67,53 @@ pub fn write(
     if buffer.pointer.length is :stored_at(_) { message.put_le64(u64(buffer.room())) }
   }
 
-  for buffer in buffers {
-    message.extend(memory.read(buffer.piece.start, buffer.piece.size) catch _ {
-      panic("a piece lies within its buffer, which is mapped")
-    })
-  }
-
+  wire.gather(buffers, memory, edit message)
   buffers
 }
+
+// A call as the callee has it. The buffers lie in the block at `address`, in order.
+pub data Frame { address: Address, arguments: List<Int>, buffers: List<Buffer> }
+
+// Rebuilds a call in a new block of the callee's memory. Nothing is allocated there until all of
+// the request has been checked.
+pub fn read(signature: Signature, message: [u8], edit memory: Space) -> Frame
+    fails BadMessage | BadArgument | OutOfMemory {
+  id = id_of(message)
+  if id != signature.id { fail BadMessage.other_function(id) }
+
+  var at: Size = id_size
+  var arguments =
+    List.filled_by(signature.parameters.size, _ => { Int.wrap(wire.next_word(message, edit at)) })
+
+  var buffers = find_buffers(signature, arguments), frame_size = 0
+  for edit buffer in buffers {
+    measure(edit buffer, arguments, _ => wire.next_word(message, edit at))
+    frame_size = max(frame_size, buffer.start + buffer.size)
+  }
+
+  data = message[at..]
+  if layout.assign_pieces(edit buffers) != data.size { fail BadMessage.wrong_size }
+
+  // The function goes by the stored length, so a larger one would send it past its buffer's end.
+  for buffer in buffers {
+    :stored_at(holder) = buffer.pointer.length else continue
+    if wire.integer_in(buffers, data, holder) != u64(buffer.room()) {
+      fail BadMessage.wrong_count(buffer.parameter)
+    }
+  }
+
+  address = memory.allocate(frame_size)
+  for edit buffer in buffers {
+    buffer.start += address
+    buffer.piece.start += address
+    arguments[buffer.parameter] = buffer.start
+  }
+
+  wire.scatter(buffers, data, edit memory)
+  Frame { address, arguments, buffers }
+}
+
+pub fn id_of(message: [u8]) -> u32 fails BadMessage { message.le32(0) else fail :wrong_size }
 
 // Returns a buffer of no size yet for each pointer that isn't null, in order of address.
 fn find_buffers(signature: Signature, arguments: [Int]) -> List<Buffer> fails BadArgument {

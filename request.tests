@@ -79,3 +79,54 @@ test "a buffer can't do without the integer that measures it" {
     0,
   ]) fails BadArgument { parameter: 0, problem: :no_count }
 }
+
+fn new_callee() -> Space { Space.new(1000) }
+
+test "the callee finds the input where its pointers say, and zeros in the output" {
+  var caller = new_caller(), callee = new_callee()
+  text = caller.place("SECRETopenSECRET")
+  function = Signature.new(7, [input(:argument(2)), output(:fixed(8)), :value, input(:fixed(9))])
+  frame = read(function, request_for(function, caller, [text + 6, text + 4, 4, 0]), edit callee)
+  [from, to, count, null] = frame.arguments else panic("there are four arguments")
+  expect from == to + 2 and count == 4 and null == 0
+  expect callee.read(to, 8) == concat([[0, 0], "open", [0, 0]])
+}
+
+test "a request that's cut short or too long is refused, and allocates nothing" {
+  var callee = new_callee()
+  function = Signature.new(7, [input(:stored_at(1)), integer(:input, 1)])
+  message = concat([id, words([64, 70, 3]), "abc", [3]])
+  for size in 0..message.size {
+    expect read(function, message[..size], edit callee) fails BadMessage.wrong_size
+  }
+
+  expect read(function, message + [0], edit callee) fails BadMessage.wrong_size
+  expect callee.available == 1000
+  expect read(function, message, edit callee) succeeds
+}
+
+test "a request for another function is refused" {
+  var callee = new_callee()
+  expect read(Signature.new(8, []), id, edit callee) fails BadMessage.other_function(7)
+}
+
+test "a request can't store a length that isn't its buffer's" {
+  var callee = new_callee()
+  function = Signature.new(7, [input(:stored_at(1)), integer(:input, 1)])
+  larger = concat([id, words([64, 70, 3]), "abc", [200]])
+  inside_the_buffer = concat([id, words([64, 65, 3]), "abc"])
+  null = concat([id, words([64, 0, 3]), "abc"])
+  expect read(
+    function,
+    each(larger, inside_the_buffer, null),
+    edit callee,
+  ) fails BadMessage.wrong_count(0)
+}
+
+test "a small request can't take more memory than the callee's space allows" {
+  var callee = new_callee()
+  function = Signature.new(7, [output(:argument(1)), :value])
+  expect read(function, concat([id, words([64, 1 << 50])]), edit callee) fails OutOfMemory { .. }
+  expect read(function, concat([id, words([1 << 50, 1])]), edit callee) fails OutOfMemory { .. }
+  expect read(function, concat([id, words([-64, 1])]), edit callee) fails BadArgument { .. }
+}
