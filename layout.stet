@@ -19,6 +19,8 @@ pub data Buffer {
 // How many items it has room for.
 pub fn Buffer.room(self) -> Size { @size / @pointer.item_size }
 
+pub fn Buffer.wanted_items(self) -> Size { @wanted / @pointer.item_size }
+
 pub data Piece { start: Address, size: Size }
 
 // Buffers that start together stay in the order of their parameters, so both sides get one order.

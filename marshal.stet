@@ -3,9 +3,11 @@
 pub module
 
 import ./layout { Buffer }
+import ./reply
 import ./request
 import ./signature
 import ./space
+import ./wire
 
 pub type Space = space.Space
 pub type Address = space.Address
@@ -24,6 +26,8 @@ pub type Mistake = signature.Mistake
 
 pub type BadArgument = request.BadArgument
 pub type Problem = request.Problem
+pub type BadMessage = wire.BadMessage
+pub type Overrun = reply.Overrun
 
 // Declares a pointer to bytes that the callee reads.
 pub fn input(length: Length, item_size: ItemSize = 1) -> Parameter {
@@ -56,4 +60,45 @@ pub fn pack(function: Signature, memory: Space, arguments: [Int], edit message: 
   require arguments.size == function.parameters.size
 
   Pending { buffers: request.write(function, memory, arguments, edit message) }
+}
+
+// Returns the id of the signature that a request was packed with, so that a callee that offers
+// several functions can choose one.
+pub fn function_id(message: [u8]) -> u32 fails BadMessage { request.id_of(message) }
+
+// Runs a call on the callee's side. It rebuilds the arguments in `memory`, passes them to `body`,
+// which returns the function's result, and appends the reply to `answer`. A failure appends
+// nothing.
+//
+// The buffers are in one block, which is freed before this returns, so `body` mustn't keep them.
+pub fn serve<E>(
+  function: Signature,
+  edit memory: Space,
+  message: [u8],
+  edit answer: List<u8>,
+  body: fn(edit Space, [Int]) -> Int fails E,
+) fails E | BadMessage | BadArgument | OutOfMemory | Overrun | Fault {
+  size_before = answer.size
+  var frame = request.read(function, message, edit memory)
+  {
+    returned = body(edit memory, frame.arguments)
+    reply.write(function, frame.arguments, edit frame.buffers, memory, returned, edit answer)
+  } catch e {
+    memory.free(frame.address)
+    fail e
+  }
+
+  // This only fails if the function has freed the frame itself.
+  memory.free(frame.address) catch e {
+    answer.truncate(size_before)
+    fail e
+  }
+}
+
+// Ends a call on the caller's side, by copying the reply's bytes into the output buffers. Returns
+// the function's result. A failure changes nothing in `memory`.
+pub fn Pending.finish(take self, edit memory: Space, answer: [u8]) -> Int
+    fails BadMessage | Overrun | Fault {
+  var buffers = take @buffers
+  reply.apply(edit buffers, answer, edit memory)
 }

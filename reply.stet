@@ -1,0 +1,102 @@
+// The message from the callee to the caller. Its numbers are little-endian.
+//
+//   8 bytes        the function's result
+//   8 bytes each   the count of filled items of each buffer that stores one, in order of address
+//   the rest       each filled output byte once, in order of address
+//
+// It has no addresses or positions. Where its bytes go is decided by the caller's own record of the
+// call, so the most that a callee can do is lie about a count.
+
+import ./layout { Buffer }
+import ./signature { Signature }
+import ./space { Fault, Space }
+import ./wire { BadMessage, word_size }
+
+// A claim to have filled more items than a buffer has room for.
+pub data Overrun { parameter: Size, claimed: u64, room: Size }
+
+Overrun is Shown {
+  fn text(self) -> Text {
+    "{@claimed} items are claimed for argument {@parameter}, which has room for {@room}"
+  }
+}
+
+// Appends the reply to a call that has returned in the callee's memory. A failure appends nothing.
+pub fn write(
+  signature: Signature,
+  arguments: [Int],
+  edit buffers: [Buffer],
+  memory: Space,
+  returned: Int,
+  edit message: List<u8>,
+) fails Overrun | Fault {
+  for edit buffer in buffers {
+    want_filled(edit buffer, returned, holder => {
+      memory.read(arguments[holder], signature.width_of(holder)).load_le64_padded()
+    })
+  }
+
+  data_size = layout.assign_pieces(edit buffers)
+  check_mapped(buffers, memory)
+
+  message.reserve((1 + buffers.size) * word_size + data_size)
+  message.put_le_i64(returned)
+  for buffer in buffers {
+    if buffer.pointer.filled is :stored_at(_) { message.put_le64(u64(buffer.wanted_items())) }
+  }
+
+  wire.gather(buffers, memory, edit message)
+}
+
+// Copies a reply's bytes into the caller's memory, and returns the function's result.
+pub fn apply(edit buffers: [Buffer], message: [u8], edit memory: Space) -> Int
+    fails BadMessage | Overrun | Fault {
+  var at: Size = 0
+  returned = Int.wrap(wire.next_word(message, edit at))
+  for edit buffer in buffers {
+    want_filled(edit buffer, returned, _ => wire.next_word(message, edit at))
+  }
+
+  data = message[at..]
+  if layout.assign_pieces(edit buffers) != data.size { fail BadMessage.wrong_size }
+
+  // The caller goes by the stored count, so a larger one would send it past its buffer's end.
+  for buffer in buffers {
+    :stored_at(holder) = buffer.pointer.filled else continue
+    if wire.integer_in(buffers, data, holder) != u64(buffer.wanted_items()) {
+      fail BadMessage.wrong_count(buffer.parameter)
+    }
+  }
+
+  // This is the last thing that can fail, and nothing has been written yet.
+  check_mapped(buffers, memory)
+  wire.scatter(buffers, data, edit memory)
+  returned
+}
+
+// Marks as wanted the bytes of a buffer that are copied back. `stored_at` returns the integer that
+// an argument points to.
+inline fn want_filled<E>(edit buffer: Buffer, returned: Int, stored_at: fn(Size) -> u64 fails E)
+    fails E | Overrun {
+  claimed = match buffer.pointer.filled {
+    :all => {
+      buffer.wanted = if buffer.pointer.direction.is_returned { buffer.size } else { 0 }
+      return
+    }
+    :by_result => u64(max(returned, 0))
+    :stored_at(holder) => stored_at(holder)
+  }
+
+  room = buffer.room()
+  if claimed > u64(room) { fail Overrun { parameter: buffer.parameter, claimed, room } }
+  buffer.wanted = Int(claimed) * buffer.pointer.item_size
+}
+
+// Either side may have freed a block while the call was under way.
+fn check_mapped(buffers: [Buffer], memory: Space) fails Fault {
+  for buffer in buffers {
+    if not memory.has(buffer.piece.start, buffer.piece.size) {
+      fail Fault { address: buffer.piece.start, size: buffer.piece.size }
+    }
+  }
+}

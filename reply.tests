@@ -1,0 +1,181 @@
+import ./helpers { new_caller, request_for, words }
+import ./marshal { both, input, integer, output }
+
+// Returns the reply that the callee writes when `body` is its function.
+fn reply_from<E>(
+  function: Signature,
+  request: [u8],
+  body: fn(edit Space, [Int]) -> Int fails E,
+) -> List<u8> {
+  var callee = Space.new(1000), answer = List<u8>()
+  marshal.serve(function, edit callee, request, edit answer, body)
+  answer
+}
+
+// Makes a call, and ends it with a reply of the test's choosing.
+fn answered(function: Signature, edit caller: Space, arguments: [Int], answer: [u8]) -> Int {
+  var request = List<u8>()
+  marshal.pack(function, caller, arguments, edit request).finish(edit caller, answer)
+}
+
+// Like `read(buffer, count)`, and like `uncompress(buffer, &count)`.
+fn by_result() -> Signature {
+  Signature.new(1, [output(:argument(1), :by_result, 2), :value])
+}
+
+fn by_count() -> Signature {
+  Signature.new(2, [output(:stored_at(1), :stored_at(1)), integer(:both, 8)])
+}
+
+test "the format, worked by hand" {
+  var caller = new_caller()
+  text = caller.place(".....")
+  count = caller.place(words([5]))
+  request = request_for(by_count(), caller, [text, count])
+  answer = reply_from(by_count(), request, (edit memory, arguments) => {
+    memory.write(arguments[0], "abcde")
+    memory.write(arguments[1], words([3]))
+    -9
+  })
+
+  expect answer == concat([words([-9, 3]), "abc", words([3])])
+}
+
+test "what the callee writes over its input isn't copied back, and shared output travels once" {
+  var caller = new_caller()
+  text = caller.place("abcdefgh")
+  function = Signature.new(1, [input(:fixed(8)), output(:fixed(3)), both(:fixed(3))])
+  arguments = [text, text + 2, text + 3]
+  answer = reply_from(function, request_for(function, caller, arguments), (edit memory, moved) => {
+    memory.write(moved[0], "ABCDEFGH")
+    0
+  })
+
+  expect answer == concat([words([0]), "CDEF"])
+  expect answered(function, edit caller, arguments, answer) == 0
+  expect caller.read(text, 8) == "abCDEFgh".bytes
+}
+
+test "only the items that the result counts are copied back, and none for an error" {
+  var caller = new_caller()
+  text = caller.place("......")
+  expect answered(by_result(), edit caller, [text, 3], words([-1])) == -1
+  expect answered(by_result(), edit caller, [text, 3], concat([words([1]), "ab"])) == 1
+  expect caller.read(text, 6) == "ab....".bytes
+  expect answered(by_result(), edit caller, [text, 3], concat([words([3]), "uvwxyz"])) == 3
+  expect caller.read(text, 6) == "uvwxyz".bytes
+}
+
+test "a result that claims more than there's room for changes nothing" {
+  var caller = new_caller()
+  text = caller.place("........")
+  claimed = each(4, 1 << 62, Int.max_value())
+  expect answered(by_result(), edit caller, [text, 3], concat([
+    words([claimed]),
+    "abcdefgh",
+  ])) fails Overrun { parameter: 0, room: 3, .. }
+  expect caller.read(text, 8) == "........".bytes
+}
+
+test "a stored count that claims more than there's room for changes nothing" {
+  var caller = new_caller()
+  text = caller.place("....")
+  count = caller.place(words([3]))
+  claimed = each(4, -1)
+  openly = concat([words([0, claimed]), "abcd", words([claimed])])
+  expect answered(by_count(), edit caller, [text, count], openly) fails Overrun { room: 3, .. }
+
+  only_in_memory = concat([words([0, 3]), "abc", words([claimed])])
+  expect answered(
+    by_count(),
+    edit caller,
+    [text, count],
+    only_in_memory,
+  ) fails BadMessage.wrong_count(0)
+  expect caller.read(text, 4) == "....".bytes and caller.read(count, 8) == words([3])
+}
+
+test "a count can't be raised through a buffer that overlaps it" {
+  var caller = new_caller()
+  block = caller.place(words([0, 16]))
+  expect answered(by_count(), edit caller, [block, block + 8], words([
+    0, 16, 5, 99,
+  ])) fails BadMessage.wrong_count(0)
+  expect caller.read(block, 16) == words([0, 16])
+}
+
+test "a reply that's cut short or too long changes nothing" {
+  var caller = new_caller()
+  arguments = [caller.place("...."), caller.place(words([4]))]
+  answer = concat([words([0, 2]), "ab", words([2]), "!"])
+  size = each(0..=answer.size)
+  if size == answer.size - 1 {
+    expect answered(by_count(), edit caller, arguments, answer[..size]) == 0
+  } else {
+    expect answered(by_count(), edit caller, arguments, answer[..size]) fails BadMessage.wrong_size
+    expect caller.read(arguments[0], 4) == "....".bytes
+  }
+}
+
+test "the room is what the caller had when it made the call" {
+  var caller = new_caller(), request = List<u8>()
+  arguments = [caller.place("...."), caller.place(words([2]))]
+  pending = marshal.pack(by_count(), caller, arguments, edit request)
+  caller.write(arguments[1], words([4]))
+  expect pending.finish(edit caller, concat([words([0, 4]), "abcd", words([4])])) fails Overrun {
+    room: 2,
+    ..,
+  }
+}
+
+test "if one output was freed during the call, the others aren't written" {
+  var caller = new_caller(), request = List<u8>()
+  arguments = [caller.place(".."), caller.place("..")]
+  function = Signature.new(1, [output(:fixed(2)), output(:fixed(2))])
+  pending = marshal.pack(function, caller, arguments, edit request)
+  caller.free(arguments[1])
+  expect pending.finish(edit caller, concat([words([0]), "abcd"])) fails Fault { .. }
+  expect caller.read(arguments[0], 2) == "..".bytes
+}
+
+test "no count is held against a null buffer" {
+  var caller = new_caller()
+  expect answered(by_result(), edit caller, [0, 0], words([500])) == 500
+}
+
+data Crashed {}
+
+test "a function that fails or overruns sends nothing, and its frame is freed" {
+  var caller = new_caller(), callee = Space.new(1000), answer = List<u8>()
+  block = caller.allocate(6)
+  request = request_for(by_result(), caller, [block, 3])
+  expect marshal.function_id(request) == 1
+  expect marshal.serve(
+    by_result(),
+    edit callee,
+    request,
+    edit answer,
+    (edit _, _) => 4,
+  ) fails Overrun { parameter: 0, claimed: 4, room: 3 }
+  expect marshal.serve(
+    by_result(),
+    edit callee,
+    request,
+    edit answer,
+    (edit _, _) => fail Crashed {},
+  ) fails Crashed {}
+  expect answer.is_empty() and callee.available == 1000
+}
+
+test "a function that frees its own frame sends nothing" {
+  var caller = new_caller(), callee = Space.new(1000), answer = List<u8>()
+  block = caller.allocate(6)
+  request = request_for(by_result(), caller, [block, 3])
+  returned = each(0, 3)
+  expect marshal.serve(by_result(), edit callee, request, edit answer, (edit memory, arguments) => {
+    memory.free(arguments[0] - 64)
+    returned
+  }) fails Fault { .. }
+
+  expect answer.is_empty()
+}
