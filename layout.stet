@@ -26,6 +26,24 @@ pub data Piece { start: Address, size: Size }
 // Buffers that start together stay in the order of their parameters, so both sides get one order.
 pub fn sort(edit buffers: [Buffer]) { buffers.sort_by_int(buffer => buffer.start) }
 
+// Returns the parameter of an exclusive buffer that shares a byte with another, if there is one.
+pub fn find_shared_exclusive(buffers: [Buffer]) -> Size? {
+  // Up to the first clash, an exclusive buffer can only be overlapped by the one after it.
+  var covered_to = 0, previous_exclusive: Size? = none
+  for buffer in buffers {
+    if buffer.size == 0 { continue }
+    exclusive: Size? = if buffer.pointer.is_exclusive { buffer.parameter } else { none }
+    if buffer.start < covered_to and (previous_exclusive else exclusive) is some(parameter) {
+      return parameter
+    }
+
+    covered_to = max(covered_to, buffer.start + buffer.size)
+    previous_exclusive = exclusive
+  }
+
+  none
+}
+
 // Gives each wanted byte to the first buffer that wants it, and returns how many there are.
 pub fn assign_pieces(edit buffers: [Buffer]) -> Size {
   var covered_to = 0, total = 0

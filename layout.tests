@@ -52,3 +52,18 @@ test "buffers that touch keep their distance, and others stay apart" (ranges: Li
     }
   }
 }
+
+test "a shared exclusive buffer is found exactly when there is one" (ranges: List<(u8, u8, Bool)>) {
+  var buffers = buffers_at(ranges.map(((start, size, _)) => (Size(start) + 1, Size(size % 16))))
+  for edit buffer in buffers { buffer.pointer.is_exclusive = ranges[buffer.parameter].2 }
+  clashing = buffers.filter(
+    a => a.pointer.is_exclusive and buffers.any(b => {
+      a.parameter != b.parameter and max(a.start, b.start) < min(a.start + a.size, b.start + b.size)
+    })
+  )
+
+  match find_shared_exclusive(buffers) {
+    some(parameter) => expect clashing.any(buffer => buffer.parameter == parameter)
+    none => expect clashing.is_empty()
+  }
+}

@@ -50,6 +50,17 @@ pub fn integer(direction: Direction, width: ItemSize) -> Parameter {
   :pointer(Pointer { direction, length: :fixed(1), item_size: width })
 }
 
+// Declares that a pointer's buffer shares no byte with another argument's, like C's `restrict`.
+// Both sides refuse a call in which it does.
+pub fn exclusive(parameter: Parameter) -> Parameter {
+  require parameter is :pointer(_)
+
+  match parameter {
+    :pointer(pointer) => :pointer(Pointer { ..pointer, is_exclusive: true })
+    :value => parameter
+  }
+}
+
 // What the caller remembers about a call until its reply comes.
 pub unique type Pending { buffers: List<Buffer> }
 

@@ -16,6 +16,7 @@ pub table Problem | text: Str {
   bad_length      | "its length is negative, or passes the end of the address space"
   unmapped        | "it doesn't lie within one block of memory"
   no_count        | "the pointer to its length or its count of filled items is null or unmapped"
+  overlaps        | "it's declared exclusive, but shares bytes with another argument"
 }
 
 // A pointer argument that can't be passed.
@@ -52,6 +53,7 @@ pub fn write(
     }
   }
 
+  check_exclusive(buffers)
   data_size = layout.assign_pieces(edit buffers)
   message.reserve(id_size + (arguments.size + buffers.size) * word_size + data_size)
   message.put_le32(signature.id)
@@ -91,6 +93,7 @@ pub fn read(signature: Signature, message: [u8], edit memory: Space) -> Frame
     frame_size = max(frame_size, buffer.start + buffer.size)
   }
 
+  check_exclusive(buffers)
   data = message[at..]
   if layout.assign_pieces(edit buffers) != data.size { fail BadMessage.wrong_size }
 
@@ -133,6 +136,11 @@ fn find_buffers(signature: Signature, arguments: [Int]) -> List<Buffer> fails Ba
 
   layout.sort(edit buffers)
   buffers
+}
+
+fn check_exclusive(buffers: [Buffer]) fails BadArgument {
+  parameter = layout.find_shared_exclusive(buffers) else return
+  fail BadArgument { parameter, problem: :overlaps }
 }
 
 // Sets a buffer's size from its declared length, and marks its bytes as wanted if it's an input.

@@ -1,5 +1,5 @@
 import ./helpers { new_caller, request_for, words }
-import ./marshal { both, input, integer, output }
+import ./marshal { both, exclusive, input, integer, output }
 
 const id: [u8] = [7, 0, 0, 0]
 
@@ -129,4 +129,22 @@ test "a small request can't take more memory than the callee's space allows" {
   expect read(function, concat([id, words([64, 1 << 50])]), edit callee) fails OutOfMemory { .. }
   expect read(function, concat([id, words([1 << 50, 1])]), edit callee) fails OutOfMemory { .. }
   expect read(function, concat([id, words([-64, 1])]), edit callee) fails BadArgument { .. }
+}
+
+test "an exclusive buffer may touch another, but both sides refuse an overlap" {
+  var caller = new_caller(), callee = new_callee()
+  block = caller.allocate(12)
+  memcpy = Signature.new(7, [exclusive(output(:argument(2))), input(:argument(2)), :value])
+  shift = each(-3, 0, 3)
+  expect request_for(memcpy, caller, [block + 4, block + each(0, 8), 4]) succeeds
+  expect request_for(memcpy, caller, [block + 4, block + 4 + shift, 4]) fails BadArgument {
+    parameter: 0,
+    problem: :overlaps,
+  }
+
+  expect read(
+    memcpy,
+    concat([id, words([64, 64 + shift, 4]), "abcd"]),
+    edit callee,
+  ) fails BadArgument { parameter: 0, problem: :overlaps }
 }

@@ -30,6 +30,8 @@ pub data Pointer {
   length: Length,
   filled: Filled = :all,
   item_size: ItemSize = 1,
+  // Whether a call is refused if this buffer shares a byte with any other, as `memcpy` needs.
+  is_exclusive: Bool = false,
 }
 
 pub type Parameter = value | pointer(Pointer)
