@@ -87,7 +87,7 @@ pub fn serve<E>(
   edit memory: Space,
   message: [u8],
   edit answer: List<u8>,
-  body: fn(edit Space, [Int]) -> Int fails E,
+  body: fn(edit Space, [Int]) -> Int fails E | Fault | OutOfMemory,
 ) fails E | BadMessage | BadArgument | OutOfMemory | Overrun | Fault {
   size_before = answer.size
   var frame = request.read(function, message, edit memory)

@@ -196,3 +196,74 @@ test "a request is the same wherever the block is, and whatever isn't input hold
   expect helpers.request_for(function, here, arguments)
     == helpers.request_for(function, there, other_arguments)
 }
+
+// Changes a byte of a message, or its size, or one of the numbers in its header.
+fn damage(edit message: List<u8>, first_word: Int, header_size: Int, edit rng: random.Rng) {
+  words = (header_size - first_word) / 8
+  match rng.below(4) {
+    0 => message[rng.below(message.size)] = u8(rng.below(256))
+    1 => if rng.below(2) == 0 { _ = message.pop() } else { message.push(1) }
+    else => if words > 0 {
+      numbers = [0, 1, rng.below(16), rng.below(300), -1, 1 << 56, Int.max_value(), Int.min_value()]
+      message.store_le64(first_word + 8 * rng.below(words), u64.wrap(numbers[rng.below(8)]))
+    }
+  }
+}
+
+test "a damaged reply changes nothing, or only outputs, and its counts fit" (seed: u32) {
+  var rng = random.new(seed)
+  for _ in 0..20 {
+    call = random_call(edit rng)
+    function = Signature.new(1, call.parameters)
+    var caller = new_caller(), callee = Space.new(1 << 20), sent = List<u8>(), answer = List<u8>()
+    (base, arguments) = call.place_in(edit caller)
+    pending = pack(function, caller, arguments, edit sent)
+    var seen = copy call.block
+    serve(function, edit callee, sent, edit answer, (edit memory, moved) => {
+      call.scribble(edit memory, moved, edit seen, edit rng)
+      0
+    }) catch Overrun(_) {
+      continue
+    }
+
+    damage(edit answer, 0, call.header_sizes().1, edit rng)
+    returned = pending.finish(edit caller, answer) catch _ {
+      expect caller.read(base, block_size) == call.block
+      continue
+    }
+
+    after = caller.read(base, block_size)
+    is_returned = call.returned_bytes(after, returned) else panic("an overrun was accepted")
+    expect every at in 0..block_size { is_returned[at] or after[at] == call.block[at] }
+  }
+}
+
+test "a damaged request is refused, or its buffers are as long as their lengths say" (seed: u32) {
+  var rng = random.new(seed)
+  for _ in 0..20 {
+    call = random_call(edit rng)
+    function = Signature.new(1, call.parameters)
+    var caller = new_caller(), callee = Space.new(1 << 20), answer = List<u8>()
+    (_, arguments) = call.place_in(edit caller)
+    var sent = helpers.request_for(function, caller, arguments)
+    damage(edit sent, 4, call.header_sizes().0, edit rng)
+    serve(function, edit callee, sent, edit answer, (edit memory, moved) => {
+      for region in call.regions {
+        if moved[region.parameter] == 0 { continue }
+        count = match region.pointer.length {
+          :fixed(fixed) => fixed
+          :argument(index) => moved[index]
+          :stored_at(holder) => Int(memory.read(moved[holder], 2).load_le16(0))
+        }
+
+        expect memory.has(moved[region.parameter], count * region.pointer.item_size)
+      }
+
+      0
+    }) catch e {
+      expect e is not Fault(_) and answer.is_empty()
+    }
+
+    expect callee.available == 1 << 20
+  }
+}
