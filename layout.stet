@@ -2,7 +2,7 @@
 // side. Each function takes the buffers in order of address, and makes one pass over them.
 
 import ./signature { Pointer }
-import ./space { Address, address_limit, alignment }
+import ./space { Address, alignment }
 
 // What one pointer argument that isn't null refers to.
 pub data Buffer {
@@ -14,6 +14,8 @@ pub data Buffer {
   wanted: Size = 0,
   // The wanted bytes that no earlier buffer wants. A message's data is these pieces, end to end.
   piece: Piece = Piece { start: 0, size: 0 },
+  // Where it goes in the callee's frame, which is the one block that holds all the buffers.
+  position: Address = 0,
 }
 
 // How many items it has room for.
@@ -24,7 +26,11 @@ pub fn Buffer.wanted_items(self) -> Size { @wanted / @pointer.item_size }
 pub data Piece { start: Address, size: Size }
 
 // Buffers that start together stay in the order of their parameters, so both sides get one order.
-pub fn sort(edit buffers: [Buffer]) { buffers.sort_by_int(buffer => buffer.start) }
+pub fn sort(edit buffers: [Buffer]) {
+  claim is_sorted(buffers) and is_permutation(buffers, old buffers)
+
+  buffers.sort_by_int(buffer => buffer.start)
+}
 
 // Returns the parameter of an exclusive buffer that shares a byte with another, if there is one.
 pub fn find_shared_exclusive(buffers: [Buffer]) -> Size? {
@@ -46,8 +52,25 @@ pub fn find_shared_exclusive(buffers: [Buffer]) -> Size? {
 
 // Gives each wanted byte to the first buffer that wants it, and returns how many there are.
 pub fn assign_pieces(edit buffers: [Buffer]) -> Size {
+  proved require is_sorted(buffers)
+  claim every i, buffer in buffers {
+    identical(buffer, Buffer { ..(old buffers)[i], piece: buffer.piece })
+  }
+
+  claim pieces_are_exact(buffers)
+  claim result == buffers.sum(buffer => buffer.piece.size)
+
   var covered_to = 0, total = 0
-  for edit buffer in buffers {
+  spec var last_start = 0
+  for at, edit buffer in buffers {
+    invariant pieces_are_exact(buffers[..at])
+    invariant every done in buffers[..at] { done.start + done.wanted <= covered_to }
+    invariant every later in buffers[at..] { last_start <= later.start }
+    invariant every address in last_start..covered_to {
+      any done in buffers[..at] { done.piece.has(address) }
+    }
+
+    spec last_start = buffer.start
     end = buffer.start + buffer.wanted
     start = min(max(buffer.start, covered_to), end)
     buffer.piece = Piece { start, size: end - start }
@@ -63,17 +86,91 @@ pub fn offset_in_data(buffers: [Buffer], address: Address) -> Int {
   buffers.sum(buffer => (address - buffer.piece.start).clamp(0, buffer.piece.size))
 }
 
-// Calls `visit` with each buffer's parameter and its position in the callee's frame, which is the
-// one block that holds them all.
-//
-// Only the gaps between buffers shrink. Each loses a multiple of the alignment and keeps at least
-// one byte, so pointers keep their order and their alignment, and no position is 0.
-pub inline fn each_position(buffers: [Buffer], visit: fn(Size, Int)) {
+// Packs the buffers into a frame. Only the gaps between them shrink. Each loses a multiple of the
+// alignment and keeps at least one byte.
+pub fn assign_positions(edit buffers: [Buffer]) {
+  proved require is_sorted(buffers)
+  claim every i, buffer in buffers {
+    identical(buffer, Buffer { ..(old buffers)[i], position: buffer.position })
+  }
+
+  claim every buffer in buffers { is_well_placed(buffer) }
+  claim every j in 0..buffers.size {
+    every i in 0..j { keep_their_relation(buffers[i], buffers[j]) }
+  }
+
   var covered_to = 0, removed = 0
-  for buffer in buffers {
+  spec var last_start = 0
+  for at, edit buffer in buffers {
+    invariant removed % alignment == 0 and last_start <= covered_to
+    invariant removed == 0 or 0 < removed < last_start
+    invariant every later in buffers[at..] { last_start <= later.start }
+    invariant every j in 0..at {
+      every i in 0..j { keep_their_relation(buffers[i], buffers[j]) }
+    }
+
+    // A buffer has moved as far as the last one did, or else it ends before that one in the frame.
+    invariant every done in buffers[..at] {
+      done.start + done.size <= covered_to
+        and done.start - done.position <= removed
+        and (done.start - done.position == removed
+          or done.position + done.size < last_start - removed)
+    }
+
+    spec last_start = buffer.start
     gap = buffer.start - covered_to
     if gap > 0 { removed += (gap - 1) / alignment * alignment }
-    visit(buffer.parameter, buffer.start - removed)
+    buffer.position = buffer.start - removed
     covered_to = max(covered_to, buffer.start + buffer.size)
+  }
+}
+
+// The claims are written in terms of these definitions, which are never compiled.
+
+pub spec fn is_sorted(buffers: [Buffer]) -> Bool {
+  every j in 0..buffers.size {
+    every i in 0..j { buffers[i].start <= buffers[j].start }
+  }
+}
+
+pub spec fn Buffer.wants(self, address: Int) -> Bool { @start <= address < @start + @wanted }
+
+pub spec fn Piece.has(self, address: Int) -> Bool { @start <= address < @start + @size }
+
+// The pieces have each wanted byte once, in order of address, and no other byte.
+pub spec fn pieces_are_exact(buffers: [Buffer]) -> Bool {
+  (every buffer in buffers { buffer.piece_is_wanted() })
+    and (every j in 0..buffers.size {
+      every i in 0..j { buffers[i].piece.precedes(buffers[j].piece) }
+    })
+    and every address: Int {
+      every buffer in buffers {
+        if buffer.wants(address) {
+          any other in buffers { other.piece.has(address) }
+        }
+      }
+    }
+}
+
+pub spec fn Buffer.piece_is_wanted(self) -> Bool {
+  @start <= @piece.start and @piece.start + @piece.size <= @start + @wanted
+}
+
+spec fn Piece.precedes(self, later: Piece) -> Bool {
+  @size == 0 or later.size == 0 or @start + @size <= later.start
+}
+
+// A pointer keeps its alignment, and doesn't become null.
+pub spec fn is_well_placed(buffer: Buffer) -> Bool {
+  buffer.position % alignment == buffer.start % alignment
+    and (buffer.position > 0 or buffer.start == 0)
+}
+
+// Buffers that overlap or touch keep their exact distance, and others stay apart and in order.
+pub spec fn keep_their_relation(low: Buffer, high: Buffer) -> Bool {
+  if high.start <= low.start + low.size {
+    high.position - low.position == high.start - low.start
+  } else {
+    high.position > low.position + low.size
   }
 }

@@ -11,9 +11,9 @@ fn buffers_at(ranges: [(Size, Size)]) -> List<Buffer> {
 }
 
 fn positions(buffers: [Buffer]) -> List<Int> {
-  var found = List.filled(buffers.size, 0)
-  each_position(buffers, (parameter, position) => { found[parameter] = position })
-  found
+  var placed = copy buffers
+  assign_positions(edit placed)
+  placed.sorted_by(buffer => buffer.parameter).map(buffer => Int(buffer.position))
 }
 
 test "overlapping, nested and separate buffers, worked by hand" {

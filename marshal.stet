@@ -63,6 +63,7 @@ pub fn exclusive(parameter: Parameter) -> Parameter {
 
 // What the caller remembers about a call until its reply comes.
 pub unique type Pending { buffers: List<Buffer> }
+  claim layout.is_sorted(@buffers)
 
 // Begins a call on the caller's side, by appending its request to the message. Each argument is a
 // 64-bit word, and a pointer is an address in `memory`, or 0 for null. A failure appends nothing.

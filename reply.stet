@@ -30,6 +30,8 @@ pub fn write(
   returned: Int,
   edit message: List<u8>,
 ) fails Overrun | Fault {
+  proved require layout.is_sorted(buffers)
+
   for edit buffer in buffers {
     want_filled(edit buffer, returned, holder => {
       memory.read(arguments[holder], signature.width_of(holder)).load_le64_padded()
@@ -51,6 +53,8 @@ pub fn write(
 // Copies a reply's bytes into the caller's memory, and returns the function's result.
 pub fn apply(edit buffers: [Buffer], message: [u8], edit memory: Space) -> Int
     fails BadMessage | Overrun | Fault {
+  proved require layout.is_sorted(buffers)
+
   var at: Size = 0
   returned = Int.wrap(wire.next_word(message, edit at))
   for edit buffer in buffers {

@@ -54,6 +54,7 @@ pub fn write(
   }
 
   check_exclusive(buffers)
+  layout.assign_positions(edit buffers)
   data_size = layout.assign_pieces(edit buffers)
   message.reserve(id_size + (arguments.size + buffers.size) * word_size + data_size)
   message.put_le32(signature.id)
@@ -61,9 +62,9 @@ pub fn write(
   for argument in arguments { message.put_le_i64(argument) }
 
   // The caller's addresses are written over, so that the callee doesn't learn them.
-  layout.each_position(buffers, (parameter, position) => {
-    message.store_le64(words_at + parameter * word_size, u64(position))
-  })
+  for buffer in buffers {
+    message.store_le64(words_at + buffer.parameter * word_size, u64(buffer.position))
+  }
 
   for buffer in buffers {
     if buffer.pointer.length is :stored_at(_) { message.put_le64(u64(buffer.room())) }

@@ -72,17 +72,35 @@ pub fn Space.free(edit self, address: Int) fails Fault {
 
 // Whether the range can be read and written. An empty one always can, wherever it is.
 pub fn Space.has(self, address: Int, size: Int) -> Bool {
+  claim result == @is_mapped(address, size)
+
   size == 0 or @find(address, size) is not none
 }
 
 // Borrows the bytes, without copying them.
 pub fn Space.read(self, address: Int, size: Int) -> [u8] fails Fault {
+  claim succeeds == @is_mapped(address, size)
+  claim if succeeds {
+    result.size == size and every i, byte in result { @holds(address + i, byte) }
+  }
+
   if size == 0 { return [] }
   block = @blocks[@find(address, size) else fail Fault { address, size }]
   block.bytes[address - block.start..address - block.start + size]
 }
 
 pub fn Space.write(edit self, address: Int, bytes: [u8]) fails Fault {
+  claim succeeds == (old self).is_mapped(address, bytes.size)
+  claim if fails { identical(self, old self) }
+  claim if succeeds {
+    every i, byte in bytes { @holds(address + i, byte) }
+  }
+
+  claim @has_blocks_of(old self)
+  claim every other: Int {
+    address <= other < address + bytes.size or @agrees_at(old self, other)
+  }
+
   if bytes.is_empty() { return }
   index = @find(address, bytes.size) else fail Fault { address, size: bytes.size }
   offset = address - @blocks[index].start
@@ -91,8 +109,50 @@ pub fn Space.write(edit self, address: Int, bytes: [u8]) fails Fault {
 
 // Returns the index of the block that holds the whole range.
 fn Space.find(self, address: Int, size: Int) -> Size? {
+  claim if result is some(index) {
+    index < @blocks.size and @blocks[index].covers(address, size)
+  }
+
+  claim if result is none {
+    every block in @blocks { not block.covers(address, size) }
+  }
+
   after = @blocks.partition_point(block => block.start <= address)
   if after == 0 { return none }
   block = @blocks[after - 1]
   if 0 <= size <= block.bytes.size - (address - block.start) { after - 1 } else { none }
+}
+
+// The claims are written in terms of these definitions, which are never compiled.
+
+spec fn Block.covers(self, address: Int, size: Int) -> Bool {
+  @start <= address and size >= 0 and address + size <= @start + @bytes.size
+}
+
+pub spec fn Space.is_mapped(self, address: Int, size: Int) -> Bool {
+  size == 0 or any block in @blocks { block.covers(address, size) }
+}
+
+pub spec fn Space.holds(self, address: Int, byte: u8) -> Bool {
+  any block in @blocks {
+    block.covers(address, 1) and block.bytes[address - block.start] == byte
+  }
+}
+
+// Whether the two spaces have the same blocks mapped, whatever those hold.
+pub spec fn Space.has_blocks_of(self, other: Space) -> Bool {
+  @available == other.available
+    and @blocks.size == other.blocks.size
+    and every i, block in @blocks {
+      block.start == other.blocks[i].start and block.bytes.size == other.blocks[i].bytes.size
+    }
+}
+
+// Whether the two spaces have the same blocks, and the same byte at the address if it's mapped.
+pub spec fn Space.agrees_at(self, other: Space, address: Int) -> Bool {
+  @has_blocks_of(other) and every i, block in @blocks {
+    if block.covers(address, 1) {
+      block.bytes[address - block.start] == other.blocks[i].bytes[address - block.start]
+    }
+  }
 }
