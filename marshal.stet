@@ -70,6 +70,10 @@ pub unique type Pending { buffers: List<Buffer> }
 pub fn pack(function: Signature, memory: Space, arguments: [Int], edit message: List<u8>) -> Pending
     fails BadArgument {
   require arguments.size == function.parameters.size
+  claim if fails { message == old message }
+  claim if succeeds {
+    request.are_the_buffers_of(result.buffers, function, arguments)
+  }
 
   Pending { buffers: request.write(function, memory, arguments, edit message) }
 }
@@ -111,6 +115,13 @@ pub fn serve<E>(
 // the function's result. A failure changes nothing in `memory`.
 pub fn Pending.finish(take self, edit memory: Space, answer: [u8]) -> Int
     fails BadMessage | Overrun | Fault {
+  claim if fails { identical(memory, old memory) }
+  claim every address: Int {
+    reply.is_output(old @buffers, address) or memory.agrees_at(old memory, address)
+  }
+
+  claim if succeeds { reply.result_fits(old @buffers, result) }
+
   var buffers = take @buffers
   reply.apply(edit buffers, answer, edit memory)
 }

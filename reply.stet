@@ -54,10 +54,18 @@ pub fn write(
 pub fn apply(edit buffers: [Buffer], message: [u8], edit memory: Space) -> Int
     fails BadMessage | Overrun | Fault {
   proved require layout.is_sorted(buffers)
+  claim if fails { identical(memory, old memory) }
+  claim every address: Int {
+    is_output(old buffers, address) or memory.agrees_at(old memory, address)
+  }
+
+  claim if succeeds { result_fits(old buffers, result) }
 
   var at: Size = 0
   returned = Int.wrap(wire.next_word(message, edit at))
-  for edit buffer in buffers {
+  for index, edit buffer in buffers {
+    invariant every done in buffers[..index] { wants_only_its_output(done, returned) }
+
     want_filled(edit buffer, returned, _ => wire.next_word(message, edit at))
   }
 
@@ -82,9 +90,17 @@ pub fn apply(edit buffers: [Buffer], message: [u8], edit memory: Space) -> Int
 // an argument points to.
 inline fn want_filled<E>(edit buffer: Buffer, returned: Int, stored_at: fn(Size) -> u64 fails E)
     fails E | Overrun {
+  claim identical(buffer, Buffer { ..old buffer, wanted: buffer.wanted })
+  claim if succeeds { wants_only_its_output(buffer, returned) }
+
+  if not buffer.pointer.direction.is_returned {
+    buffer.wanted = 0
+    return
+  }
+
   claimed = match buffer.pointer.filled {
     :all => {
-      buffer.wanted = if buffer.pointer.direction.is_returned { buffer.size } else { 0 }
+      buffer.wanted = buffer.size
       return
     }
     :by_result => u64(max(returned, 0))
@@ -103,4 +119,30 @@ fn check_mapped(buffers: [Buffer], memory: Space) fails Fault {
       fail Fault { address: buffer.piece.start, size: buffer.piece.size }
     }
   }
+}
+
+// The claims are written in terms of these definitions, which are never compiled.
+
+pub spec fn is_output(buffers: [Buffer], address: Int) -> Bool {
+  any buffer in buffers {
+    buffer.pointer.direction != :input and buffer.start <= address < buffer.start + buffer.size
+  }
+}
+
+// Each output that the result counts has room for that many items.
+pub spec fn result_fits(buffers: [Buffer], returned: Int) -> Bool {
+  every buffer in buffers { has_room_for(buffer, returned) }
+}
+
+spec fn has_room_for(buffer: Buffer, returned: Int) -> Bool {
+  if buffer.pointer.direction != :input and buffer.pointer.filled is :by_result {
+    returned * buffer.pointer.item_size <= buffer.size
+  } else {
+    true
+  }
+}
+
+spec fn wants_only_its_output(buffer: Buffer, returned: Int) -> Bool {
+  buffer.wanted <= (if buffer.pointer.direction == :input { 0 } else { buffer.size })
+    and has_room_for(buffer, returned)
 }

@@ -34,9 +34,15 @@ pub fn write(
   edit message: List<u8>,
 ) -> List<Buffer> fails BadArgument {
   require arguments.size == signature.parameters.size
+  claim if fails { message == old message }
+  claim if succeeds {
+    layout.is_sorted(result) and are_the_buffers_of(result, signature, arguments)
+  }
 
   var buffers = find_buffers(signature, arguments)
-  for edit buffer in buffers {
+  for index, edit buffer in buffers {
+    invariant every done in buffers[..index] { has_declared_size(done, arguments) }
+
     parameter = buffer.parameter
     measure(edit buffer, arguments, holder => {
       width = signature.width_of(holder)
@@ -122,6 +128,10 @@ pub fn id_of(message: [u8]) -> u32 fails BadMessage { message.le32(0) else fail 
 // Returns a buffer of no size yet for each pointer that isn't null, in order of address.
 fn find_buffers(signature: Signature, arguments: [Int]) -> List<Buffer> fails BadArgument {
   require arguments.size == signature.parameters.size
+  claim if succeeds {
+    layout.is_sorted(result)
+      and every buffer in result { is_argument(buffer, signature, arguments) }
+  }
 
   var buffers = List<Buffer>()
   for parameter, declared in signature.parameters {
@@ -160,4 +170,30 @@ inline fn measure<E>(edit buffer: Buffer, arguments: [Int], stored_at: fn(Size) 
 
   buffer.size = size
   buffer.wanted = if buffer.pointer.direction.is_sent { size } else { 0 }
+}
+
+// The claims are written in terms of these definitions, which are never compiled.
+
+// Each buffer is what one of the arguments was declared to point to.
+pub spec fn are_the_buffers_of(buffers: [Buffer], signature: Signature, arguments: [Int]) -> Bool {
+  every buffer in buffers {
+    is_argument(buffer, signature, arguments) and has_declared_size(buffer, arguments)
+  }
+}
+
+spec fn is_argument(buffer: Buffer, signature: Signature, arguments: [Int]) -> Bool {
+  signature.parameters.get(buffer.parameter) is some(:pointer(declared))
+    and declared == buffer.pointer
+    and arguments.get(buffer.parameter) is some(address)
+    and address == buffer.start
+}
+
+// This says nothing of a length that's stored in memory.
+spec fn has_declared_size(buffer: Buffer, arguments: [Int]) -> Bool {
+  match buffer.pointer.length {
+    :fixed(count) => buffer.size == count * buffer.pointer.item_size
+    :argument(index) =>
+      arguments.get(index) is some(count) and buffer.size == count * buffer.pointer.item_size
+    :stored_at(_) => true
+  }
 }

@@ -42,6 +42,10 @@ pub fn gather(buffers: [Buffer], memory: Space, edit message: List<u8>) {
 
 // Writes a message's data to the buffers' pieces, which have to be mapped.
 pub fn scatter(buffers: [Buffer], data: [u8], edit memory: Space) {
+  claim every address: Int {
+    (any buffer in buffers { buffer.piece.has(address) }) or memory.agrees_at(old memory, address)
+  }
+
   var at = 0
   for buffer in buffers {
     bytes = data.slice(at, at + buffer.piece.size) else panic("the data's size was checked")
