@@ -75,6 +75,10 @@ pub fn pack(function: Signature, memory: Space, arguments: [Int], edit message: 
     request.are_the_buffers_of(result.buffers, function, arguments)
   }
 
+  claim if succeeds {
+    request.sends_just_the_inputs(message, (old message).size, arguments, result.buffers, memory)
+  }
+
   Pending { buffers: request.write(function, memory, arguments, edit message) }
 }
 

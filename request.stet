@@ -39,9 +39,15 @@ pub fn write(
     layout.is_sorted(result) and are_the_buffers_of(result, signature, arguments)
   }
 
+  claim if succeeds {
+    sends_just_the_inputs(message, (old message).size, arguments, result, memory)
+  }
+
   var buffers = find_buffers(signature, arguments)
   for index, edit buffer in buffers {
-    invariant every done in buffers[..index] { has_declared_size(done, arguments) }
+    invariant every done in buffers[..index] {
+      has_declared_size(done, arguments) and wants_its_input(done)
+    }
 
     parameter = buffer.parameter
     measure(edit buffer, arguments, holder => {
@@ -72,7 +78,9 @@ pub fn write(
     message.store_le64(words_at + buffer.parameter * word_size, u64(buffer.position))
   }
 
-  for buffer in buffers {
+  for index, buffer in buffers {
+    invariant message.size == (old message).size + header_size(arguments, buffers[..index])
+
     if buffer.pointer.length is :stored_at(_) { message.put_le64(u64(buffer.room())) }
   }
 
@@ -196,4 +204,28 @@ spec fn has_declared_size(buffer: Buffer, arguments: [Int]) -> Bool {
       arguments.get(index) is some(count) and buffer.size == count * buffer.pointer.item_size
     :stored_at(_) => true
   }
+}
+
+// After its header, the request that starts at `at` has each of the buffers' input bytes once, in
+// order of address, and nothing else.
+pub spec fn sends_just_the_inputs(
+  message: [u8],
+  at: Int,
+  arguments: [Int],
+  buffers: [Buffer],
+  memory: Space,
+) -> Bool {
+  data_at = at + header_size(arguments, buffers)
+  0 <= data_at <= message.size
+    and wire.carries(message[data_at..], buffers, memory)
+    and layout.pieces_are_exact(buffers)
+    and every buffer in buffers { wants_its_input(buffer) }
+}
+
+spec fn header_size(arguments: [Int], buffers: [Buffer]) -> Int {
+  4 + 8 * (arguments.size + buffers.count(buffer => buffer.pointer.length is :stored_at(_)))
+}
+
+spec fn wants_its_input(buffer: Buffer) -> Bool {
+  buffer.wanted == if buffer.pointer.direction == :output { 0 } else { buffer.size }
 }

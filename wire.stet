@@ -33,7 +33,12 @@ pub fn next_word(message: [u8], edit at: Size) -> u64 fails BadMessage {
 
 // Appends the buffers' pieces, which have to be mapped.
 pub fn gather(buffers: [Buffer], memory: Space, edit message: List<u8>) {
-  for buffer in buffers {
+  spec head = old message
+  claim message.starts_with(head) and carries(message[head.size..], buffers, memory)
+
+  for at, buffer in buffers {
+    invariant message.starts_with(head) and carries(message[head.size..], buffers[..at], memory)
+
     message.extend(memory.read(buffer.piece.start, buffer.piece.size) catch _ {
       panic("the pieces were checked to be mapped")
     })
@@ -64,4 +69,13 @@ pub fn integer_in(buffers: [Buffer], data: [u8], holder: Size) -> u64? {
   at = layout.offset_in_data(buffers, integer.start)
   bytes = data.slice(at, at + integer.size) else panic("the data has all of a stored integer")
   bytes.load_le64_padded()
+}
+
+// The data is what the memory holds in the buffers' pieces, end to end, and nothing else.
+pub spec fn carries(data: [u8], buffers: [Buffer], memory: Space) -> Bool {
+  last = buffers.last() else return data.size == 0
+  cut = data.size - last.piece.size
+  cut >= 0
+    and carries(data[..cut], buffers[..buffers.size - 1], memory)
+    and every i, byte in data[cut..] { memory.holds(last.piece.start + i, byte) }
 }
