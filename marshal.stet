@@ -55,10 +55,8 @@ pub fn integer(direction: Direction, width: ItemSize) -> Parameter {
 pub fn exclusive(parameter: Parameter) -> Parameter {
   require parameter is :pointer(_)
 
-  match parameter {
-    :pointer(pointer) => :pointer(Pointer { ..pointer, is_exclusive: true })
-    :value => parameter
-  }
+  :pointer(pointer) = parameter else panic("only a pointer can be exclusive")
+  :pointer(Pointer { ..pointer, is_exclusive: true })
 }
 
 // What the caller remembers about a call until its reply comes.

@@ -267,3 +267,36 @@ test "a damaged request is refused, or its buffers are as long as their lengths 
     expect callee.available == 1 << 20
   }
 }
+
+// Generated calls are small, and a long list is sorted in another way.
+test "a thousand buffers over one megabyte travel as one megabyte each way" {
+  size = 1 << 20
+  var caller = Space.new(size), callee = Space.new(2 * size), sent = List<u8>(), answer = List<u8>()
+  block = caller.allocate(size)
+  caller.write(block + size - 3, "end")
+
+  // Each half of a megabyte starts at one of 513 places, so many of them start together.
+  function = Signature.new(1, List.filled(1000, both(:fixed(size / 2))))
+  arguments = List.filled_by(1000, index => block + index * 7 % 513 * 1024)
+  pending = pack(function, caller, arguments, edit sent)
+  serve(function, edit callee, sent, edit answer, (edit memory, moved) => {
+    expect every i in 0..1000 { moved[i] - moved[0] == arguments[i] - block }
+    memory.write(moved[0], memory.read(moved[0] + size - 3, 3).upper_ascii())
+    0
+  })
+
+  expect sent.size == 4 + 8 * 1000 + size and answer.size == 8 + size
+  expect pending.finish(edit caller, answer) == 0
+  expect caller.read(block, 3) == "END".bytes
+}
+
+test "calls that are under way together can finish in any order" {
+  var caller = new_caller(), sent = List<u8>()
+  text = caller.place("....")
+  function = Signature.new(1, [output(:fixed(2))])
+  first = pack(function, caller, [text], edit sent)
+  second = pack(function, caller, [text + 2], edit sent)
+  expect second.finish(edit caller, concat([helpers.words([2]), "cd"])) == 2
+  expect first.finish(edit caller, concat([helpers.words([1]), "ab"])) == 1
+  expect caller.read(text, 4) == "abcd".bytes
+}
