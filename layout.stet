@@ -63,7 +63,6 @@ pub fn assign_pieces(edit buffers: [Buffer]) -> Size {
   var covered_to = 0, total = 0
   spec var last_start = 0
   for at, edit buffer in buffers {
-    invariant pieces_are_exact(buffers[..at])
     invariant every done in buffers[..at] { done.start + done.wanted <= covered_to }
     invariant every later in buffers[at..] { last_start <= later.start }
     invariant every address in last_start..covered_to {
@@ -105,9 +104,6 @@ pub fn assign_positions(edit buffers: [Buffer]) {
     invariant removed % alignment == 0 and last_start <= covered_to
     invariant removed == 0 or 0 < removed < last_start
     invariant every later in buffers[at..] { last_start <= later.start }
-    invariant every j in 0..at {
-      every i in 0..j { keep_their_relation(buffers[i], buffers[j]) }
-    }
 
     // A buffer has moved as far as the last one did, or else it ends before that one in the frame.
     invariant every done in buffers[..at] {

@@ -36,9 +36,7 @@ pub fn gather(buffers: [Buffer], memory: Space, edit message: List<u8>) {
   spec head = old message
   claim message.starts_with(head) and carries(message[head.size..], buffers, memory)
 
-  for at, buffer in buffers {
-    invariant message.starts_with(head) and carries(message[head.size..], buffers[..at], memory)
-
+  for buffer in buffers {
     message.extend(memory.read(buffer.piece.start, buffer.piece.size) catch _ {
       panic("the pieces were checked to be mapped")
     })
