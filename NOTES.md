@@ -12,3 +12,15 @@
 4. A reply that claims more data than I have room for changes nothing, and nor does any other reply that's refused.
 5. The callee sees the input that I passed, and I get the output that it wrote.
 6. No message can crash the side that reads it, or give the callee a buffer that's shorter than its length says.
+
+## Other rules
+- A byte that one argument has as input and another as output goes both ways.
+- A null pointer arrives as null whatever its length says. An empty buffer needn't be mapped, and doesn't arrive as null.
+- Buffers that only touch keep their distance too, so a pointer to a buffer's end can be declared as an empty buffer.
+- Any other buffer, even an output, has to lie within one block of the caller's space, or nothing is sent.
+- A buffer that isn't null is refused if the pointer to its stored length or count is null.
+- A buffer's room is fixed when the call is packed. If the caller frees it before a reply that would write to it, the reply is refused.
+- A function that reports more than there's room for, as `snprintf` does by design, gets no reply if it's declared `:by_result`. Declare its buffer as `:all`.
+- Pointers inside buffers, and a result that's a pointer, are passed as plain numbers, and mean nothing on the other side.
+- Addresses run from 1 to 2^56. A pointer outside that range is refused, even to an empty buffer.
+- Passing the wrong number of arguments to `pack`, or `:value` to `exclusive`, is a bug in the caller, and panics.
