@@ -3,85 +3,193 @@
 import random
 import ./helpers { new_caller }
 
-// All of a call's buffers lie in one small block, so that they often overlap.
-const block_size = 160
+// A call's buffers lie in three small blocks, so that they often overlap. These are their offsets
+// and sizes. One byte parts the first two, and the last is far enough away for its gap to shrink.
+const blocks: [(Int, Int)] = [(0, 63), (64, 40), (256, 32)]
+const image_size = 288
 
-// A pointer argument, and what it stands for in the plain version.
+// A pointer argument that isn't null, and what it stands for in the plain version.
 data Region { parameter: Size, offset: Int, size: Int, pointer: Pointer }
 
 data Call {
-  parameters: List<Parameter> = [],
-  // A pointer is an offset in the block here.
-  arguments: List<Int> = [],
+  parameters: List<Parameter>,
+  // A pointer is 0 here, and has a region unless it's null.
+  values: List<Int>,
   regions: List<Region> = [],
-  block: List<u8>,
+  // The caller's bytes, by their offset from the first block.
+  image: List<u8>,
 }
 
 fn Region.holds(self, offset: Int) -> Bool { @offset <= offset < @offset + @size }
+
+fn Region.overlaps(self, other: Region) -> Bool {
+  @parameter != other.parameter
+    and max(@offset, other.offset) < min(@offset + @size, other.offset + other.size)
+}
+
+fn Region.block(self) -> Size? {
+  blocks.find_where(((start, size)) => start <= @offset and @offset + @size <= start + size)
+}
+
+fn Call.region_of(self, parameter: Size) -> Region? {
+  @regions.first_where(region => region.parameter == parameter)
+}
 
 fn Call.is_input(self, offset: Int) -> Bool {
   @regions.any(region => region.pointer.direction != :output and region.holds(offset))
 }
 
-fn Call.add_value(edit self, value: Int) -> Size {
-  @parameters.push(:value)
-  @arguments.push(value)
-  @arguments.size - 1
+// Reads a count. One that's too large for any block only has to stay too large.
+fn count_in(bytes: [u8]) -> Int {
+  var count = 0
+  for byte in reverse bytes { count = min(count * 256 + byte, 1 << 32) }
+  count
 }
 
-fn Call.add_pointer(edit self, pointer: Pointer, offset: Int, size: Int) -> Size {
-  @regions.push(Region { parameter: @arguments.size, offset, size, pointer })
-  @parameters.push(:pointer(pointer))
-  @arguments.push(offset)
-  @arguments.size - 1
+// Returns the integer that a parameter points to in an image, or none if that's null.
+fn Call.stored(self, holder: Size, image: [u8]) -> Int? {
+  region = try @region_of(holder)
+  count_in(image[region.offset..region.offset + region.size])
 }
 
-// Adds a pointer to a two-byte integer. Each has a slot of its own, which buffers may overlap.
-fn Call.add_integer(edit self, direction: Direction, value: Int) -> Size {
-  offset = 5 * @arguments.size
-  @block.store_le16(offset, u16(value))
-  @add_pointer(Pointer { direction, length: :fixed(1), item_size: 2 }, offset, 2)
+fn Call.pick(self, edit rng: random.Rng, is_suitable: fn(Parameter) -> Bool) -> Size? {
+  suitable = List.filled_by(@parameters.size, i => i).filter(i => is_suitable(@parameters[i]))
+  if suitable.is_empty() { none } else { Size(suitable[rng.below(suitable.size)]) }
 }
+
+fn is_integer(parameter: Parameter, unless: Direction) -> Bool {
+  :pointer(pointer) = parameter else return false
+  pointer.direction != unless and pointer.length == :fixed(1)
+}
+
+// The integers are crowded into the ends of two blocks, so that they often overlap each other.
+fn Call.add_integer(edit self, parameter: Size, edit rng: random.Rng) {
+  width = 1 << rng.below(4)
+  direction = [Direction.input, :output, :both, :both][rng.below(4)]
+  pointer = Pointer { direction, length: :fixed(1), item_size: width }
+  @parameters[parameter] = :pointer(pointer)
+  if rng.below(16) == 0 { return }
+
+  offset = [47, 272][rng.below(2)] + [0, 0, 1, 4, 8, 8][rng.below(6)]
+  @image[offset..offset + width].copy_from(u64(rng.below(10)).le_bytes()[..width])
+  @regions.push(Region { parameter, offset, size: width, pointer })
+}
+
+// Buffers may share the values and integers that they name, which may come before or after them.
+fn Call.random_pointer(self, edit rng: random.Rng, is_value: [Bool]) -> Pointer {
+  var length = Length.fixed([0, 2, 3, 5, 11][rng.below(5)])
+  index = rng.below(is_value.size)
+  if is_value[index] {
+    length = :argument(index)
+  } else if rng.below(3) > 0
+      and @pick(edit rng, it => is_integer(it, unless: :output)) is some(at) {
+    length = :stored_at(at)
+  }
+
+  direction = Direction.all[rng.below(3)]
+  var filled = Filled.all
+  match if direction == :input { 0 } else { rng.below(4) } {
+    0 => {}
+    1 => filled = :by_result
+    else => if @pick(edit rng, it => is_integer(it, unless: :input)) is some(at) {
+      filled = :stored_at(at)
+    }
+  }
+
+  Pointer {
+    direction,
+    length,
+    filled,
+    item_size: 1 + rng.below(3),
+    is_exclusive: rng.below(8) == 0,
+  }
+}
+
+fn Call.add_buffer(edit self, parameter: Size, pointer: Pointer, edit rng: random.Rng) {
+  @parameters[parameter] = :pointer(pointer)
+  if rng.below(8) == 0 { return }
+
+  size = pointer.item_size * match pointer.length {
+    :fixed(count) => count
+    :argument(index) => @values[index]
+    :stored_at(holder) => @stored(holder, @image) else 0
+  }
+
+  // Now and then a buffer runs off the end of its block.
+  (start, room) = blocks[rng.below(blocks.size)]
+  offset = start + rng.below(if rng.below(30) == 0 { room } else { max(room - size, 0) + 1 })
+  @regions.push(Region { parameter, offset, size, pointer })
+}
+
+type Kind = value | integer | buffer
 
 fn random_call(edit rng: random.Rng) -> Call {
-  var call = Call { block: List.filled_by(block_size, _ => u8(1 + rng.below(255))) }
-  for _ in 0..rng.below(7) {
-    item_size = 1 + rng.below(3)
-    count = rng.below(12)
-    length: Length = match rng.below(3) {
-      0 => :fixed(count)
-      1 => :argument(call.add_value(count))
-      else => :stored_at(call.add_integer(if rng.below(2) == 0 { :input } else { :both }, count))
-    }
+  kinds = List.filled_by(rng.below(11), _ => {
+    [Kind.value, :integer, :integer, :buffer, :buffer, :buffer][rng.below(6)]
+  })
 
-    direction = Direction.all[rng.below(3)]
-    filled: Filled = match if direction == :input { 0 } else { rng.below(4) } {
-      0 | 1 => :all
-      2 => :by_result
-      else => if length is :stored_at(holder) and call.parameters[holder] == integer(:both, 2) {
-        :stored_at(holder)
-      } else {
-        :stored_at(call.add_integer(:output, 0))
-      }
-    }
+  var call = Call {
+    parameters: List.filled(kinds.size, Parameter.value),
+    values: kinds.map(kind => if kind == :value { rng.below(11) } else { 0 }),
+    image: List.filled_by(image_size, _ => u8(1 + rng.below(255))),
+  }
 
-    size = count * item_size
-    pointer = Pointer { direction, length, filled, item_size }
-    _ = call.add_pointer(pointer, rng.below(block_size - size + 1), size)
+  for parameter, kind in kinds {
+    if kind == :integer { call.add_integer(parameter, edit rng) }
+  }
+
+  is_value = kinds.map(kind => kind == :value)
+  for parameter, kind in kinds {
+    if kind != :buffer { continue }
+    call.add_buffer(parameter, call.random_pointer(edit rng, is_value), edit rng)
   }
 
   call
 }
 
-// Returns which bytes go back, given the block as the callee left it, or none if it claims too
+// Returns each reason that the call may be refused for. It has to be accepted if there's none.
+fn Call.refusals(self) -> List<BadArgument> {
+  var refusals = List<BadArgument>()
+  for region in @regions {
+    parameter = region.parameter
+    if (region.pointer.length is :stored_at(holder) and @region_of(holder) is none)
+        or (region.pointer.filled is :stored_at(counter) and @region_of(counter) is none) {
+      refusals.push(BadArgument { parameter, problem: :no_count })
+    }
+
+    if region.size > 0 and region.block() is none {
+      refusals.push(BadArgument { parameter, problem: :unmapped })
+    }
+
+    if region.size >= 1 << 32 {
+      refusals.push(BadArgument { parameter, problem: :bad_length })
+    }
+
+    if region.pointer.is_exclusive and @regions.any(other => region.overlaps(other)) {
+      refusals.push(BadArgument { parameter, problem: :overlaps })
+    }
+  }
+
+  refusals
+}
+
+fn random_valid_call(edit rng: random.Rng) -> Call {
+  loop {
+    call = random_call(edit rng)
+    if call.refusals().is_empty() { return call }
+  }
+}
+
+// Returns which bytes go back, given the image as the callee left it, or none if it claims too
 // much.
 fn Call.returned_bytes(self, seen: [u8], returned: Int) -> List<Bool>? {
-  var is_returned = List.filled(block_size, false)
+  var is_returned = List.filled(image_size, false)
   for region in @regions {
     size = match region.pointer.filled {
       :all => if region.pointer.direction == :input { 0 } else { region.size }
-      :by_result => max(returned, 0) * region.pointer.item_size
-      :stored_at(holder) => Int(seen.load_le16(@arguments[holder])) * region.pointer.item_size
+      :by_result => returned.clamp(0, 1 << 32) * region.pointer.item_size
+      :stored_at(holder) =>
+        (@stored(holder, seen) else panic("the call is valid")) * region.pointer.item_size
     }
 
     if size > region.size { return none }
@@ -95,19 +203,37 @@ fn Call.returned_bytes(self, seen: [u8], returned: Int) -> List<Bool>? {
 fn Call.header_sizes(self) -> (Int, Int) {
   lengths = @regions.count(region => region.pointer.length is :stored_at(_))
   counts = @regions.count(region => region.pointer.filled is :stored_at(_))
-  (4 + 8 * (@arguments.size + lengths), 8 * (1 + counts))
+  (4 + 8 * (@values.size + lengths), 8 * (1 + counts))
 }
 
-// Makes the call's block in a space, and returns its address and the arguments that point into it.
+// Makes the call's blocks in a space, and returns the first one's address and the arguments.
 fn Call.place_in(self, edit memory: Space) -> (Int, List<Int>) {
-  base = memory.place(@block)
-  var arguments = copy @arguments
-  for region in @regions { arguments[region.parameter] += base }
+  addresses = blocks.map(((start, size)) => {
+    if start == 256 { _ = memory.allocate(100) }
+    Int(memory.place(@image[start..start + size]))
+  })
+
+  base = addresses[0]
+  expect addresses == blocks.map(((start, _)) => base + start)
+  memory.free(base + 128)
+
+  var arguments = copy @values
+  for region in @regions { arguments[region.parameter] = base + region.offset }
   (base, arguments)
 }
 
+// Returns the image that the caller's blocks now make.
+fn Call.image_in(self, memory: Space, base: Int) -> List<u8> {
+  var image = copy @image
+  for (start, size) in blocks {
+    image[start..start + size].copy_from(memory.read(base + start, size))
+  }
+
+  image
+}
+
 // Stands in for the library. It writes over all of its buffers, even the inputs, and then stores
-// small counts. It does the same to `seen`, which is the block as the plain version's callee has
+// small counts. It does the same to `seen`, which is the image as the plain version's callee has
 // it.
 fn Call.scribble(
   self,
@@ -126,40 +252,51 @@ fn Call.scribble(
 
   for region in @regions {
     :stored_at(holder) = region.pointer.filled else continue
-    count = u16(rng.below(region.size / region.pointer.item_size + 2))
-    seen.store_le16(@arguments[holder], count)
-    memory.write(moved[holder], count.le_bytes())
+    integer = @region_of(holder) else panic("the call is valid")
+    count = u64(rng.below(region.size / region.pointer.item_size + 2)).le_bytes()
+    seen[integer.offset..integer.offset + integer.size].copy_from(count[..integer.size])
+    memory.write(moved[holder], count[..integer.size])
   }
 }
 
-fn check_call(edit rng: random.Rng) {
-  call = random_call(edit rng)
+// Expects the callee to have been given the call's arguments, and `seen` to be in its buffers.
+fn Call.check_arrival(self, memory: Space, moved: [Int], seen: [u8]) {
+  for parameter, value in @values {
+    if @region_of(parameter) is none { expect moved[parameter] == value }
+  }
+
+  for a in @regions {
+    expect memory.read(moved[a.parameter], a.size) == seen[a.offset..a.offset + a.size]
+    expect moved[a.parameter] != 0 and moved[a.parameter] % 64 == a.offset % 64
+    for b in @regions {
+      distance = moved[b.parameter] - moved[a.parameter]
+      if 0 <= b.offset - a.offset <= a.size { expect distance == b.offset - a.offset }
+      if b.offset - a.offset > a.size { expect distance > a.size }
+    }
+  }
+}
+
+type Outcome = refused(Problem) | overran | finished
+
+fn check_call(call: Call, edit rng: random.Rng) -> Outcome {
   function = Signature.new(1, call.parameters)
   var caller = new_caller(), callee = Space.new(1 << 20), sent = List<u8>(), answer = List<u8>()
   (base, arguments) = call.place_in(edit caller)
   (request_header, reply_header) = call.header_sizes()
-  offsets = List.filled_by(block_size, offset => offset)
+  offsets = List.filled_by(image_size, offset => offset)
 
-  pending = pack(function, caller, arguments, edit sent)
-  expect sent[request_header..] == offsets.filter(at => call.is_input(at)).map(at => call.block[at])
+  pending = pack(function, caller, arguments, edit sent) catch e {
+    expect call.refusals().has(e) and sent.is_empty()
+    return :refused(e.problem)
+  }
 
-  var seen = offsets.map(at => if call.is_input(at) { call.block[at] } else { u8(0) })
+  expect call.refusals().is_empty()
+  expect sent[request_header..] == offsets.filter(at => call.is_input(at)).map(at => call.image[at])
+
+  var seen = offsets.map(at => if call.is_input(at) { call.image[at] } else { u8(0) })
   returned = rng.below(6) - 1
   serve(function, edit callee, sent, edit answer, (edit memory, moved) => {
-    for index, parameter in call.parameters {
-      if parameter is :value { expect moved[index] == arguments[index] }
-    }
-
-    for a in call.regions {
-      expect memory.read(moved[a.parameter], a.size) == seen[a.offset..a.offset + a.size]
-      expect moved[a.parameter] % 64 == arguments[a.parameter] % 64
-      for b in call.regions {
-        distance = moved[b.parameter] - moved[a.parameter]
-        if 0 <= b.offset - a.offset <= a.size { expect distance == b.offset - a.offset }
-        if b.offset - a.offset > a.size { expect distance > a.size }
-      }
-    }
-
+    call.check_arrival(memory, moved, seen)
     call.scribble(edit memory, moved, edit seen, edit rng)
     returned
   }) catch Overrun(_) {}
@@ -167,26 +304,60 @@ fn check_call(edit rng: random.Rng) {
   expect callee.available == 1 << 20
   is_returned = call.returned_bytes(seen, returned) else {
     expect answer.is_empty()
-    return
+    return :overran
   }
 
   expect answer[reply_header..] == offsets.filter(at => is_returned[at]).map(at => seen[at])
   expect pending.finish(edit caller, answer) == returned
-  expect caller.read(base, block_size)
-    == offsets.map(at => if is_returned[at] { seen[at] } else { call.block[at] })
+  expect call.image_in(caller, base)
+    == offsets.map(at => if is_returned[at] { seen[at] } else { call.image[at] })
+  :finished
 }
 
 test "a call agrees with the plain version, byte for byte" (seed: u32) {
   var rng = random.new(seed)
-  for _ in 0..20 { check_call(edit rng) }
+  for _ in 0..20 { _ = check_call(random_call(edit rng), edit rng) }
 }
 
-test "a request is the same wherever the block is, and whatever isn't input holds" (seed: u32) {
+// Whether the integer gives some buffer's length, or how much of it was filled.
+fn Call.is_a_count(self, integer: Region) -> Bool {
+  @regions.any(region => {
+    region.pointer.length == :stored_at(integer.parameter)
+      or region.pointer.filled == :stored_at(integer.parameter)
+  })
+}
+
+// A change to the generator could otherwise stop a kind of call from being tried, unnoticed.
+test "the generated calls end in every way, and every kind of call gets to finish" {
+  var rng = random.new(1), outcomes = List<Outcome>(), finished = List<Call>()
+  for _ in 0..1000 {
+    call = random_call(edit rng)
+    outcomes.push(check_call(call, edit rng))
+    if outcomes.last() == :finished { finished.push(call) }
+  }
+
+  expect finished.size > 400 and outcomes.has(:overran)
+  for problem in Problem.all { expect outcomes.has(:refused(problem)) }
+  expect finished.any(call => call.parameters.count(it => it is :pointer(_)) > call.regions.size)
+  expect finished.any(call => call.regions.any(it => it.pointer.is_exclusive and it.size > 0))
+  expect finished.any(call => {
+    every block in 0..blocks.size { call.regions.any(region => region.block() == block) }
+  })
+
+  counts = finished.map(call => call.regions.filter(region => call.is_a_count(region)))
+  for width in [1, 2, 4, 8] {
+    expect counts.any(some_counts => some_counts.any(a => a.size == width))
+  }
+
+  expect counts.any(them => them.any(a => them.any(b => a.overlaps(b) and a.offset != b.offset)))
+}
+
+test "a request is the same wherever the blocks are, and whatever isn't input holds" (seed: u32) {
   var rng = random.new(seed)
-  call = random_call(edit rng)
+  call = random_valid_call(edit rng)
   other = Call {
     ..call,
-    block: List.filled_by(block_size, at => if call.is_input(at) { call.block[at] } else { u8(0) }),
+    image: List.filled_by(image_size, at => if call.is_input(at) { call.image[at] } else { u8(0) }),
   }
 
   function = Signature.new(1, call.parameters)
@@ -213,12 +384,12 @@ fn damage(edit message: List<u8>, first_word: Int, header_size: Int, edit rng: r
 test "a damaged reply changes nothing, or only outputs, and its counts fit" (seed: u32) {
   var rng = random.new(seed)
   for _ in 0..20 {
-    call = random_call(edit rng)
+    call = random_valid_call(edit rng)
     function = Signature.new(1, call.parameters)
     var caller = new_caller(), callee = Space.new(1 << 20), sent = List<u8>(), answer = List<u8>()
     (base, arguments) = call.place_in(edit caller)
     pending = pack(function, caller, arguments, edit sent)
-    var seen = copy call.block
+    var seen = copy call.image
     serve(function, edit callee, sent, edit answer, (edit memory, moved) => {
       call.scribble(edit memory, moved, edit seen, edit rng)
       0
@@ -228,35 +399,40 @@ test "a damaged reply changes nothing, or only outputs, and its counts fit" (see
 
     damage(edit answer, 0, call.header_sizes().1, edit rng)
     returned = pending.finish(edit caller, answer) catch _ {
-      expect caller.read(base, block_size) == call.block
+      expect call.image_in(caller, base) == call.image
       continue
     }
 
-    after = caller.read(base, block_size)
+    after = call.image_in(caller, base)
     is_returned = call.returned_bytes(after, returned) else panic("an overrun was accepted")
-    expect every at in 0..block_size { is_returned[at] or after[at] == call.block[at] }
+    expect every at in 0..image_size { is_returned[at] or after[at] == call.image[at] }
   }
 }
 
 test "a damaged request is refused, or its buffers are as long as their lengths say" (seed: u32) {
   var rng = random.new(seed)
   for _ in 0..20 {
-    call = random_call(edit rng)
+    call = random_valid_call(edit rng)
     function = Signature.new(1, call.parameters)
     var caller = new_caller(), callee = Space.new(1 << 20), answer = List<u8>()
     (_, arguments) = call.place_in(edit caller)
     var sent = helpers.request_for(function, caller, arguments)
     damage(edit sent, 4, call.header_sizes().0, edit rng)
     serve(function, edit callee, sent, edit answer, (edit memory, moved) => {
-      for region in call.regions {
-        if moved[region.parameter] == 0 { continue }
-        count = match region.pointer.length {
+      // The damage may have made a pointer null, or a null one point somewhere.
+      for parameter, declared in call.parameters {
+        :pointer(pointer) = declared else continue
+        if moved[parameter] == 0 { continue }
+        count = match pointer.length {
           :fixed(fixed) => fixed
           :argument(index) => moved[index]
-          :stored_at(holder) => Int(memory.read(moved[holder], 2).load_le16(0))
+          :stored_at(holder) => {
+            :pointer(integer) = call.parameters[holder] else panic("a holder is a pointer")
+            count_in(memory.read(moved[holder], integer.item_size))
+          }
         }
 
-        expect memory.has(moved[region.parameter], count * region.pointer.item_size)
+        expect memory.has(moved[parameter], count * pointer.item_size)
       }
 
       0
