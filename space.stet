@@ -1,5 +1,7 @@
 // A simulated address space: blocks of bytes at 64-bit addresses, with unmapped gaps between them.
 
+part proofs/space
+
 // Every block starts at a multiple of this, which is enough for any vector instruction.
 pub const alignment = 64
 
@@ -20,6 +22,8 @@ pub type Space {
   claim every i in 0..@blocks.size {
     every j in 0..i { @blocks[j].start + @blocks[j].bytes.size < @blocks[i].start }
   }
+  claim every block in @blocks { 0 < block.start <= address_limit - block.bytes.size }
+  claim 0 <= @available <= address_limit - @blocks.sum(block => block.bytes.size)
 
 // An access that doesn't lie within one block, or a free of something that isn't a block.
 pub data Fault { address: Int, size: Int }
@@ -43,6 +47,14 @@ pub fn Space.new(capacity: Size, lowest: Address = 0x1000) -> Space {
 
 // Maps a block of zeros, and returns its address.
 pub fn Space.allocate(edit self, size: Size) -> Address fails OutOfMemory {
+  claim never panics
+  claim if fails { identical(self, old self) }
+  claim if succeeds { @has_block(result, size) and result % alignment == 0 }
+  claim if succeeds { 0 < result <= address_limit - size }
+  claim if succeeds {
+    every address in result..result + size { @byte_at(address) == 0 }
+  }
+
   used_up_to = if @blocks.last() is some(last) { last.start + last.bytes.size } else { @lowest }
 
   // Blocks never touch, so that running off the end of one is a fault.
@@ -58,6 +70,8 @@ pub fn Space.allocate(edit self, size: Size) -> Address fails OutOfMemory {
 
 // Maps a block that holds a copy of the bytes, and returns its address.
 pub fn Space.place(edit self, bytes: [u8]) -> Address fails OutOfMemory {
+  claim never panics
+
   address = @allocate(bytes.size)
   @write(address, bytes) catch _ { panic("a new block has the size that was asked for") }
   address
@@ -65,6 +79,11 @@ pub fn Space.place(edit self, bytes: [u8]) -> Address fails OutOfMemory {
 
 // Unmaps the block that starts at the address. A later block may get the same address.
 pub fn Space.free(edit self, address: Int) fails Fault {
+  claim never panics
+  claim every size: Size {
+    if (old self).has_block(address, size) { succeeds }
+  }
+
   index = @find(address, 0) else fail Fault { address, size: 0 }
   if @blocks[index].start != address { fail Fault { address, size: 0 } }
   @available += @blocks.remove(index).bytes.size
@@ -72,6 +91,7 @@ pub fn Space.free(edit self, address: Int) fails Fault {
 
 // Whether the range can be read and written. An empty one always can, wherever it is.
 pub fn Space.has(self, address: Int, size: Int) -> Bool {
+  claim never panics
   claim result == @is_mapped(address, size)
 
   size == 0 or @find(address, size) is not none
@@ -79,9 +99,10 @@ pub fn Space.has(self, address: Int, size: Int) -> Bool {
 
 // Borrows the bytes, without copying them.
 pub fn Space.read(self, address: Int, size: Int) -> [u8] fails Fault {
+  claim never panics
   claim succeeds == @is_mapped(address, size)
   claim if succeeds {
-    result.size == size and every i, byte in result { @holds(address + i, byte) }
+    result.size == size and every i, byte in result { @byte_at(address + i) == byte }
   }
 
   if size == 0 { return [] }
@@ -90,10 +111,11 @@ pub fn Space.read(self, address: Int, size: Int) -> [u8] fails Fault {
 }
 
 pub fn Space.write(edit self, address: Int, bytes: [u8]) fails Fault {
+  claim never panics
   claim succeeds == (old self).is_mapped(address, bytes.size)
   claim if fails { identical(self, old self) }
   claim if succeeds {
-    every i, byte in bytes { @holds(address + i, byte) }
+    every at in address..address + bytes.size { @byte_at(at) == bytes[at - address] }
   }
 
   claim @has_blocks_of(old self)
@@ -129,13 +151,32 @@ spec fn Block.covers(self, address: Int, size: Int) -> Bool {
   @start <= address and size >= 0 and address + size <= @start + @bytes.size
 }
 
+pub spec fn Space.has_block(self, start: Int, size: Int) -> Bool {
+  opaque
+  any block in @blocks { block.start == start and block.bytes.size == size }
+}
+
 pub spec fn Space.is_mapped(self, address: Int, size: Int) -> Bool {
+  opaque
   size == 0 or any block in @blocks { block.covers(address, size) }
 }
 
-pub spec fn Space.holds(self, address: Int, byte: u8) -> Bool {
-  any block in @blocks {
-    block.covers(address, 1) and block.bytes[address - block.start] == byte
+// This is 0 where nothing is mapped.
+pub spec fn Space.byte_at(self, address: Int) -> u8 {
+  opaque
+  index = @blocks.find_where(block => block.covers(address, 1)) else return 0
+  @blocks[index].bytes[address - @blocks[index].start]
+}
+
+// The unsigned little-endian integer of that many bytes.
+pub spec fn Space.integer_at(self, address: Int, width: Int) -> Int {
+  decreases width
+  claim result >= 0
+
+  if width <= 0 {
+    0
+  } else {
+    @byte_at(address) + 256 * @integer_at(address + 1, width - 1)
   }
 }
 
@@ -148,11 +189,7 @@ pub spec fn Space.has_blocks_of(self, other: Space) -> Bool {
     }
 }
 
-// Whether the two spaces have the same blocks, and the same byte at the address if it's mapped.
+// Whether the two spaces have the same blocks, and the same byte at the address.
 pub spec fn Space.agrees_at(self, other: Space, address: Int) -> Bool {
-  @has_blocks_of(other) and every i, block in @blocks {
-    if block.covers(address, 1) {
-      block.bytes[address - block.start] == other.blocks[i].bytes[address - block.start]
-    }
-  }
+  @has_blocks_of(other) and @byte_at(address) == other.byte_at(address)
 }

@@ -75,5 +75,5 @@ pub spec fn carries(data: [u8], buffers: [Buffer], memory: Space) -> Bool {
   cut = data.size - last.piece.size
   cut >= 0
     and carries(data[..cut], buffers[..buffers.size - 1], memory)
-    and every i, byte in data[cut..] { memory.holds(last.piece.start + i, byte) }
+    and every i, byte in data[cut..] { memory.byte_at(last.piece.start + i) == byte }
 }
