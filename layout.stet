@@ -27,16 +27,36 @@ pub data Piece { start: Address, size: Size }
 
 // Buffers that start together stay in the order of their parameters, so both sides get one order.
 pub fn sort(edit buffers: [Buffer]) {
+  claim never panics
   claim is_sorted(buffers) and is_permutation(buffers, old buffers)
+  claim if is_by_parameter(old buffers) { is_in_order(buffers) }
 
   buffers.sort_by_int(buffer => buffer.start)
 }
 
 // Returns the parameter of an exclusive buffer that shares a byte with another, if there is one.
 pub fn find_shared_exclusive(buffers: [Buffer]) -> Size? {
+  proved require is_sorted(buffers)
+  claim never panics
+  claim (result is none) == keep_exclusives_apart(buffers)
+
   // Up to the first clash, an exclusive buffer can only be overlapped by the one after it.
   var covered_to = 0, previous_exclusive: Size? = none
-  for buffer in buffers {
+  for at, buffer in buffers {
+    invariant keep_exclusives_apart(buffers[..at])
+    invariant every done in buffers[..at] { done.size == 0 or done.end() <= covered_to }
+    invariant covered_to == 0 or any done in buffers[..at] {
+      done.size > 0
+        and done.end() == covered_to
+        and (previous_exclusive is none or done.pointer.is_exclusive)
+    }
+
+    invariant previous_exclusive is not none or every done in buffers[..at] {
+      every later in buffers[at..] {
+        done.size == 0 or not done.pointer.is_exclusive or done.end() <= later.start
+      }
+    }
+
     if buffer.size == 0 { continue }
     exclusive: Size? = if buffer.pointer.is_exclusive { buffer.parameter } else { none }
     if buffer.start < covered_to and (previous_exclusive else exclusive) is some(parameter) {
@@ -127,6 +147,36 @@ pub spec fn is_sorted(buffers: [Buffer]) -> Bool {
   every j in 0..buffers.size {
     every i in 0..j { buffers[i].start <= buffers[j].start }
   }
+}
+
+pub spec fn is_by_parameter(buffers: [Buffer]) -> Bool {
+  every j in 0..buffers.size {
+    every i in 0..j { buffers[i].parameter < buffers[j].parameter }
+  }
+}
+
+// They're in order of address and then of parameter, and no parameter has two.
+pub spec fn is_in_order(buffers: [Buffer]) -> Bool {
+  every j in 0..buffers.size {
+    every i in 0..j {
+      buffers[i].parameter != buffers[j].parameter
+        and (buffers[i].start < buffers[j].start
+          or (buffers[i].start == buffers[j].start and buffers[i].parameter < buffers[j].parameter))
+    }
+  }
+}
+
+pub spec fn Buffer.end(self) -> Int { @start + @size }
+
+pub spec fn keep_exclusives_apart(buffers: [Buffer]) -> Bool {
+  every j in 0..buffers.size {
+    every i in 0..j { not buffers[i].clashes_with(buffers[j]) }
+  }
+}
+
+pub spec fn Buffer.clashes_with(self, other: Buffer) -> Bool {
+  (@pointer.is_exclusive or other.pointer.is_exclusive)
+    and max(@start, other.start) < min(@end(), other.end())
 }
 
 pub spec fn Buffer.wants(self, address: Int) -> Bool { @start <= address < @start + @wanted }

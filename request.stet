@@ -158,6 +158,9 @@ fn find_buffers(signature: Signature, arguments: [Int]) -> List<Buffer> fails Ba
 }
 
 fn check_exclusive(buffers: [Buffer]) fails BadArgument {
+  proved require layout.is_sorted(buffers)
+  claim succeeds == layout.keep_exclusives_apart(buffers)
+
   parameter = layout.find_shared_exclusive(buffers) else return
   fail BadArgument { parameter, problem: :overlaps }
 }

@@ -38,6 +38,7 @@ pub type Parameter = value | pointer(Pointer)
 
 // A declaration that has been checked. Both sides of a call need the same one.
 pub type Signature { pub readonly id: u32, pub readonly parameters: List<Parameter> }
+  claim are_well_declared(@parameters)
 
 pub table Mistake     | text: Str {
   length_not_a_value  | "its length has to come from a parameter that's a value"
@@ -56,6 +57,10 @@ BadSignature is Shown {
 
 // The id is any number that tells this function from the others that the callee offers.
 pub fn Signature.new(id: u32, parameters: [Parameter]) -> Signature fails BadSignature {
+  claim never panics
+  claim succeeds == are_well_declared(parameters)
+  claim if succeeds { result.id == id and result.parameters == parameters }
+
   for index, parameter in parameters {
     if parameter is :pointer(pointer) and pointer.mistake(parameters) is some(mistake) {
       fail BadSignature { parameter: index, mistake }
@@ -67,6 +72,8 @@ pub fn Signature.new(id: u32, parameters: [Parameter]) -> Signature fails BadSig
 
 // Returns the width in bytes of an integer that some parameter names with `:stored_at`.
 internal fn Signature.width_of(self, holder: Size) -> ItemSize {
+  claim result == @item_size(holder)
+
   integer_at(@parameters, holder)?.item_size else panic("Signature.new checked each :stored_at")
 }
 
@@ -94,4 +101,50 @@ fn integer_at(parameters: [Parameter], index: Size) -> Pointer? {
   :pointer(pointer) = try parameters.get(index) else return none
   is_one_item = pointer.length == :fixed(1) and pointer.filled == :all
   if is_one_item and pointer.item_size is 1 | 2 | 4 | 8 { pointer } else { none }
+}
+
+// The claims are written in terms of these definitions, which are never compiled.
+
+// Returns none if the parameter is a value, or there's no such parameter.
+pub spec fn pointer_at(parameters: [Parameter], index: Int) -> Pointer? {
+  if parameters.get(index) is some(:pointer(pointer)) { pointer } else { none }
+}
+
+pub spec fn Signature.item_size(self, index: Int) -> Int {
+  if pointer_at(@parameters, index) is some(pointer) { pointer.item_size } else { 0 }
+}
+
+pub spec fn is_integer(parameters: [Parameter], index: Int) -> Bool {
+  pointer_at(parameters, index) is some(pointer)
+    and pointer.length == :fixed(1)
+    and pointer.filled == :all
+    and pointer.item_size is 1 | 2 | 4 | 8
+}
+
+spec fn is_integer_unless(parameters: [Parameter], index: Int, direction: Direction) -> Bool {
+  is_integer(parameters, index)
+    and pointer_at(parameters, index) is some(pointer)
+    and pointer.direction != direction
+}
+
+// A length reaches the callee, and a count of filled items comes back.
+pub spec fn is_well_declared(pointer: Pointer, parameters: [Parameter]) -> Bool {
+  has_length = match pointer.length {
+    :fixed(_) => true
+    :argument(index) => parameters.get(index) is some(:value)
+    :stored_at(holder) => is_integer_unless(parameters, holder, :output)
+  }
+
+  has_length and match pointer.filled {
+    :all => true
+    :by_result => pointer.direction != :input
+    :stored_at(holder) =>
+      pointer.direction != :input and is_integer_unless(parameters, holder, :input)
+  }
+}
+
+spec fn are_well_declared(parameters: [Parameter]) -> Bool {
+  every parameter in parameters {
+    if parameter is :pointer(pointer) { is_well_declared(pointer, parameters) }
+  }
 }
