@@ -2,6 +2,7 @@
 
 pub module
 
+import ./terms
 import ./layout { Buffer }
 import ./reply
 import ./request
@@ -68,11 +69,10 @@ pub unique type Pending { buffers: List<Buffer> }
 pub fn pack(function: Signature, memory: Space, arguments: [Int], edit message: List<u8>) -> Pending
     fails BadArgument {
   require arguments.size == function.parameters.size
+  spec call = terms.Call { signature: function, arguments, memory }
+  claim succeeds == call.is_valid()
   claim if fails { message == old message }
-  claim if succeeds {
-    request.are_the_buffers_of(result.buffers, function, arguments)
-  }
-
+  claim if succeeds { call.has_buffers(result.buffers) }
   claim if succeeds {
     request.sends_just_the_inputs(message, (old message).size, arguments, result.buffers, memory)
   }

@@ -33,9 +33,11 @@ pub fn write(
   proved require layout.is_sorted(buffers)
 
   for edit buffer in buffers {
-    want_filled(edit buffer, returned, holder => {
-      memory.read(arguments[holder], signature.width_of(holder)).load_le64_padded()
-    })
+    want_filled(
+      edit buffer,
+      returned,
+      holder => wire.read_integer(signature, memory, arguments, holder),
+    )
   }
 
   data_size = layout.assign_pieces(edit buffers)

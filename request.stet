@@ -5,8 +5,9 @@
 //   8 bytes each   the length of each buffer whose length is stored, in order of address
 //   the rest       each input byte once, in order of address
 
+import ./terms { Call, are_the_pointers, is_argument }
 import ./layout { Buffer }
-import ./signature { Pointer, Signature }
+import ./signature { Pointer, Signature, pointer_at }
 import ./space { Address, OutOfMemory, Space, address_limit }
 import ./wire { BadMessage, word_size }
 
@@ -34,38 +35,15 @@ pub fn write(
   edit message: List<u8>,
 ) -> List<Buffer> fails BadArgument {
   require arguments.size == signature.parameters.size
+  spec call = Call { signature, arguments, memory }
+  claim succeeds == call.is_valid()
   claim if fails { message == old message }
-  claim if succeeds {
-    layout.is_sorted(result) and are_the_buffers_of(result, signature, arguments)
-  }
-
+  claim if succeeds { call.has_buffers(result) }
   claim if succeeds {
     sends_just_the_inputs(message, (old message).size, arguments, result, memory)
   }
 
-  var buffers = find_buffers(signature, arguments)
-  for index, edit buffer in buffers {
-    invariant every done in buffers[..index] {
-      has_declared_size(done, arguments) and wants_its_input(done)
-    }
-
-    parameter = buffer.parameter
-    measure(edit buffer, arguments, holder => {
-      width = signature.width_of(holder)
-      bytes = memory.read(arguments[holder], width) catch _ {
-        fail BadArgument { parameter, problem: :no_count }
-      }
-
-      bytes.load_le64_padded()
-    })
-
-    // Outputs are checked too, so that the callee doesn't do work whose results can't be kept.
-    if not memory.has(buffer.start, buffer.size) {
-      fail BadArgument { parameter, problem: :unmapped }
-    }
-  }
-
-  check_exclusive(buffers)
+  var buffers = find_in_memory(signature, memory, arguments)
   layout.assign_positions(edit buffers)
   data_size = layout.assign_pieces(edit buffers)
   message.reserve(id_size + (arguments.size + buffers.size) * word_size + data_size)
@@ -85,6 +63,55 @@ pub fn write(
   }
 
   wire.gather(buffers, memory, edit message)
+  buffers
+}
+
+// Returns the caller's buffers, in order of address.
+fn find_in_memory(signature: Signature, memory: Space, arguments: [Int]) -> List<Buffer>
+    fails BadArgument {
+  require arguments.size == signature.parameters.size
+  spec call = Call { signature, arguments, memory }
+  claim succeeds == call.is_valid()
+  claim if succeeds {
+    call.has_buffers(result) and layout.keep_exclusives_apart(result)
+  }
+
+  claim if succeeds {
+    every buffer in result { wants_its_input(buffer) }
+  }
+
+  var buffers = find_buffers(signature, arguments)
+  spec found = buffers
+  for index, edit buffer in buffers {
+    invariant every i, done in buffers[..index] {
+      identical(done, Buffer { ..found[i], size: done.size, wanted: done.wanted })
+    }
+
+    invariant every done in buffers[..index] {
+      done.size == call.size(done.parameter)
+        and call.can_pass(done.parameter)
+        and wants_its_input(done)
+    }
+
+    parameter = buffer.parameter
+    prove is_argument(buffer, signature, arguments)
+    prove call.pointer(parameter) == buffer.pointer
+    prove if call.is_valid() { call.can_pass(parameter) }
+    measure(edit buffer, arguments, holder => {
+      wire.read_integer(signature, memory, arguments, holder) catch _ {
+        fail BadArgument { parameter, problem: :no_count }
+      }
+    })
+
+    // Outputs are checked too, so that the callee doesn't do work whose results can't be kept.
+    if not memory.has(buffer.start, buffer.size) {
+      fail BadArgument { parameter, problem: :unmapped }
+    }
+  }
+
+  prove call.has_buffers(buffers)
+  proof terms.buffers_decide_validity(call, buffers)
+  check_exclusive(buffers)
   buffers
 }
 
@@ -136,13 +163,24 @@ pub fn id_of(message: [u8]) -> u32 fails BadMessage { message.le32(0) else fail 
 // Returns a buffer of no size yet for each pointer that isn't null, in order of address.
 fn find_buffers(signature: Signature, arguments: [Int]) -> List<Buffer> fails BadArgument {
   require arguments.size == signature.parameters.size
-  claim if succeeds {
-    layout.is_sorted(result)
-      and every buffer in result { is_argument(buffer, signature, arguments) }
-  }
+  claim succeeds
+    == every parameter in 0..arguments.size { can_find(signature, arguments, parameter) }
+  claim if succeeds { are_the_pointers(result, signature, arguments) }
 
   var buffers = List<Buffer>()
   for parameter, declared in signature.parameters {
+    invariant layout.is_by_parameter(buffers)
+    invariant every buffer in buffers {
+      buffer.parameter < parameter and is_argument(buffer, signature, arguments)
+    }
+
+    invariant every done in 0..parameter { can_find(signature, arguments, done) }
+    invariant every done in 0..parameter {
+      if arguments[done] != 0 and signature.parameters[done] is :pointer(_) {
+        any buffer in buffers { buffer.parameter == done }
+      }
+    }
+
     :pointer(pointer) = declared else continue
     if arguments[parameter] == 0 { continue }
     start = Address.of(arguments[parameter]) else fail BadArgument { parameter, problem: :unmapped }
@@ -185,28 +223,17 @@ inline fn measure<E>(edit buffer: Buffer, arguments: [Int], stored_at: fn(Size) 
 
 // The claims are written in terms of these definitions, which are never compiled.
 
-// Each buffer is what one of the arguments was declared to point to.
-pub spec fn are_the_buffers_of(buffers: [Buffer], signature: Signature, arguments: [Int]) -> Bool {
-  every buffer in buffers {
-    is_argument(buffer, signature, arguments) and has_declared_size(buffer, arguments)
-  }
-}
-
-spec fn is_argument(buffer: Buffer, signature: Signature, arguments: [Int]) -> Bool {
-  signature.parameters.get(buffer.parameter) is some(:pointer(declared))
-    and declared == buffer.pointer
-    and arguments.get(buffer.parameter) is some(address)
-    and address == buffer.start
-}
-
-// This says nothing of a length that's stored in memory.
-spec fn has_declared_size(buffer: Buffer, arguments: [Int]) -> Bool {
-  match buffer.pointer.length {
-    :fixed(count) => buffer.size == count * buffer.pointer.item_size
-    :argument(index) =>
-      arguments.get(index) is some(count) and buffer.size == count * buffer.pointer.item_size
-    :stored_at(_) => true
-  }
+// A pointer that isn't null is an address, and has somewhere to store its count of filled items.
+spec fn can_find(signature: Signature, arguments: [Int], parameter: Int) -> Bool {
+  pointer = pointer_at(signature.parameters, parameter) else return true
+  address = arguments.get(parameter) else 0
+  address == 0
+    or (0 < address <= address_limit
+      and if pointer.filled is :stored_at(holder) {
+        (arguments.get(holder) else 0) != 0
+      } else {
+        true
+      })
 }
 
 // After its header, the request that starts at `at` has each of the buffers' input bytes once, in

@@ -1,7 +1,9 @@
 // What requests and replies have in common.
 
+import ./terms { Call }
 import ./layout { Buffer }
-import ./space { Space }
+import ./signature { Signature }
+import ./space { Fault, Space }
 
 pub const word_size = 8
 
@@ -29,6 +31,21 @@ pub fn next_word(message: [u8], edit at: Size) -> u64 fails BadMessage {
   word = message.le64(at) else fail :wrong_size
   at += word_size
   word
+}
+
+// Returns the integer that the parameter `holder` points to.
+pub fn read_integer(function: Signature, memory: Space, arguments: [Int], holder: Size) -> u64
+    fails Fault {
+  spec call = Call { signature: function, arguments, memory }
+  claim succeeds == memory.is_mapped(call.argument(holder), function.item_size(holder))
+  claim if succeeds {
+    result == call.stored(holder, memory) and call.argument(holder) != 0
+  }
+
+  bytes = memory.read(arguments[holder], function.width_of(holder))
+  proof space.integer_is_its_bytes(memory, arguments[holder], bytes)
+  proof space.null_is_unmapped(memory, bytes.size)
+  bytes.load_le64_padded()
 }
 
 // Appends the buffers' pieces, which have to be mapped.

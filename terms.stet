@@ -1,0 +1,83 @@
+// The terms in which claims describe a call. None of this is compiled. It goes by the declarations
+// and by what's in memory, and takes nothing from the code that it judges.
+
+part proofs/terms
+
+import ./layout { Buffer }
+import ./signature { Pointer, Signature, pointer_at }
+import ./space { Space, address_limit }
+
+// A call as one side has it, with that side's memory as it is when the call begins.
+pub spec data Call { signature: Signature, arguments: List<Int>, memory: Space }
+
+pub spec fn Call.argument(self, parameter: Int) -> Int { @arguments.get(parameter) else 0 }
+
+// Returns the declaration of an argument that's a pointer, unless it's null.
+pub spec fn Call.pointer(self, parameter: Int) -> Pointer? {
+  if @argument(parameter) == 0 { none } else { pointer_at(@signature.parameters, parameter) }
+}
+
+// The integer that an argument points to.
+pub spec fn Call.stored(self, holder: Int, memory: Space) -> Int {
+  memory.integer_at(@argument(holder), @signature.item_size(holder))
+}
+
+// How many bytes an argument points to, by its declared length.
+pub spec fn Call.size(self, parameter: Int) -> Int {
+  pointer = @pointer(parameter) else return 0
+  pointer.item_size * match pointer.length {
+    :fixed(count) => Int(count)
+    :argument(index) => @argument(index)
+    :stored_at(holder) => @stored(holder, @memory)
+  }
+}
+
+pub spec fn Call.end(self, parameter: Int) -> Int { @argument(parameter) + @size(parameter) }
+
+// Each buffer is in memory for all of its length, and no exclusive one shares a byte.
+pub spec fn Call.is_valid(self) -> Bool {
+  @arguments.size == @signature.parameters.size
+    and (every parameter in 0..@arguments.size { @can_pass(parameter) })
+    and every a in 0..@arguments.size {
+      every b in 0..@arguments.size { not @clashes(a, b) }
+    }
+}
+
+pub spec fn Call.can_pass(self, parameter: Int) -> Bool {
+  pointer = @pointer(parameter) else return true
+  0 < @argument(parameter) <= @end(parameter) <= address_limit
+    and @memory.is_mapped(@argument(parameter), @size(parameter))
+    and (if pointer.length is :stored_at(holder) { @argument(holder) != 0 } else { true })
+    and (if pointer.filled is :stored_at(holder) { @argument(holder) != 0 } else { true })
+}
+
+pub spec fn Call.clashes(self, a: Int, b: Int) -> Bool {
+  a != b
+    and @pointer(a) is some(pointer)
+    and pointer.is_exclusive
+    and max(@argument(a), @argument(b)) < min(@end(a), @end(b))
+}
+
+// There's one buffer for each pointer that isn't null, with its address and its declared size.
+pub spec fn Call.has_buffers(self, buffers: [Buffer]) -> Bool {
+  are_the_pointers(buffers, @signature, @arguments)
+    and every buffer in buffers { buffer.size == @size(buffer.parameter) }
+}
+
+// This is `has_buffers` without the sizes.
+pub spec fn are_the_pointers(buffers: [Buffer], function: Signature, arguments: [Int]) -> Bool {
+  arguments.size == function.parameters.size
+    and layout.is_in_order(buffers)
+    and (every buffer in buffers { is_argument(buffer, function, arguments) })
+    and every parameter, argument in arguments {
+      if argument != 0 and function.parameters[parameter] is :pointer(_) {
+        any buffer in buffers { buffer.parameter == parameter }
+      }
+    }
+}
+
+pub spec fn is_argument(buffer: Buffer, function: Signature, arguments: [Int]) -> Bool {
+  pointer_at(function.parameters, buffer.parameter) == buffer.pointer
+    and arguments.get(buffer.parameter) == some(Int(buffer.start))
+    and buffer.start != 0
+}
