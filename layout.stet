@@ -1,6 +1,8 @@
 // Works out which bytes of a call's buffers go in a message, and where the buffers go on the far
 // side. Each function takes the buffers in order of address, and makes one pass over them.
 
+part proofs/layout
+
 import ./signature { Pointer }
 import ./space { Address, alignment }
 
@@ -78,13 +80,16 @@ pub fn assign_pieces(edit buffers: [Buffer]) -> Size {
   }
 
   claim pieces_are_exact(buffers)
-  claim result == buffers.sum(buffer => buffer.piece.size)
+  claim result == data_size(buffers)
 
   var covered_to = 0, total = 0
   spec var last_start = 0
   for at, edit buffer in buffers {
     invariant every done in buffers[..at] { done.start + done.wanted <= covered_to }
     invariant every later in buffers[at..] { last_start <= later.start }
+    invariant covered_to == 0
+      or any done in buffers[..at] { done.start + done.wanted == covered_to }
+    invariant every j in 0..at { takes_what_is_left(buffers, j) }
     invariant every address in last_start..covered_to {
       any done in buffers[..at] { done.piece.has(address) }
     }
@@ -102,6 +107,8 @@ pub fn assign_pieces(edit buffers: [Buffer]) -> Size {
 
 // Returns where the byte at a wanted address is in a message's data.
 pub fn offset_in_data(buffers: [Buffer], address: Address) -> Int {
+  claim result == offset_of(buffers, address)
+
   buffers.sum(buffer => (address - buffer.piece.start).clamp(0, buffer.piece.size))
 }
 
@@ -114,9 +121,7 @@ pub fn assign_positions(edit buffers: [Buffer]) {
   }
 
   claim every buffer in buffers { is_well_placed(buffer) }
-  claim every j in 0..buffers.size {
-    every i in 0..j { keep_their_relation(buffers[i], buffers[j]) }
-  }
+  claim keep_their_relations(buffers)
 
   var covered_to = 0, removed = 0
   spec var last_start = 0
@@ -186,6 +191,7 @@ pub spec fn Piece.has(self, address: Int) -> Bool { @start <= address < @start +
 // The pieces have each wanted byte once, in order of address, and no other byte.
 pub spec fn pieces_are_exact(buffers: [Buffer]) -> Bool {
   (every buffer in buffers { buffer.piece_is_wanted() })
+    and (every j in 0..buffers.size { takes_what_is_left(buffers, j) })
     and (every j in 0..buffers.size {
       every i in 0..j { buffers[i].piece.precedes(buffers[j].piece) }
     })
@@ -198,6 +204,27 @@ pub spec fn pieces_are_exact(buffers: [Buffer]) -> Bool {
     }
 }
 
+// A buffer's piece starts where the bytes that earlier buffers want have ended.
+spec fn takes_what_is_left(buffers: [Buffer], index: Int) -> Bool {
+  buffer = buffers.get(index) else return true
+  end = buffer.start + buffer.wanted
+  buffer.piece.start + buffer.piece.size == end
+    and (every i in 0..index {
+      min(buffers[i].start + buffers[i].wanted, end) <= buffer.piece.start
+    })
+    and (buffer.piece.start == buffer.start
+      or any i in 0..index { buffer.piece.start <= buffers[i].start + buffers[i].wanted })
+}
+
+pub spec fn data_size(buffers: [Buffer]) -> Int { buffers.sum(buffer => buffer.piece.size) }
+
+// How many of the pieces' bytes lie below the address.
+pub spec fn offset_of(buffers: [Buffer], address: Int) -> Int {
+  buffers.sum(buffer => buffer.piece.bytes_below(address))
+}
+
+spec fn Piece.bytes_below(self, address: Int) -> Int { max(0, min(address - @start, @size)) }
+
 pub spec fn Buffer.piece_is_wanted(self) -> Bool {
   @start <= @piece.start and @piece.start + @piece.size <= @start + @wanted
 }
@@ -206,10 +233,17 @@ spec fn Piece.precedes(self, later: Piece) -> Bool {
   @size == 0 or later.size == 0 or @start + @size <= later.start
 }
 
-// A pointer keeps its alignment, and doesn't become null.
+// A pointer keeps its alignment, doesn't become null, and doesn't move up.
 pub spec fn is_well_placed(buffer: Buffer) -> Bool {
   buffer.position % alignment == buffer.start % alignment
     and (buffer.position > 0 or buffer.start == 0)
+    and buffer.position <= buffer.start
+}
+
+pub spec fn keep_their_relations(buffers: [Buffer]) -> Bool {
+  every j in 0..buffers.size {
+    every i in 0..j { keep_their_relation(buffers[i], buffers[j]) }
+  }
 }
 
 // Buffers that overlap or touch keep their exact distance, and others stay apart and in order.

@@ -2,12 +2,12 @@
 
 pub module
 
-import ./terms
 import ./layout { Buffer }
 import ./reply
 import ./request
 import ./signature
 import ./space
+import ./terms
 import ./wire
 
 pub type Space = space.Space

@@ -5,10 +5,10 @@
 //   8 bytes each   the length of each buffer whose length is stored, in order of address
 //   the rest       each input byte once, in order of address
 
-import ./terms { Call, are_the_pointers, is_argument }
 import ./layout { Buffer }
 import ./signature { Pointer, Signature, pointer_at }
 import ./space { Address, OutOfMemory, Space, address_limit }
+import ./terms { Call, are_the_pointers, is_argument }
 import ./wire { BadMessage, word_size }
 
 const id_size = 4

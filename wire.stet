@@ -1,9 +1,12 @@
 // What requests and replies have in common.
 
-import ./terms { Call }
 import ./layout { Buffer }
+
+part proofs/wire
+
 import ./signature { Signature }
 import ./space { Fault, Space }
+import ./terms { Call }
 
 pub const word_size = 8
 
@@ -62,15 +65,30 @@ pub fn gather(buffers: [Buffer], memory: Space, edit message: List<u8>) {
 
 // Writes a message's data to the buffers' pieces, which have to be mapped.
 pub fn scatter(buffers: [Buffer], data: [u8], edit memory: Space) {
+  claim memory.has_blocks_of(old memory)
+  claim if layout.pieces_are_in_order(buffers) and data.size == layout.data_size(buffers) {
+    carries(data, buffers, memory)
+  }
+
   claim every address: Int {
     (any buffer in buffers { buffer.piece.has(address) }) or memory.agrees_at(old memory, address)
   }
 
   var at = 0
-  for buffer in buffers {
+  for index, buffer in buffers {
+    invariant at == layout.data_size(buffers[..index]) and at <= data.size
+    invariant if layout.pieces_are_in_order(buffers) {
+      carries(data[..at], buffers[..index], memory)
+    }
+
+    spec before = memory
     bytes = data.slice(at, at + buffer.piece.size) else panic("the data's size was checked")
     memory.write(buffer.piece.start, bytes) catch _ {
       panic("the pieces were checked to be mapped")
+    }
+
+    proof if layout.pieces_are_in_order(buffers) {
+      carries_is_kept(data[..at], buffers[..index], before, memory)
     }
 
     at += bytes.size
@@ -80,6 +98,17 @@ pub fn scatter(buffers: [Buffer], data: [u8], edit memory: Space) {
 // Returns the integer that the parameter `holder` will point to once the data has been scattered,
 // or none if that pointer is null. All of its bytes have to be wanted.
 pub fn integer_in(buffers: [Buffer], data: [u8], holder: Size) -> u64? {
+  claim if result is some(count) {
+    any integer in buffers {
+      integer.parameter == holder
+        and (integer.size > 8 or count == integer_of(data, buffers, integer))
+    }
+  }
+
+  claim if result is none {
+    every buffer in buffers { buffer.parameter != holder }
+  }
+
   integer = try buffers.first_where(buffer => buffer.parameter == holder)
   at = layout.offset_in_data(buffers, integer.start)
   bytes = data.slice(at, at + integer.size) else panic("the data has all of a stored integer")
@@ -88,9 +117,21 @@ pub fn integer_in(buffers: [Buffer], data: [u8], holder: Size) -> u64? {
 
 // The data is what the memory holds in the buffers' pieces, end to end, and nothing else.
 pub spec fn carries(data: [u8], buffers: [Buffer], memory: Space) -> Bool {
+  claim if result { data.size == layout.data_size(buffers) }
+
   last = buffers.last() else return data.size == 0
   cut = data.size - last.piece.size
   cut >= 0
     and carries(data[..cut], buffers[..buffers.size - 1], memory)
     and every i, byte in data[cut..] { memory.byte_at(last.piece.start + i) == byte }
+}
+
+// The integer that the data has for one of the buffers.
+pub spec fn integer_of(data: [u8], buffers: [Buffer], integer: Buffer) -> Int {
+  at = layout.offset_of(buffers, integer.start)
+  if 0 <= at and at + integer.size <= data.size {
+    little_endian(data[at..at + integer.size])
+  } else {
+    0
+  }
 }

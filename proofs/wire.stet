@@ -1,0 +1,75 @@
+part of wire
+
+proof fn carries_is_kept(data: [u8], buffers: [Buffer], before: Space, after: Space) {
+  require carries(data, buffers, before)
+  require every buffer in buffers {
+    every address in buffer.piece.start..buffer.piece.start + buffer.piece.size {
+      after.byte_at(address) == before.byte_at(address)
+    }
+  }
+
+  claim carries(data, buffers, after)
+
+  if buffers.last() is some(last) {
+    carries_is_kept(data[..data.size - last.piece.size], buffers[..buffers.size - 1], before, after)
+  }
+}
+
+proof fn piece_is_carried(data: [u8], buffers: [Buffer], memory: Space, index: Int, offset: Int) {
+  require carries(data, buffers, memory) and 0 <= index < buffers.size
+  require 0 <= offset < buffers[index].piece.size
+  claim data.get(layout.data_size(buffers[..index]) + offset)
+    == memory.byte_at(buffers[index].piece.start + offset)
+
+  last = buffers.size - 1
+  if index < last {
+    piece_is_carried(
+      data[..data.size - buffers[last].piece.size],
+      buffers[..last],
+      memory,
+      index,
+      offset,
+    )
+  }
+}
+
+// Each byte that a buffer wants is in the data, even if it's in another buffer's piece.
+internal proof fn byte_is_carried(
+  data: [u8],
+  buffers: [Buffer],
+  memory: Space,
+  index: Int,
+  offset: Int,
+) {
+  require carries(data, buffers, memory) and layout.pieces_are_exact(buffers)
+  require 0 <= index < buffers.size and 0 <= offset < buffers[index].wanted
+
+  spec start = buffers[index].start
+  claim data.get(layout.offset_of(buffers, start) + offset) == memory.byte_at(start + offset)
+
+  layout.wanted_bytes_are_consecutive(buffers, index, offset)
+  address = start + offset
+  prove buffers[index].wants(address)
+  if buffers.find_where(buffer => buffer.piece.has(address)) is some(owner) {
+    layout.offset_in_piece(buffers, owner, address)
+    piece_is_carried(data, buffers, memory, owner, address - buffers[owner].piece.start)
+  }
+}
+
+internal proof fn integer_is_carried(data: [u8], buffers: [Buffer], memory: Space, index: Int) {
+  require carries(data, buffers, memory) and layout.pieces_are_exact(buffers)
+  require 0 <= index < buffers.size and buffers[index].wanted == buffers[index].size
+
+  spec integer = buffers[index]
+  claim integer_of(data, buffers, integer) == memory.integer_at(integer.start, integer.size)
+
+  at = layout.offset_of(buffers, integer.start)
+  layout.wanted_bytes_are_consecutive(buffers, index, integer.size)
+  layout.offset_is_in_data(buffers, integer.start)
+  layout.offset_is_in_data(buffers, integer.end())
+  prove every i in 0..integer.size { data[at + i] == memory.byte_at(integer.start + i) } by {
+    byte_is_carried(data, buffers, memory, index, i)
+  }
+
+  space.integer_is_its_bytes(memory, integer.start, data[at..at + integer.size])
+}
