@@ -74,7 +74,7 @@ pub fn pack(function: Signature, memory: Space, arguments: [Int], edit message: 
   claim if fails { message == old message }
   claim if succeeds { call.has_buffers(result.buffers) }
   claim if succeeds {
-    request.sends_just_the_inputs(message, (old message).size, arguments, result.buffers, memory)
+    message.starts_with(old message) and request.is_for(message[(old message).size..], call)
   }
 
   Pending { buffers: request.write(function, memory, arguments, edit message) }

@@ -5,6 +5,8 @@
 //   8 bytes each   the length of each buffer whose length is stored, in order of address
 //   the rest       each input byte once, in order of address
 
+part proofs/request
+
 import ./layout { Buffer }
 import ./signature { Pointer, Signature, pointer_at }
 import ./space { Address, OutOfMemory, Space, address_limit }
@@ -38,32 +40,68 @@ pub fn write(
   spec call = Call { signature, arguments, memory }
   claim succeeds == call.is_valid()
   claim if fails { message == old message }
-  claim if succeeds { call.has_buffers(result) }
   claim if succeeds {
-    sends_just_the_inputs(message, (old message).size, arguments, result, memory)
+    message.starts_with(old message) and is_laid_out(message[(old message).size..], call, result)
   }
 
   var buffers = find_in_memory(signature, memory, arguments)
   layout.assign_positions(edit buffers)
   data_size = layout.assign_pieces(edit buffers)
   message.reserve(id_size + (arguments.size + buffers.size) * word_size + data_size)
+  spec before = message
+  put_header(signature, arguments, buffers, edit message)
+  spec header = message[before.size..]
+  wire.gather(buffers, memory, edit message)
+  proof header_and_data_make_a_request(message[before.size..], header, call, buffers)
+  buffers
+}
+
+fn put_header(signature: Signature, arguments: [Int], buffers: [Buffer], edit message: List<u8>) {
+  proved require are_the_pointers(buffers, signature, arguments)
+  claim message.starts_with(old message)
+  claim is_header(message[(old message).size..], signature, arguments, buffers)
+
   message.put_le32(signature.id)
+  spec head = message
   words_at = message.size
-  for argument in arguments { message.put_le_i64(argument) }
+  for index, argument in arguments {
+    invariant message.size == words_at + 8 * index and message.starts_with(head)
+    invariant every done in 0..index {
+      wire.signed_word(message, words_at + 8 * done) == arguments[done]
+    }
+
+    message.put_le_i64(argument)
+  }
 
   // The caller's addresses are written over, so that the callee doesn't learn them.
-  for buffer in buffers {
+  for index, buffer in buffers {
+    invariant message.size == words_at + 8 * arguments.size and message.starts_with(head)
+    invariant every done in buffers[..index] {
+      wire.signed_word(message, words_at + 8 * done.parameter) == done.position
+    }
+
+    invariant every parameter, argument in arguments {
+      is_moved(signature, arguments, parameter)
+        or wire.signed_word(message, words_at + 8 * parameter) == argument
+    }
+
     message.store_le64(words_at + buffer.parameter * word_size, u64(buffer.position))
   }
 
+  spec words = message
   for index, buffer in buffers {
-    invariant message.size == (old message).size + header_size(arguments, buffers[..index])
+    invariant message.size == (old message).size + header_size(signature, buffers[..index])
+      and message.starts_with(words)
+    invariant every i, done in buffers[..index] {
+      if done.pointer.length is :stored_at(_) {
+        (old message).size + header_size(signature, buffers[..i]) + 8 <= message.size
+          and wire.word(message, (old message).size + header_size(signature, buffers[..i]))
+            == done.room()
+      }
+    }
 
     if buffer.pointer.length is :stored_at(_) { message.put_le64(u64(buffer.room())) }
   }
-
-  wire.gather(buffers, memory, edit message)
-  buffers
 }
 
 // Returns the caller's buffers, in order of address.
@@ -236,24 +274,63 @@ spec fn can_find(signature: Signature, arguments: [Int], parameter: Int) -> Bool
       })
 }
 
-// After its header, the request that starts at `at` has each of the buffers' input bytes once, in
-// order of address, and nothing else.
-pub spec fn sends_just_the_inputs(
-  message: [u8],
-  at: Int,
-  arguments: [Int],
-  buffers: [Buffer],
-  memory: Space,
-) -> Bool {
-  data_at = at + header_size(arguments, buffers)
-  0 <= data_at <= message.size
-    and wire.carries(message[data_at..], buffers, memory)
-    and layout.pieces_are_exact(buffers)
-    and every buffer in buffers { wants_its_input(buffer) }
+// The message is the request for a call, as either side has it. That leaves none of its bytes open
+// but the positions, which only have to keep the buffers' relations.
+pub spec fn is_for(message: [u8], call: Call) -> Bool {
+  opaque
+  any buffers: List<Buffer> { is_laid_out(message, call, buffers) }
 }
 
-spec fn header_size(arguments: [Int], buffers: [Buffer]) -> Int {
-  4 + 8 * (arguments.size + buffers.count(buffer => buffer.pointer.length is :stored_at(_)))
+// This is `is_for`, with the call's buffers named. Its data is each of their input bytes once, in
+// order of address, and nothing else.
+pub spec fn is_laid_out(message: [u8], call: Call, buffers: [Buffer]) -> Bool {
+  data_at = header_size(call.signature, buffers)
+  call.is_valid()
+    and call.has_buffers(buffers)
+    and data_at <= message.size
+    and has_header(message, call.signature, call.arguments, buffers)
+    and (every buffer in buffers { layout.is_well_placed(buffer) and wants_its_input(buffer) })
+    and layout.keep_their_relations(buffers)
+    and layout.pieces_are_exact(buffers)
+    and wire.carries(message[data_at..], buffers, call.memory)
+}
+
+// It has the id, each value as it is, each pointer's position or 0, and each stored length.
+spec fn has_header(
+  message: [u8],
+  signature: Signature,
+  arguments: [Int],
+  buffers: [Buffer],
+) -> Bool {
+  message.size >= header_size(signature, buffers)
+    and little_endian(message[..4]) == signature.id
+    and (every parameter, argument in arguments {
+      is_moved(signature, arguments, parameter) or argument_in(message, parameter) == argument
+    })
+    and (every buffer in buffers { argument_in(message, buffer.parameter) == buffer.position })
+    and every i, buffer in buffers {
+      if buffer.pointer.length is :stored_at(_) {
+        wire.word(message, header_size(signature, buffers[..i])) == buffer.room()
+      }
+    }
+}
+
+spec fn is_header(header: [u8], signature: Signature, arguments: [Int], buffers: [Buffer]) -> Bool {
+  header.size == header_size(signature, buffers)
+    and has_header(header, signature, arguments, buffers)
+}
+
+spec fn is_moved(signature: Signature, arguments: [Int], parameter: Int) -> Bool {
+  pointer_at(signature.parameters, parameter) is not none and (arguments.get(parameter) else 0) != 0
+}
+
+spec fn argument_in(message: [u8], parameter: Int) -> Int {
+  wire.signed_word(message, 4 + 8 * parameter)
+}
+
+spec fn header_size(signature: Signature, buffers: [Buffer]) -> Int {
+  stored = buffers.count(buffer => buffer.pointer.length is :stored_at(_))
+  4 + 8 * (signature.parameters.size + stored)
 }
 
 spec fn wants_its_input(buffer: Buffer) -> Bool {

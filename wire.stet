@@ -115,6 +115,15 @@ pub fn integer_in(buffers: [Buffer], data: [u8], holder: Size) -> u64? {
   bytes.load_le64_padded()
 }
 
+// The claims are written in terms of these definitions, which are never compiled.
+
+// The word at an offset, or 0 if the message ends before it does.
+pub spec fn word(message: [u8], at: Int) -> u64 {
+  if 0 <= at <= message.size - 8 { message[at..at + 8].load_le64(0) } else { 0 }
+}
+
+pub spec fn signed_word(message: [u8], at: Int) -> Int { Int.wrap(word(message, at)) }
+
 // The data is what the memory holds in the buffers' pieces, end to end, and nothing else.
 pub spec fn carries(data: [u8], buffers: [Buffer], memory: Space) -> Bool {
   claim if result { data.size == layout.data_size(buffers) }
