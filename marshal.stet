@@ -96,10 +96,18 @@ pub fn serve<E>(
   edit answer: List<u8>,
   body: fn(edit Space, [Int]) -> Int fails E | Fault | OutOfMemory,
 ) fails E | BadMessage | BadArgument | OutOfMemory | Overrun | Fault {
+  // Whatever the message is, the function only runs on a valid call, of which that's the request.
+  claim before run(found, arguments, _) {
+    call = terms.Call { signature: function, arguments, memory: found }
+    call.is_valid() and request.is_for(message, call) and call.has_zeros_outside_input()
+  }
+
+  claim run.calls.size <= 1
+
   size_before = answer.size
   var frame = request.read(function, message, edit memory)
   {
-    returned = body(edit memory, frame.arguments)
+    returned = run(edit memory, frame.arguments, body)
     reply.write(function, frame.arguments, edit frame.buffers, memory, returned, edit answer)
   } catch e {
     memory.free(frame.address)
@@ -111,6 +119,15 @@ pub fn serve<E>(
     answer.truncate(size_before)
     fail e
   }
+}
+
+// Claims can't name the calls of a closure, so `serve` only calls its function through this.
+fn run<E>(
+  edit memory: Space,
+  arguments: [Int],
+  body: fn(edit Space, [Int]) -> Int fails E | Fault | OutOfMemory,
+) -> Int fails E | Fault | OutOfMemory {
+  body(edit memory, arguments)
 }
 
 // Ends a call on the caller's side, by copying the reply's bytes into the output buffers. Returns

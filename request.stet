@@ -160,40 +160,140 @@ pub data Frame { address: Address, arguments: List<Int>, buffers: List<Buffer> }
 // the request has been checked.
 pub fn read(signature: Signature, message: [u8], edit memory: Space) -> Frame
     fails BadMessage | BadArgument | OutOfMemory {
+  claim if fails { identical(memory, old memory) }
+  claim if succeeds {
+    spec call = Call { signature, arguments: result.arguments, memory }
+    is_laid_out(message, call, result.buffers) and call.has_zeros_outside_input()
+  }
+
+  claim if succeeds {
+    any size: Size { result.is_in_block(memory, size) }
+  }
+
+  var arguments = read_arguments(signature, message)
+  var buffers = find_buffers(signature, arguments)
+  data = message[read_lengths(signature, message, arguments, edit buffers)..]
+  check_exclusive(buffers)
+  spec measured = buffers
+  if layout.assign_pieces(edit buffers) != data.size { fail BadMessage.wrong_size }
+  proof same_headers(signature, measured, buffers)
+  check_lengths(buffers, data)
+
+  spec words = arguments
+  spec checked = buffers
+  prove is_checked(message, signature, words, checked)
+  size = frame_size(buffers)
+  address = memory.allocate(size)
+  spec empty = memory
+  move(edit arguments, edit buffers, address)
+  proof moving_keeps_the_layout(signature, words, checked, arguments, buffers, address)
+  wire.scatter(buffers, data, edit memory)
+  proof space.same_blocks_map_the_same(memory, empty, address, size)
+  proof {
+    call = Call { signature, arguments, memory }
+    frame_is_the_call(message, words, checked, call, buffers, address, size)
+    prove every at in address..address + size {
+      (any buffer in buffers { buffer.wants(at) }) or memory.byte_at(at) == 0
+    }
+
+    prove call.has_zeros_outside_input()
+  }
+
+  Frame { address, arguments, buffers }
+}
+
+// Returns the arguments as they're sent, so a pointer is its position in the frame.
+fn read_arguments(signature: Signature, message: [u8]) -> List<Int> fails BadMessage {
+  claim succeeds == starts_a_request(message, signature)
+  claim if succeeds { are_its_words(result, message, signature) }
+
   id = id_of(message)
   if id != signature.id { fail BadMessage.other_function(id) }
 
-  var at: Size = id_size
-  var arguments =
-    List.filled_by(signature.parameters.size, _ => { Int.wrap(wire.next_word(message, edit at)) })
+  List.filled_by(signature.parameters.size, parameter => {
+    Int.wrap(message.le64(id_size + parameter * word_size) else fail BadMessage.wrong_size)
+  })
+}
 
-  var buffers = find_buffers(signature, arguments), frame_size = 0
-  for edit buffer in buffers {
-    measure(edit buffer, arguments, _ => wire.next_word(message, edit at))
-    frame_size = max(frame_size, buffer.start + buffer.size)
+// Sets each buffer's size, and returns where the header ends.
+fn read_lengths(
+  signature: Signature,
+  message: [u8],
+  arguments: [Int],
+  edit buffers: [Buffer],
+) -> Size fails BadMessage | BadArgument {
+  proved require starts_a_request(message, signature)
+    and are_its_words(arguments, message, signature)
+  proved require are_the_pointers(buffers, signature, arguments)
+  spec found = old buffers
+  claim succeeds == every i in 0..found.size { has_length(message, signature, found, i) }
+  claim if succeeds {
+    result == header_size(signature, buffers) and result <= message.size
   }
 
-  check_exclusive(buffers)
-  data = message[at..]
-  if layout.assign_pieces(edit buffers) != data.size { fail BadMessage.wrong_size }
+  claim if succeeds {
+    every i, buffer in buffers {
+      identical(buffer, Buffer { ..found[i], size: buffer.size, wanted: buffer.wanted })
+        and is_measured(message, signature, buffers, i)
+    }
+  }
 
-  // The function goes by the stored length, so a larger one would send it past its buffer's end.
+  var at: Size = id_size + arguments.size * word_size
+  for index, edit buffer in buffers {
+    invariant at == header_size(signature, found[..index]) and at <= message.size
+    invariant every i, done in buffers[..index] {
+      identical(done, Buffer { ..found[i], size: done.size, wanted: done.wanted })
+        and has_length(message, signature, found, i)
+        and done.size == size_in(message, signature, found, i)
+        and wants_its_input(done)
+    }
+
+    prove is_argument(buffer, signature, arguments)
+    prove has_length(message, signature, found, index)
+      or not every i in 0..found.size { has_length(message, signature, found, i) }
+    measure(edit buffer, arguments, _ => wire.next_word(message, edit at))
+  }
+
+  proof same_headers(signature, found, buffers)
+  at
+}
+
+// The function goes by a stored length, so a larger one would send it past its buffer's end.
+fn check_lengths(buffers: [Buffer], data: [u8]) fails BadMessage {
+  proved require every buffer in buffers {
+    if buffer.pointer.length is :stored_at(holder) { wire.can_hold(buffers, holder) }
+  }
+
+  claim succeeds == every buffer in buffers { stores_its_length(buffer, buffers, data) }
+
   for buffer in buffers {
     :stored_at(holder) = buffer.pointer.length else continue
     if wire.integer_in(buffers, data, holder) != u64(buffer.room()) {
       fail BadMessage.wrong_count(buffer.parameter)
     }
   }
+}
 
-  address = memory.allocate(frame_size)
-  for edit buffer in buffers {
-    buffer.start += address
-    buffer.piece.start += address
+fn frame_size(buffers: [Buffer]) -> Size {
+  claim every buffer in buffers { buffer.end() <= result }
+
+  var size = 0
+  for buffer in buffers { size = max(size, buffer.start + buffer.size) }
+  size
+}
+
+// Turns the positions in a frame into addresses.
+fn move(edit arguments: [Int], edit buffers: [Buffer], frame: Address) {
+  proved require layout.is_in_order(buffers)
+  claim are_moved(old arguments, old buffers, arguments, buffers, frame)
+
+  for index, edit buffer in buffers {
+    invariant are_moved(old arguments, (old buffers)[..index], arguments, buffers[..index], frame)
+
+    buffer.start += frame
+    buffer.piece.start += frame
     arguments[buffer.parameter] = buffer.start
   }
-
-  wire.scatter(buffers, data, edit memory)
-  Frame { address, arguments, buffers }
 }
 
 pub fn id_of(message: [u8]) -> u32 fails BadMessage { message.le32(0) else fail :wrong_size }
@@ -204,6 +304,9 @@ fn find_buffers(signature: Signature, arguments: [Int]) -> List<Buffer> fails Ba
   claim succeeds
     == every parameter in 0..arguments.size { can_find(signature, arguments, parameter) }
   claim if succeeds { are_the_pointers(result, signature, arguments) }
+  claim if succeeds {
+    every buffer in result { buffer.position == buffer.start }
+  }
 
   var buffers = List<Buffer>()
   for parameter, declared in signature.parameters {
@@ -226,7 +329,7 @@ fn find_buffers(signature: Signature, arguments: [Int]) -> List<Buffer> fails Ba
       fail BadArgument { parameter, problem: :no_count }
     }
 
-    buffers.push(Buffer { parameter, pointer, start })
+    buffers.push(Buffer { parameter, pointer, start, position: start })
   }
 
   layout.sort(edit buffers)
@@ -260,6 +363,11 @@ inline fn measure<E>(edit buffer: Buffer, arguments: [Int], stored_at: fn(Size) 
 }
 
 // The claims are written in terms of these definitions, which are never compiled.
+
+pub spec fn Frame.is_in_block(self, memory: Space, size: Int) -> Bool {
+  memory.has_block(@address, size)
+    and every buffer in @buffers { @address <= buffer.start and buffer.end() <= @address + size }
+}
 
 // A pointer that isn't null is an address, and has somewhere to store its count of filled items.
 spec fn can_find(signature: Signature, arguments: [Int], parameter: Int) -> Bool {

@@ -58,6 +58,26 @@ pub spec fn Call.clashes(self, a: Int, b: Int) -> Bool {
     and max(@argument(a), @argument(b)) < min(@end(a), @end(b))
 }
 
+pub spec fn Call.covers(self, parameter: Int, address: Int) -> Bool {
+  @argument(parameter) <= address < @end(parameter)
+}
+
+pub spec fn Call.is_input(self, address: Int) -> Bool {
+  any parameter in 0..@arguments.size {
+    @pointer(parameter) is some(pointer)
+      and pointer.direction != :output
+      and @covers(parameter, address)
+  }
+}
+
+pub spec fn Call.has_zeros_outside_input(self) -> Bool {
+  every parameter in 0..@arguments.size {
+    every address in @argument(parameter)..@end(parameter) {
+      @is_input(address) or @memory.byte_at(address) == 0
+    }
+  }
+}
+
 // There's one buffer for each pointer that isn't null, with its address and its declared size.
 pub spec fn Call.has_buffers(self, buffers: [Buffer]) -> Bool {
   are_the_pointers(buffers, @signature, @arguments)

@@ -98,15 +98,8 @@ pub fn scatter(buffers: [Buffer], data: [u8], edit memory: Space) {
 // Returns the integer that the parameter `holder` will point to once the data has been scattered,
 // or none if that pointer is null. All of its bytes have to be wanted.
 pub fn integer_in(buffers: [Buffer], data: [u8], holder: Size) -> u64? {
-  claim if result is some(count) {
-    any integer in buffers {
-      integer.parameter == holder
-        and (integer.size > 8 or count == integer_of(data, buffers, integer))
-    }
-  }
-
-  claim if result is none {
-    every buffer in buffers { buffer.parameter != holder }
+  claim if can_hold(buffers, holder) {
+    every count: u64 { (result == count) == stores(data, buffers, holder, count) }
   }
 
   integer = try buffers.first_where(buffer => buffer.parameter == holder)
@@ -142,5 +135,19 @@ pub spec fn integer_of(data: [u8], buffers: [Buffer], integer: Buffer) -> Int {
     little_endian(data[at..at + integer.size])
   } else {
     0
+  }
+}
+
+// Any buffer of the parameter `holder` is a whole integer in the data, and there's at most one.
+pub spec fn can_hold(buffers: [Buffer], holder: Int) -> Bool {
+  layout.is_in_order(buffers) and every buffer in buffers {
+    buffer.parameter != holder or buffer.wanted == buffer.size <= 8
+  }
+}
+
+// The data stores that count in the integer that the parameter `holder` points to.
+pub spec fn stores(data: [u8], buffers: [Buffer], holder: Int, count: Int) -> Bool {
+  any integer in buffers {
+    integer.parameter == holder and integer_of(data, buffers, integer) == count
   }
 }

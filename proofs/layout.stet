@@ -47,3 +47,55 @@ internal proof fn wanted_bytes_are_consecutive(buffers: [Buffer], index: Int, co
     }
   }
 }
+
+// They're one call's buffers, as its two sides have them.
+internal spec fn have_one_shape(a: [Buffer], b: [Buffer]) -> Bool {
+  a.size == b.size
+    and (every i in 0..a.size {
+      a[i].parameter == b[i].parameter and a[i].pointer == b[i].pointer and a[i].size == b[i].size
+    })
+    and every j in 0..a.size {
+      every i in 0..j {
+        a[i].start <= a[j].start
+          and if a[j].start <= a[i].end() {
+            b[j].start - b[i].start == a[j].start - a[i].start
+          } else {
+            b[j].start > b[i].end()
+          }
+      }
+    }
+}
+
+// Both sides also want the same bytes.
+internal spec fn have_one_layout(a: [Buffer], b: [Buffer]) -> Bool {
+  have_one_shape(a, b)
+    and pieces_are_exact(a)
+    and pieces_are_exact(b)
+    and every i in 0..a.size { a[i].wanted == b[i].wanted and a[i].wanted <= a[i].size }
+}
+
+proof fn same_piece(a: [Buffer], b: [Buffer], index: Int) {
+  require have_one_layout(a, b) and 0 <= index < a.size
+  claim a[index].piece.size == b[index].piece.size
+  claim a[index].piece.start - a[index].start == b[index].piece.start - b[index].start
+
+  prove takes_what_is_left(a, index) and takes_what_is_left(b, index)
+}
+
+internal proof fn same_data_size(a: [Buffer], b: [Buffer]) {
+  require have_one_layout(a, b)
+  claim data_size(a) == data_size(b)
+
+  prove every i in 0..a.size { a[i].piece.size == b[i].piece.size } by { same_piece(a, b, i) }
+}
+
+internal proof fn same_offsets(a: [Buffer], b: [Buffer], index: Int) {
+  require have_one_layout(a, b) and 0 <= index < a.size
+  claim offset_of(a, a[index].start) == offset_of(b, b[index].start)
+
+  prove every i in 0..a.size {
+    a[i].piece.bytes_below(a[index].start) == b[i].piece.bytes_below(b[index].start)
+  } by {
+    same_piece(a, b, i)
+  }
+}

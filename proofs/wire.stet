@@ -73,3 +73,35 @@ internal proof fn integer_is_carried(data: [u8], buffers: [Buffer], memory: Spac
 
   space.integer_is_its_bytes(memory, integer.start, data[at..at + integer.size])
 }
+
+internal proof fn same_counts(data: [u8], a: [Buffer], b: [Buffer], holder: Int, count: Int) {
+  require layout.have_one_layout(a, b)
+  claim stores(data, a, holder, count) == stores(data, b, holder, count)
+
+  prove every i in 0..a.size { integer_of(data, a, a[i]) == integer_of(data, b, b[i]) } by {
+    layout.same_offsets(a, b, i)
+  }
+}
+
+// A count that the data stores is the one that the holder points to in memory.
+internal proof fn count_is_in_memory(
+  data: [u8],
+  call: Call,
+  buffers: [Buffer],
+  memory: Space,
+  holder: Int,
+  count: Int,
+) {
+  require terms.are_the_pointers(buffers, call.signature, call.arguments)
+  require carries(data, buffers, memory) and layout.pieces_are_exact(buffers)
+  require every buffer in buffers {
+    buffer.parameter != holder or buffer.wanted == buffer.size == call.signature.item_size(holder)
+  }
+
+  claim stores(data, buffers, holder, count)
+    == (call.pointer(holder) is not none and count == call.stored(holder, memory))
+
+  if buffers.find_where(buffer => buffer.parameter == holder) is some(index) {
+    integer_is_carried(data, buffers, memory, index)
+  }
+}
