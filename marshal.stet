@@ -103,12 +103,32 @@ pub fn serve<E>(
   }
 
   claim run.calls.size <= 1
+  claim if fails { answer == old answer }
+
+  // The reply has the bytes that the function filled, as it left them, and no others.
+  claim if succeeds {
+    answer.starts_with(old answer) and any request.read(_, _, found) returned _ {
+      any run(left, arguments, _) returned returned {
+        call = terms.Call { signature: function, arguments, memory: found }
+        reply.is_for(answer[(old answer).size..], call, left, returned)
+      }
+    }
+  }
 
   size_before = answer.size
   var frame = request.read(function, message, edit memory)
+  spec found = memory
   {
     returned = run(edit memory, frame.arguments, body)
-    reply.write(function, frame.arguments, edit frame.buffers, memory, returned, edit answer)
+    reply.write(
+      function,
+      frame.arguments,
+      edit frame.buffers,
+      proof_only(found),
+      memory,
+      returned,
+      edit answer,
+    )
   } catch e {
     memory.free(frame.address)
     fail e

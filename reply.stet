@@ -7,9 +7,12 @@
 // It has no addresses or positions. Where its bytes go is decided by the caller's own record of the
 // call, so the most that a callee can do is lie about a count.
 
+part proofs/reply
+
 import ./layout { Buffer }
 import ./signature { Signature }
 import ./space { Fault, Space }
+import ./terms { Call }
 import ./wire { BadMessage, word_size }
 
 // A claim to have filled more items than a buffer has room for.
@@ -22,17 +25,37 @@ Overrun is Shown {
 }
 
 // Appends the reply to a call that has returned in the callee's memory. A failure appends nothing.
+// `found` is that memory as the function found it.
 pub fn write(
   signature: Signature,
   arguments: [Int],
   edit buffers: [Buffer],
+  found: ProofOnly<Space>,
   memory: Space,
   returned: Int,
   edit message: List<u8>,
 ) fails Overrun | Fault {
-  proved require layout.is_sorted(buffers)
+  spec call = Call { signature, arguments, memory: found }
+  proved require call.is_valid() and call.has_buffers(buffers)
+  claim if fails { message == old message }
+  claim if call.is_mapped_in(memory) { succeeds == call.has_room(memory, returned) }
+  claim if succeeds {
+    message.starts_with(old message)
+      and is_laid_out(message[(old message).size..], call, buffers, memory, returned)
+  }
 
-  for edit buffer in buffers {
+  for index, edit buffer in buffers {
+    invariant every i, done in buffers[..index] {
+      identical(done, Buffer { ..(old buffers)[i], wanted: done.wanted })
+        and done.wanted == call.filled(done.parameter, memory, returned) <= done.size
+    }
+
+    prove terms.is_argument(buffer, signature, arguments)
+    prove call.can_pass(buffer.parameter)
+    proof if buffer.pointer.filled is :stored_at(holder) {
+      prove call.size(holder) == signature.item_size(holder)
+    }
+
     want_filled(
       edit buffer,
       returned,
@@ -41,15 +64,36 @@ pub fn write(
   }
 
   data_size = layout.assign_pieces(edit buffers)
+  prove call.has_buffers(buffers)
+  proof if call.is_mapped_in(memory) { wire.pieces_are_mapped(call, buffers, memory) }
   check_mapped(buffers, memory)
 
   message.reserve((1 + buffers.size) * word_size + data_size)
+  spec before = message
+  put_header(buffers, returned, edit message)
+  spec header = message[before.size..]
+  wire.gather(buffers, memory, edit message)
+  proof data_keeps_the_header(message[before.size..], header, buffers, returned)
+}
+
+fn put_header(buffers: [Buffer], returned: Int, edit message: List<u8>) {
+  spec at = (old message).size
+  claim message.starts_with(old message) and message.size == at + header_size(buffers)
+  claim has_header(message[at..], buffers, returned)
+
   message.put_le_i64(returned)
-  for buffer in buffers {
+  spec head = message
+  for index, buffer in buffers {
+    invariant message.size == at + header_size(buffers[..index]) and message.starts_with(head)
+    invariant every i, done in buffers[..index] {
+      if done.pointer.filled is :stored_at(_) {
+        at + header_size(buffers[..i]) + 8 <= message.size
+          and wire.word(message, at + header_size(buffers[..i])) == done.wanted_items()
+      }
+    }
+
     if buffer.pointer.filled is :stored_at(_) { message.put_le64(u64(buffer.wanted_items())) }
   }
-
-  wire.gather(buffers, memory, edit message)
 }
 
 // Copies a reply's bytes into the caller's memory, and returns the function's result.
@@ -116,6 +160,8 @@ inline fn want_filled<E>(edit buffer: Buffer, returned: Int, stored_at: fn(Size)
 
 // Either side may have freed a block while the call was under way.
 fn check_mapped(buffers: [Buffer], memory: Space) fails Fault {
+  claim succeeds == wire.are_mapped(buffers, memory)
+
   for buffer in buffers {
     if not memory.has(buffer.piece.start, buffer.piece.size) {
       fail Fault { address: buffer.piece.start, size: buffer.piece.size }
@@ -124,6 +170,48 @@ fn check_mapped(buffers: [Buffer], memory: Space) fails Fault {
 }
 
 // The claims are written in terms of these definitions, which are never compiled.
+
+// The message is the reply to a call, as either side has it, that returned that result and left
+// memory as `after` is. That leaves none of its bytes open.
+pub spec fn is_for(message: [u8], call: Call, after: Space, returned: Int) -> Bool {
+  opaque
+  any buffers: List<Buffer> { is_laid_out(message, call, buffers, after, returned) }
+}
+
+// This is `is_for`, with the call's buffers named. Its data is each of their filled bytes once, in
+// order of address, and nothing else.
+spec fn is_laid_out(
+  message: [u8],
+  call: Call,
+  buffers: [Buffer],
+  after: Space,
+  returned: Int,
+) -> Bool {
+  call.is_valid()
+    and call.has_buffers(buffers)
+    and call.has_room(after, returned)
+    and has_header(message, buffers, returned)
+    and (every buffer in buffers {
+      buffer.wanted == call.filled(buffer.parameter, after, returned)
+    })
+    and layout.pieces_are_exact(buffers)
+    and wire.carries(message[header_size(buffers)..], buffers, after)
+}
+
+// It has the result, and each stored count.
+spec fn has_header(message: [u8], buffers: [Buffer], returned: Int) -> Bool {
+  message.size >= header_size(buffers)
+    and wire.signed_word(message, 0) == returned
+    and every i, buffer in buffers {
+      if buffer.pointer.filled is :stored_at(_) {
+        wire.word(message, header_size(buffers[..i])) == buffer.wanted_items()
+      }
+    }
+}
+
+spec fn header_size(buffers: [Buffer]) -> Int {
+  8 + 8 * buffers.count(buffer => buffer.pointer.filled is :stored_at(_))
+}
 
 pub spec fn is_output(buffers: [Buffer], address: Int) -> Bool {
   any buffer in buffers {

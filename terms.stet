@@ -78,6 +78,27 @@ pub spec fn Call.has_zeros_outside_input(self) -> Bool {
   }
 }
 
+// How many of an argument's bytes go back, given the function's result and the memory after it.
+pub spec fn Call.filled(self, parameter: Int, after: Space, returned: Int) -> Int {
+  pointer = @pointer(parameter) else return 0
+  if pointer.direction == :input { return 0 }
+  match pointer.filled {
+    :all => @size(parameter)
+    :by_result => pointer.item_size * max(returned, 0)
+    :stored_at(holder) => pointer.item_size * @stored(holder, after)
+  }
+}
+
+// No count, stored or returned, is more than its buffer has room for.
+pub spec fn Call.has_room(self, after: Space, returned: Int) -> Bool {
+  every parameter in 0..@arguments.size { @filled(parameter, after, returned) <= @size(parameter) }
+}
+
+// Every buffer is still in memory.
+pub spec fn Call.is_mapped_in(self, after: Space) -> Bool {
+  every parameter in 0..@arguments.size { after.is_mapped(@argument(parameter), @size(parameter)) }
+}
+
 // There's one buffer for each pointer that isn't null, with its address and its declared size.
 pub spec fn Call.has_buffers(self, buffers: [Buffer]) -> Bool {
   are_the_pointers(buffers, @signature, @arguments)

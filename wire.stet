@@ -151,3 +151,7 @@ pub spec fn stores(data: [u8], buffers: [Buffer], holder: Int, count: Int) -> Bo
     integer.parameter == holder and integer_of(data, buffers, integer) == count
   }
 }
+
+pub spec fn are_mapped(buffers: [Buffer], memory: Space) -> Bool {
+  every buffer in buffers { memory.is_mapped(buffer.piece.start, buffer.piece.size) }
+}

@@ -105,3 +105,14 @@ internal proof fn count_is_in_memory(
     integer_is_carried(data, buffers, memory, index)
   }
 }
+
+internal proof fn pieces_are_mapped(call: Call, buffers: [Buffer], memory: Space) {
+  require call.has_buffers(buffers) and call.is_mapped_in(memory)
+  require every buffer in buffers { buffer.piece_is_wanted() and buffer.wanted <= buffer.size }
+  claim are_mapped(buffers, memory)
+
+  prove every buffer in buffers { memory.is_mapped(buffer.piece.start, buffer.piece.size) } by {
+    prove terms.is_argument(buffer, call.signature, call.arguments)
+    space.part_is_mapped(memory, buffer.start, buffer.size, buffer.piece.start, buffer.piece.size)
+  }
+}
