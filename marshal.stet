@@ -61,8 +61,8 @@ pub fn exclusive(parameter: Parameter) -> Parameter {
 }
 
 // What the caller remembers about a call until its reply comes.
-pub unique type Pending { buffers: List<Buffer> }
-  claim layout.is_sorted(@buffers)
+pub unique type Pending { call: ProofOnly<terms.Call>, buffers: List<Buffer> }
+  claim @call.is_valid() and @call.has_buffers(@buffers)
 
 // Begins a call on the caller's side, by appending its request to the message. Each argument is a
 // 64-bit word, and a pointer is an address in `memory`, or 0 for null. A failure appends nothing.
@@ -72,12 +72,13 @@ pub fn pack(function: Signature, memory: Space, arguments: [Int], edit message: 
   spec call = terms.Call { signature: function, arguments, memory }
   claim succeeds == call.is_valid()
   claim if fails { message == old message }
-  claim if succeeds { call.has_buffers(result.buffers) }
+  claim if succeeds { identical(result.call, call) }
   claim if succeeds {
     message.starts_with(old message) and request.is_for(message[(old message).size..], call)
   }
 
-  Pending { buffers: request.write(function, memory, arguments, edit message) }
+  buffers = request.write(function, memory, arguments, edit message)
+  Pending { call: proof_only(call), buffers }
 }
 
 // Returns the id of the signature that a request was packed with, so that a callee that offers
@@ -154,13 +155,22 @@ fn run<E>(
 // the function's result. A failure changes nothing in `memory`.
 pub fn Pending.finish(take self, edit memory: Space, answer: [u8]) -> Int
     fails BadMessage | Overrun | Fault {
+  spec call = old @call
   claim if fails { identical(memory, old memory) }
   claim every address: Int {
-    reply.is_output(old @buffers, address) or memory.agrees_at(old memory, address)
+    call.is_output(address) or memory.agrees_at(old memory, address)
   }
 
-  claim if succeeds { reply.result_fits(old @buffers, result) }
+  // Each count that the caller then finds, in the result or in memory, fits its buffer.
+  claim if succeeds { call.has_room(memory, result) }
+
+  // The filled bytes are the reply's, and no others change.
+  claim if succeeds {
+    reply.is_for(answer, call, memory, result) and every address: Int {
+      call.is_filled(address, memory, result) or memory.agrees_at(old memory, address)
+    }
+  }
 
   var buffers = take @buffers
-  reply.apply(edit buffers, answer, edit memory)
+  reply.apply(@call, edit buffers, answer, edit memory)
 }

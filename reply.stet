@@ -97,39 +97,91 @@ fn put_header(buffers: [Buffer], returned: Int, edit message: List<u8>) {
 }
 
 // Copies a reply's bytes into the caller's memory, and returns the function's result.
-pub fn apply(edit buffers: [Buffer], message: [u8], edit memory: Space) -> Int
-    fails BadMessage | Overrun | Fault {
-  proved require layout.is_sorted(buffers)
+pub fn apply(
+  call: ProofOnly<Call>,
+  edit buffers: [Buffer],
+  message: [u8],
+  edit memory: Space,
+) -> Int fails BadMessage | Overrun | Fault {
+  proved require call.is_valid() and call.has_buffers(buffers)
   claim if fails { identical(memory, old memory) }
-  claim every address: Int {
-    is_output(old buffers, address) or memory.agrees_at(old memory, address)
+  claim if succeeds { is_laid_out(message, call, buffers, memory, result) }
+  claim if succeeds {
+    every address: Int {
+      call.is_filled(address, memory, result) or memory.agrees_at(old memory, address)
+    }
   }
 
-  claim if succeeds { result_fits(old buffers, result) }
+  (returned, data_at) = read_header(message, edit buffers)
+  data = message[data_at..]
+  spec counted = buffers
+  if layout.assign_pieces(edit buffers) != data.size { fail BadMessage.wrong_size }
+  proof same_headers(counted, buffers)
+  prove call.has_buffers(buffers) and are_counted(message, buffers)
+  proof holders_are_whole(message, call, buffers)
+  check_counts(buffers, data)
+
+  // This is the last thing that can fail, and nothing has been written yet.
+  check_mapped(buffers, memory)
+  wire.scatter(buffers, data, edit memory)
+  proof counts_are_in_memory(message, call, buffers, memory)
+  proof pieces_are_filled(message, call, buffers, memory, returned)
+  returned
+}
+
+// Marks as wanted the bytes that the reply says are filled. Returns the function's result, and
+// where the header ends.
+fn read_header(message: [u8], edit buffers: [Buffer]) -> (Int, Size) fails BadMessage | Overrun {
+  proved require every buffer in buffers {
+    buffer.pointer.direction != :input or buffer.pointer.filled == :all
+  }
+
+  spec given = old buffers
+  claim succeeds
+    == (message.size >= 8 and every i in 0..given.size { has_count(message, given, i) })
+  claim every i, buffer in buffers {
+    identical(buffer, Buffer { ..given[i], wanted: buffer.wanted })
+  }
+
+  claim if succeeds {
+    result.0 == wire.signed_word(message, 0)
+      and result.1 == header_size(buffers)
+      and are_counted(message, buffers)
+  }
 
   var at: Size = 0
   returned = Int.wrap(wire.next_word(message, edit at))
   for index, edit buffer in buffers {
-    invariant every done in buffers[..index] { wants_only_its_output(done, returned) }
+    invariant at == header_size(given[..index]) and at <= message.size
+    invariant every i, done in buffers[..index] {
+      identical(done, Buffer { ..given[i], wanted: done.wanted })
+        and has_count(message, given, i)
+        and done.wanted == filled_in(message, given, i)
+    }
 
+    prove has_count(message, given, index)
+      or not every i in 0..given.size { has_count(message, given, i) }
     want_filled(edit buffer, returned, _ => wire.next_word(message, edit at))
   }
 
-  data = message[at..]
-  if layout.assign_pieces(edit buffers) != data.size { fail BadMessage.wrong_size }
+  proof same_headers(given, buffers)
+  (returned, at)
+}
 
-  // The caller goes by the stored count, so a larger one would send it past its buffer's end.
+// The caller goes by a stored count, so a larger one would send it past its buffer's end.
+fn check_counts(buffers: [Buffer], data: [u8]) fails BadMessage {
+  proved require every buffer in buffers {
+    if buffer.pointer.filled is :stored_at(holder) { wire.can_hold(buffers, holder) }
+  }
+
+  claim succeeds == every buffer in buffers { stores_its_count(buffer, buffers, data) }
+
   for buffer in buffers {
     :stored_at(holder) = buffer.pointer.filled else continue
     if wire.integer_in(buffers, data, holder) != u64(buffer.wanted_items()) {
       fail BadMessage.wrong_count(buffer.parameter)
     }
   }
-
-  // This is the last thing that can fail, and nothing has been written yet.
-  check_mapped(buffers, memory)
-  wire.scatter(buffers, data, edit memory)
-  returned
 }
 
 // Marks as wanted the bytes of a buffer that are copied back. `stored_at` returns the integer that
@@ -137,7 +189,6 @@ pub fn apply(edit buffers: [Buffer], message: [u8], edit memory: Space) -> Int
 inline fn want_filled<E>(edit buffer: Buffer, returned: Int, stored_at: fn(Size) -> u64 fails E)
     fails E | Overrun {
   claim identical(buffer, Buffer { ..old buffer, wanted: buffer.wanted })
-  claim if succeeds { wants_only_its_output(buffer, returned) }
 
   if not buffer.pointer.direction.is_returned {
     buffer.wanted = 0
@@ -211,28 +262,4 @@ spec fn has_header(message: [u8], buffers: [Buffer], returned: Int) -> Bool {
 
 spec fn header_size(buffers: [Buffer]) -> Int {
   8 + 8 * buffers.count(buffer => buffer.pointer.filled is :stored_at(_))
-}
-
-pub spec fn is_output(buffers: [Buffer], address: Int) -> Bool {
-  any buffer in buffers {
-    buffer.pointer.direction != :input and buffer.start <= address < buffer.start + buffer.size
-  }
-}
-
-// Each output that the result counts has room for that many items.
-pub spec fn result_fits(buffers: [Buffer], returned: Int) -> Bool {
-  every buffer in buffers { has_room_for(buffer, returned) }
-}
-
-spec fn has_room_for(buffer: Buffer, returned: Int) -> Bool {
-  if buffer.pointer.direction != :input and buffer.pointer.filled is :by_result {
-    returned * buffer.pointer.item_size <= buffer.size
-  } else {
-    true
-  }
-}
-
-spec fn wants_only_its_output(buffer: Buffer, returned: Int) -> Bool {
-  buffer.wanted <= (if buffer.pointer.direction == :input { 0 } else { buffer.size })
-    and has_room_for(buffer, returned)
 }

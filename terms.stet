@@ -70,6 +70,14 @@ pub spec fn Call.is_input(self, address: Int) -> Bool {
   }
 }
 
+pub spec fn Call.is_output(self, address: Int) -> Bool {
+  any parameter in 0..@arguments.size {
+    @pointer(parameter) is some(pointer)
+      and pointer.direction != :input
+      and @covers(parameter, address)
+  }
+}
+
 pub spec fn Call.has_zeros_outside_input(self) -> Bool {
   every parameter in 0..@arguments.size {
     every address in @argument(parameter)..@end(parameter) {
@@ -86,6 +94,12 @@ pub spec fn Call.filled(self, parameter: Int, after: Space, returned: Int) -> In
     :all => @size(parameter)
     :by_result => pointer.item_size * max(returned, 0)
     :stored_at(holder) => pointer.item_size * @stored(holder, after)
+  }
+}
+
+pub spec fn Call.is_filled(self, address: Int, after: Space, returned: Int) -> Bool {
+  any parameter in 0..@arguments.size {
+    0 <= address - @argument(parameter) < @filled(parameter, after, returned)
   }
 }
 
