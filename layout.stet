@@ -4,7 +4,7 @@
 part proofs/layout
 
 import ./signature { Pointer }
-import ./space { Address, alignment }
+import ./space { Address, address_limit, alignment }
 
 // What one pointer argument that isn't null refers to.
 pub data Buffer {
@@ -75,6 +75,8 @@ pub fn find_shared_exclusive(buffers: [Buffer]) -> Size? {
 // Gives each wanted byte to the first buffer that wants it, and returns how many there are.
 pub fn assign_pieces(edit buffers: [Buffer]) -> Size {
   proved require is_sorted(buffers)
+  proved require every buffer in buffers { buffer.start + buffer.wanted <= address_limit }
+  claim never panics
   claim every i, buffer in buffers {
     identical(buffer, Buffer { ..(old buffers)[i], piece: buffer.piece })
   }
@@ -89,6 +91,7 @@ pub fn assign_pieces(edit buffers: [Buffer]) -> Size {
     invariant every later in buffers[at..] { last_start <= later.start }
     invariant covered_to == 0
       or any done in buffers[..at] { done.start + done.wanted == covered_to }
+    invariant 0 <= total <= covered_to <= address_limit
     invariant every j in 0..at { takes_what_is_left(buffers, j) }
     invariant every address in last_start..covered_to {
       any done in buffers[..at] { done.piece.has(address) }
@@ -107,6 +110,8 @@ pub fn assign_pieces(edit buffers: [Buffer]) -> Size {
 
 // Returns where the byte at a wanted address is in a message's data.
 pub fn offset_in_data(buffers: [Buffer], address: Address) -> Int {
+  proved require data_size(buffers) <= address_limit
+  claim never panics
   claim result == offset_of(buffers, address)
 
   buffers.sum(buffer => (address - buffer.piece.start).clamp(0, buffer.piece.size))
@@ -116,6 +121,7 @@ pub fn offset_in_data(buffers: [Buffer], address: Address) -> Int {
 // alignment and keeps at least one byte.
 pub fn assign_positions(edit buffers: [Buffer]) {
   proved require is_sorted(buffers)
+  claim never panics
   claim every i, buffer in buffers {
     identical(buffer, Buffer { ..(old buffers)[i], position: buffer.position })
   }

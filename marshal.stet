@@ -70,6 +70,7 @@ pub fn pack(function: Signature, memory: Space, arguments: [Int], edit message: 
     fails BadArgument {
   require arguments.size == function.parameters.size
   spec call = terms.Call { signature: function, arguments, memory }
+  claim never panics
   claim succeeds == call.is_valid()
   claim if fails { message == old message }
   claim if succeeds { identical(result.call, call) }
@@ -83,7 +84,11 @@ pub fn pack(function: Signature, memory: Space, arguments: [Int], edit message: 
 
 // Returns the id of the signature that a request was packed with, so that a callee that offers
 // several functions can choose one.
-pub fn function_id(message: [u8]) -> u32 fails BadMessage { request.id_of(message) }
+pub fn function_id(message: [u8]) -> u32 fails BadMessage {
+  claim never panics
+
+  request.id_of(message)
+}
 
 // Runs a call on the callee's side. It rebuilds the arguments in `memory`, passes them to `body`,
 // which returns the function's result, and appends the reply to `answer`. A failure appends
@@ -156,6 +161,7 @@ fn run<E>(
 pub fn Pending.finish(take self, edit memory: Space, answer: [u8]) -> Int
     fails BadMessage | Overrun | Fault {
   spec call = old @call
+  claim never panics
   claim if fails { identical(memory, old memory) }
   claim every address: Int {
     call.is_output(address) or memory.agrees_at(old memory, address)

@@ -37,6 +37,7 @@ pub fn write(
 ) fails Overrun | Fault {
   spec call = Call { signature, arguments, memory: found }
   proved require call.is_valid() and call.has_buffers(buffers)
+  claim never panics
   claim if fails { message == old message }
   claim if call.is_mapped_in(memory) { succeeds == call.has_room(memory, returned) }
   claim if succeeds {
@@ -78,6 +79,7 @@ pub fn write(
 
 fn put_header(buffers: [Buffer], returned: Int, edit message: List<u8>) {
   spec at = (old message).size
+  claim never panics
   claim message.starts_with(old message) and message.size == at + header_size(buffers)
   claim has_header(message[at..], buffers, returned)
 
@@ -104,6 +106,7 @@ pub fn apply(
   edit memory: Space,
 ) -> Int fails BadMessage | Overrun | Fault {
   proved require call.is_valid() and call.has_buffers(buffers)
+  claim never panics
   claim if fails { identical(memory, old memory) }
   claim if succeeds { is_laid_out(message, call, buffers, memory, result) }
   claim if succeeds {
@@ -137,6 +140,7 @@ fn read_header(message: [u8], edit buffers: [Buffer]) -> (Int, Size) fails BadMe
   }
 
   spec given = old buffers
+  claim never panics
   claim succeeds
     == (message.size >= 8 and every i in 0..given.size { has_count(message, given, i) })
   claim every i, buffer in buffers {
@@ -170,10 +174,12 @@ fn read_header(message: [u8], edit buffers: [Buffer]) -> (Int, Size) fails BadMe
 
 // The caller goes by a stored count, so a larger one would send it past its buffer's end.
 fn check_counts(buffers: [Buffer], data: [u8]) fails BadMessage {
+  proved require layout.pieces_are_exact(buffers) and data.size == layout.data_size(buffers)
   proved require every buffer in buffers {
     if buffer.pointer.filled is :stored_at(holder) { wire.can_hold(buffers, holder) }
   }
 
+  claim never panics
   claim succeeds == every buffer in buffers { stores_its_count(buffer, buffers, data) }
 
   for buffer in buffers {
@@ -188,8 +194,6 @@ fn check_counts(buffers: [Buffer], data: [u8]) fails BadMessage {
 // an argument points to.
 inline fn want_filled<E>(edit buffer: Buffer, returned: Int, stored_at: fn(Size) -> u64 fails E)
     fails E | Overrun {
-  claim identical(buffer, Buffer { ..old buffer, wanted: buffer.wanted })
-
   if not buffer.pointer.direction.is_returned {
     buffer.wanted = 0
     return

@@ -38,6 +38,7 @@ pub fn write(
 ) -> List<Buffer> fails BadArgument {
   require arguments.size == signature.parameters.size
   spec call = Call { signature, arguments, memory }
+  claim never panics
   claim succeeds == call.is_valid()
   claim if fails { message == old message }
   claim if succeeds {
@@ -49,6 +50,7 @@ pub fn write(
   data_size = layout.assign_pieces(edit buffers)
   message.reserve(id_size + (arguments.size + buffers.size) * word_size + data_size)
   spec before = message
+  proof wire.pieces_are_mapped(call, buffers, memory)
   put_header(signature, arguments, buffers, edit message)
   spec header = message[before.size..]
   wire.gather(buffers, memory, edit message)
@@ -58,6 +60,7 @@ pub fn write(
 
 fn put_header(signature: Signature, arguments: [Int], buffers: [Buffer], edit message: List<u8>) {
   proved require are_the_pointers(buffers, signature, arguments)
+  claim never panics
   claim message.starts_with(old message)
   claim is_header(message[(old message).size..], signature, arguments, buffers)
 
@@ -109,6 +112,7 @@ fn find_in_memory(signature: Signature, memory: Space, arguments: [Int]) -> List
     fails BadArgument {
   require arguments.size == signature.parameters.size
   spec call = Call { signature, arguments, memory }
+  claim never panics
   claim succeeds == call.is_valid()
   claim if succeeds {
     call.has_buffers(result) and layout.keep_exclusives_apart(result)
@@ -160,6 +164,7 @@ pub data Frame { address: Address, arguments: List<Int>, buffers: List<Buffer> }
 // the request has been checked.
 pub fn read(signature: Signature, message: [u8], edit memory: Space) -> Frame
     fails BadMessage | BadArgument | OutOfMemory {
+  claim never panics
   claim if fails { identical(memory, old memory) }
   claim if succeeds {
     spec call = Call { signature, arguments: result.arguments, memory }
@@ -187,6 +192,7 @@ pub fn read(signature: Signature, message: [u8], edit memory: Space) -> Frame
   spec empty = memory
   move(edit arguments, edit buffers, address)
   proof moving_keeps_the_layout(signature, words, checked, arguments, buffers, address)
+  proof wire.pieces_are_in_block(buffers, memory, address, size)
   wire.scatter(buffers, data, edit memory)
   proof space.same_blocks_map_the_same(memory, empty, address, size)
   proof {
@@ -204,6 +210,7 @@ pub fn read(signature: Signature, message: [u8], edit memory: Space) -> Frame
 
 // Returns the arguments as they're sent, so a pointer is its position in the frame.
 fn read_arguments(signature: Signature, message: [u8]) -> List<Int> fails BadMessage {
+  claim never panics
   claim succeeds == starts_a_request(message, signature)
   claim if succeeds { are_its_words(result, message, signature) }
 
@@ -226,6 +233,7 @@ fn read_lengths(
     and are_its_words(arguments, message, signature)
   proved require are_the_pointers(buffers, signature, arguments)
   spec found = old buffers
+  claim never panics
   claim succeeds == every i in 0..found.size { has_length(message, signature, found, i) }
   claim if succeeds {
     result == header_size(signature, buffers) and result <= message.size
@@ -260,10 +268,12 @@ fn read_lengths(
 
 // The function goes by a stored length, so a larger one would send it past its buffer's end.
 fn check_lengths(buffers: [Buffer], data: [u8]) fails BadMessage {
+  proved require layout.pieces_are_exact(buffers) and data.size == layout.data_size(buffers)
   proved require every buffer in buffers {
     if buffer.pointer.length is :stored_at(holder) { wire.can_hold(buffers, holder) }
   }
 
+  claim never panics
   claim succeeds == every buffer in buffers { stores_its_length(buffer, buffers, data) }
 
   for buffer in buffers {
@@ -275,6 +285,8 @@ fn check_lengths(buffers: [Buffer], data: [u8]) fails BadMessage {
 }
 
 fn frame_size(buffers: [Buffer]) -> Size {
+  proved require every buffer in buffers { buffer.end() <= address_limit }
+  claim never panics
   claim every buffer in buffers { buffer.end() <= result }
 
   var size = 0
@@ -285,6 +297,12 @@ fn frame_size(buffers: [Buffer]) -> Size {
 // Turns the positions in a frame into addresses.
 fn move(edit arguments: [Int], edit buffers: [Buffer], frame: Address) {
   proved require layout.is_in_order(buffers)
+  proved require every buffer in buffers {
+    buffer.parameter < arguments.size
+      and max(buffer.start, buffer.piece.start) + frame <= address_limit
+  }
+
+  claim never panics
   claim are_moved(old arguments, old buffers, arguments, buffers, frame)
 
   for index, edit buffer in buffers {
@@ -301,6 +319,7 @@ pub fn id_of(message: [u8]) -> u32 fails BadMessage { message.le32(0) else fail 
 // Returns a buffer of no size yet for each pointer that isn't null, in order of address.
 fn find_buffers(signature: Signature, arguments: [Int]) -> List<Buffer> fails BadArgument {
   require arguments.size == signature.parameters.size
+  claim never panics
   claim succeeds
     == every parameter in 0..arguments.size { can_find(signature, arguments, parameter) }
   claim if succeeds { are_the_pointers(result, signature, arguments) }

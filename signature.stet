@@ -72,6 +72,8 @@ pub fn Signature.new(id: u32, parameters: [Parameter]) -> Signature fails BadSig
 
 // Returns the width in bytes of an integer that some parameter names with `:stored_at`.
 internal fn Signature.width_of(self, holder: Size) -> ItemSize {
+  proved require is_integer(@parameters, holder)
+  claim never panics
   claim result == @item_size(holder) and result <= 8
 
   integer_at(@parameters, holder)?.item_size else panic("Signature.new checked each :stored_at")

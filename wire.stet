@@ -39,7 +39,10 @@ pub fn next_word(message: [u8], edit at: Size) -> u64 fails BadMessage {
 // Returns the integer that the parameter `holder` points to.
 pub fn read_integer(function: Signature, memory: Space, arguments: [Int], holder: Size) -> u64
     fails Fault {
+  proved require arguments.size == function.parameters.size
+  proved require signature.is_integer(function.parameters, holder)
   spec call = Call { signature: function, arguments, memory }
+  claim never panics
   claim succeeds == memory.is_mapped(call.argument(holder), function.item_size(holder))
   claim if succeeds {
     result == call.stored(holder, memory) and call.argument(holder) != 0
@@ -53,7 +56,9 @@ pub fn read_integer(function: Signature, memory: Space, arguments: [Int], holder
 
 // Appends the buffers' pieces, which have to be mapped.
 pub fn gather(buffers: [Buffer], memory: Space, edit message: List<u8>) {
+  proved require are_mapped(buffers, memory)
   spec head = old message
+  claim never panics
   claim message.starts_with(head) and carries(message[head.size..], buffers, memory)
 
   for buffer in buffers {
@@ -65,11 +70,11 @@ pub fn gather(buffers: [Buffer], memory: Space, edit message: List<u8>) {
 
 // Writes a message's data to the buffers' pieces, which have to be mapped.
 pub fn scatter(buffers: [Buffer], data: [u8], edit memory: Space) {
+  proved require are_mapped(buffers, memory)
+  proved require layout.pieces_are_in_order(buffers) and data.size == layout.data_size(buffers)
+  claim never panics
   claim memory.has_blocks_of(old memory)
-  claim if layout.pieces_are_in_order(buffers) and data.size == layout.data_size(buffers) {
-    carries(data, buffers, memory)
-  }
-
+  claim carries(data, buffers, memory)
   claim every address: Int {
     (any buffer in buffers { buffer.piece.has(address) }) or memory.agrees_at(old memory, address)
   }
@@ -77,20 +82,16 @@ pub fn scatter(buffers: [Buffer], data: [u8], edit memory: Space) {
   var at = 0
   for index, buffer in buffers {
     invariant at == layout.data_size(buffers[..index]) and at <= data.size
-    invariant if layout.pieces_are_in_order(buffers) {
-      carries(data[..at], buffers[..index], memory)
-    }
+    invariant carries(data[..at], buffers[..index], memory)
 
+    proof space.same_blocks_map_the_same(memory, old memory, buffer.piece.start, buffer.piece.size)
     spec before = memory
     bytes = data.slice(at, at + buffer.piece.size) else panic("the data's size was checked")
     memory.write(buffer.piece.start, bytes) catch _ {
       panic("the pieces were checked to be mapped")
     }
 
-    proof if layout.pieces_are_in_order(buffers) {
-      carries_is_kept(data[..at], buffers[..index], before, memory)
-    }
-
+    proof carries_is_kept(data[..at], buffers[..index], before, memory)
     at += bytes.size
   }
 }
@@ -98,12 +99,20 @@ pub fn scatter(buffers: [Buffer], data: [u8], edit memory: Space) {
 // Returns the integer that the parameter `holder` will point to once the data has been scattered,
 // or none if that pointer is null. All of its bytes have to be wanted.
 pub fn integer_in(buffers: [Buffer], data: [u8], holder: Size) -> u64? {
-  claim if can_hold(buffers, holder) {
-    every count: u64 { (result == count) == stores(data, buffers, holder, count) }
+  proved require can_hold(buffers, holder)
+  proved require layout.pieces_are_exact(buffers) and data.size == layout.data_size(buffers)
+  claim never panics
+  claim every count: u64 { (result == count) == stores(data, buffers, holder, count) }
+
+  index = try buffers.find_where(buffer => buffer.parameter == holder)
+  integer = buffers[index]
+  at = layout.offset_in_data(buffers, integer.start)
+  proof {
+    layout.wanted_bytes_are_consecutive(buffers, index, integer.size)
+    layout.offset_is_in_data(buffers, integer.start)
+    layout.offset_is_in_data(buffers, integer.end())
   }
 
-  integer = try buffers.first_where(buffer => buffer.parameter == holder)
-  at = layout.offset_in_data(buffers, integer.start)
   bytes = data.slice(at, at + integer.size) else panic("the data has all of a stored integer")
   bytes.load_le64_padded()
 }

@@ -116,3 +116,17 @@ internal proof fn pieces_are_mapped(call: Call, buffers: [Buffer], memory: Space
     space.part_is_mapped(memory, buffer.start, buffer.size, buffer.piece.start, buffer.piece.size)
   }
 }
+
+internal proof fn pieces_are_in_block(buffers: [Buffer], memory: Space, start: Int, size: Int) {
+  require memory.has_block(start, size)
+  require every buffer in buffers {
+    start <= buffer.piece.start and buffer.piece.start + buffer.piece.size <= start + size
+  }
+
+  claim are_mapped(buffers, memory)
+
+  space.block_is_mapped(memory, start, size)
+  prove every buffer in buffers { memory.is_mapped(buffer.piece.start, buffer.piece.size) } by {
+    space.part_is_mapped(memory, start, size, buffer.piece.start, buffer.piece.size)
+  }
+}

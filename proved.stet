@@ -1,0 +1,37 @@
+// Claims that need a function to serve, or that are about both sides of a call. Nothing runs this
+// code, but it calls the real `pack`, `serve` and `finish`.
+
+import ./marshal { Signature, Space }
+
+// Stands for any function at all. It may leave any memory behind, and return anything or fail.
+pub port Library {
+  run(found: Space, arguments: [Int]) -> Effect
+}
+
+pub data Effect { left: Space, returned: Int, has_failed: Bool }
+pub data Failed {}
+
+fn run_library(edit memory: Space, arguments: [Int]) -> Int fails Failed {
+  effect = Library.run(memory, arguments)
+  memory = effect.left
+  if effect.has_failed { fail Failed {} }
+  effect.returned
+}
+
+// No request makes `serve` panic. That can't be claimed on `serve`, whose `body` may panic.
+pub fn serve_anything(
+  function: Signature,
+  edit memory: Space,
+  message: [u8],
+  edit answer: List<u8>,
+) {
+  claim never panics
+
+  marshal.serve(
+    function,
+    edit memory,
+    message,
+    edit answer,
+    (edit frame, arguments) => run_library(edit frame, arguments),
+  )
+}
