@@ -2,6 +2,8 @@
 // code, but it calls the real `pack`, `serve` and `finish`.
 
 import ./marshal { Signature, Space }
+import ./request
+import ./terms { Call }
 
 // Stands for any function at all. It may leave any memory behind, and return anything or fail.
 pub port Library {
@@ -34,4 +36,37 @@ pub fn serve_anything(
     edit answer,
     (edit frame, arguments) => run_library(edit frame, arguments),
   )
+}
+
+// Makes a whole call.
+pub fn call_library(
+  function: Signature,
+  edit caller: Space,
+  arguments: [Int],
+  edit callee: Space,
+) -> Int {
+  require arguments.size == function.parameters.size
+  spec near = Call { signature: function, arguments, memory: old caller }
+  claim never panics
+
+  // The callee finds the caller's values and input, in buffers that overlap just as the caller's
+  // do.
+  claim before Library.run(found, moved) {
+    far = Call { signature: function, arguments: moved, memory: found }
+    near.has_shape_of(far) and near.has_input_in(far)
+  }
+
+  var sent = List<u8>(), answer = List<u8>()
+  pending = marshal.pack(function, caller, arguments, edit sent)
+  marshal.serve(function, edit callee, sent, edit answer, (edit frame, moved) => {
+    proof request.call_arrives(sent, near, Call {
+      signature: function,
+      arguments: moved,
+      memory: frame,
+    })
+
+    run_library(edit frame, moved)
+  })
+
+  pending.finish(edit caller, answer)
 }

@@ -5,7 +5,7 @@
 //   8 bytes each   the length of each buffer whose length is stored, in order of address
 //   the rest       each input byte once, in order of address
 
-part proofs/request
+part proofs/arrival, proofs/request
 
 import ./layout { Buffer }
 import ./signature { Pointer, Signature, pointer_at }

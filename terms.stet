@@ -136,3 +136,45 @@ pub spec fn is_argument(buffer: Buffer, function: Signature, arguments: [Int]) -
     and arguments.get(buffer.parameter) == some(Int(buffer.start))
     and buffer.start != 0
 }
+
+// The rest compare the caller's side of a call, which is `self`, with the callee's.
+
+// Values and nulls are the same, and buffers have their sizes, alignments and relations.
+pub spec fn Call.has_shape_of(self, far: Call) -> Bool {
+  identical(far.signature, @signature)
+    and (every parameter in 0..@arguments.size { @keeps_argument(far, parameter) })
+    and every low in 0..@arguments.size {
+      every high in 0..@arguments.size { @keeps_relation(far, low, high) }
+    }
+}
+
+pub spec fn Call.keeps_argument(self, far: Call, parameter: Int) -> Bool {
+  if @pointer(parameter) is none { return far.argument(parameter) == @argument(parameter) }
+  far.argument(parameter) != 0
+    and far.argument(parameter) % 64 == @argument(parameter) % 64
+    and far.size(parameter) == @size(parameter)
+}
+
+// Buffers that overlap or touch keep their exact distance, and others stay apart and in order.
+pub spec fn Call.keeps_relation(self, far: Call, low: Int, high: Int) -> Bool {
+  if @pointer(low) is none or @pointer(high) is none or @argument(high) < @argument(low) {
+    return true
+  }
+
+  if @argument(high) <= @end(low) {
+    far.argument(high) - far.argument(low) == @argument(high) - @argument(low)
+  } else {
+    far.argument(high) > far.end(low)
+  }
+}
+
+// The callee's buffers hold the caller's input bytes, and zeros in place of any others.
+pub spec fn Call.has_input_in(self, far: Call) -> Bool {
+  every parameter in 0..@arguments.size {
+    every offset in 0..@size(parameter) {
+      address = @argument(parameter) + offset
+      far.memory.byte_at(far.argument(parameter) + offset)
+        == if @is_input(address) { @memory.byte_at(address) } else { 0 }
+    }
+  }
+}

@@ -99,3 +99,43 @@ internal proof fn same_offsets(a: [Buffer], b: [Buffer], index: Int) {
     same_piece(a, b, i)
   }
 }
+
+internal spec fn has_parameters_of(a: [Buffer], b: [Buffer]) -> Bool {
+  every other in b {
+    any buffer in a { buffer.parameter == other.parameter }
+  }
+}
+
+// No two parameters come one way round in `a`, and the other way in `b`.
+internal spec fn agree_on_order(a: [Buffer], b: [Buffer]) -> Bool {
+  (every j in 0..a.size {
+    every i in 0..j { a[i].parameter != a[j].parameter }
+  })
+    and (every j in 0..b.size {
+      every i in 0..j { b[i].parameter != b[j].parameter }
+    })
+    and every j in 0..a.size {
+      every i in 0..j {
+        every l in 0..b.size {
+          every k in 0..l {
+            a[i].parameter != b[l].parameter or a[j].parameter != b[k].parameter
+          }
+        }
+      }
+    }
+}
+
+internal proof fn same_parameters(a: [Buffer], b: [Buffer]) {
+  require has_parameters_of(a, b) and has_parameters_of(b, a) and agree_on_order(a, b)
+  decreases a.size
+  claim a.size == b.size and every i in 0..a.size { a[i].parameter == b[i].parameter }
+
+  if a.size > 0 {
+    prove any buffer in b { buffer.parameter == a[a.size - 1].parameter }
+    prove any buffer in a { buffer.parameter == b[b.size - 1].parameter }
+    prove a[a.size - 1].parameter == b[b.size - 1].parameter
+    same_parameters(a[..a.size - 1], b[..b.size - 1])
+  } else {
+    prove b.size == 0 or any buffer in a { buffer.parameter == b[0].parameter }
+  }
+}

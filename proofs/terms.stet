@@ -14,3 +14,52 @@ internal proof fn buffers_decide_validity(call: Call, buffers: [Buffer]) {
     }
   }
 }
+
+// A fact about all of a call's buffers is one about all of its pointers.
+internal spec fn index_of(buffers: [Buffer], parameter: Int) -> Int {
+  buffers.find_where(buffer => buffer.parameter == parameter) else -1
+}
+
+internal proof fn pointer_has_buffer(call: Call, buffers: [Buffer], parameter: Int) {
+  require call.has_buffers(buffers) and call.pointer(parameter) is not none
+
+  spec index = index_of(buffers, parameter)
+  claim 0 <= index < buffers.size
+    and buffers[index].parameter == parameter
+    and call.pointer(parameter) == buffers[index].pointer
+    and call.argument(parameter) == buffers[index].start
+    and call.size(parameter) == buffers[index].size
+}
+
+internal proof fn buffers_decide_relations(near: Call, a: [Buffer], far: Call, b: [Buffer]) {
+  require near.has_buffers(a) and far.has_buffers(b) and layout.have_one_shape(a, b)
+  claim every low in 0..near.arguments.size {
+    every high in 0..near.arguments.size { near.keeps_relation(far, low, high) }
+  } by {
+    if near.pointer(low) is not none and near.pointer(high) is not none {
+      pointer_has_buffer(near, a, low)
+      pointer_has_buffer(near, a, high)
+      prove is_argument(b[index_of(a, low)], far.signature, far.arguments)
+      prove is_argument(b[index_of(a, high)], far.signature, far.arguments)
+    }
+  }
+}
+
+// A byte of one buffer is in the same other buffers on both sides, at the same offsets.
+internal proof fn same_bytes_are_covered(near: Call, far: Call, parameter: Int, offset: Int) {
+  require near.is_valid() and near.has_shape_of(far) and far.is_valid()
+  require 0 <= parameter < near.arguments.size and 0 <= offset < near.size(parameter)
+
+  spec address = near.argument(parameter) + offset
+  spec moved = far.argument(parameter) + offset
+  claim every other in 0..near.arguments.size {
+    near.pointer(other) == far.pointer(other)
+      and near.covers(other, address) == far.covers(other, moved)
+      and (not near.covers(other, address)
+        or address - near.argument(other) == moved - far.argument(other))
+  } by {
+    prove near.keeps_argument(far, parameter) and near.keeps_argument(far, other)
+    prove near.keeps_relation(far, parameter, other) and near.keeps_relation(far, other, parameter)
+    prove near.can_pass(other)
+  }
+}

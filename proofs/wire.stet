@@ -130,3 +130,22 @@ internal proof fn pieces_are_in_block(buffers: [Buffer], memory: Space, start: I
     space.part_is_mapped(memory, start, size, buffer.piece.start, buffer.piece.size)
   }
 }
+
+// Two sides that have the same data have the same wanted bytes.
+internal proof fn same_bytes(
+  data: [u8],
+  a: [Buffer],
+  here: Space,
+  b: [Buffer],
+  there: Space,
+  index: Int,
+  offset: Int,
+) {
+  require layout.have_one_layout(a, b) and carries(data, a, here) and carries(data, b, there)
+  require 0 <= index < a.size and 0 <= offset < a[index].wanted
+  claim here.byte_at(a[index].start + offset) == there.byte_at(b[index].start + offset)
+
+  layout.same_offsets(a, b, index)
+  byte_is_carried(data, a, here, index, offset)
+  byte_is_carried(data, b, there, index, offset)
+}
