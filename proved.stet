@@ -2,6 +2,7 @@
 // code, but it calls the real `pack`, `serve` and `finish`.
 
 import ./marshal { Signature, Space }
+import ./reply
 import ./request
 import ./terms { Call }
 
@@ -56,17 +57,33 @@ pub fn call_library(
     near.has_shape_of(far) and near.has_input_in(far)
   }
 
+  // The caller gets the result, and each byte that was filled, and nothing else of its changes.
+  claim if succeeds {
+    any Library.run(found, moved) returned effect {
+      far = Call { signature: function, arguments: moved, memory: found }
+      result == effect.returned and near.has_output_of(caller, far, effect.left, result)
+    }
+  }
+
+  claim every address: Int {
+    (succeeds and near.is_filled(address, caller, result)) or caller.agrees_at(old caller, address)
+  }
+
   var sent = List<u8>(), answer = List<u8>()
+  spec var far = near
+  spec var left = callee
+  spec var returned = 0
   pending = marshal.pack(function, caller, arguments, edit sent)
   marshal.serve(function, edit callee, sent, edit answer, (edit frame, moved) => {
-    proof request.call_arrives(sent, near, Call {
-      signature: function,
-      arguments: moved,
-      memory: frame,
-    })
-
-    run_library(edit frame, moved)
+    spec far = Call { signature: function, arguments: moved, memory: frame }
+    proof request.call_arrives(sent, near, far)
+    outcome = run_library(edit frame, moved)
+    spec left = frame
+    spec returned = outcome
+    outcome
   })
 
-  pending.finish(edit caller, answer)
+  got = pending.finish(edit caller, answer)
+  proof reply.output_returns(answer, near, caller, got, far, left, returned)
+  got
 }

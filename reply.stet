@@ -7,7 +7,7 @@
 // It has no addresses or positions. Where its bytes go is decided by the caller's own record of the
 // call, so the most that a callee can do is lie about a count.
 
-part proofs/reply
+part proofs/reply, proofs/return
 
 import ./layout { Buffer }
 import ./signature { Signature }

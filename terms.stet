@@ -178,3 +178,13 @@ pub spec fn Call.has_input_in(self, far: Call) -> Bool {
     }
   }
 }
+
+// The caller's memory `after` the call has each byte that the callee filled, as that `left` it.
+pub spec fn Call.has_output_of(self, after: Space, far: Call, left: Space, returned: Int) -> Bool {
+  every parameter in 0..@arguments.size {
+    filled = far.filled(parameter, left, returned)
+    @filled(parameter, after, returned) == filled and every offset in 0..filled {
+      after.byte_at(@argument(parameter) + offset) == left.byte_at(far.argument(parameter) + offset)
+    }
+  }
+}

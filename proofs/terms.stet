@@ -63,3 +63,24 @@ internal proof fn same_bytes_are_covered(near: Call, far: Call, parameter: Int, 
     prove near.can_pass(other)
   }
 }
+
+internal proof fn buffers_have_one_shape(near: Call, a: [Buffer], far: Call, b: [Buffer]) {
+  require near.has_shape_of(far) and near.has_buffers(a) and far.has_buffers(b)
+  claim layout.have_one_shape(a, b)
+
+  prove every parameter in 0..near.arguments.size {
+    near.pointer(parameter) == far.pointer(parameter)
+  } by {
+    prove near.keeps_argument(far, parameter)
+  }
+
+  prove every x in a {
+    is_argument(x, near.signature, near.arguments) and near.keeps_argument(far, x.parameter)
+  }
+
+  prove every x in a {
+    every y in a { near.keeps_relation(far, x.parameter, y.parameter) }
+  }
+
+  layout.same_parameters(a, b)
+}
