@@ -128,6 +128,7 @@ pub fn assign_positions(edit buffers: [Buffer]) {
 
   claim every buffer in buffers { is_well_placed(buffer) }
   claim keep_their_relations(buffers)
+  claim every buffer in buffers { buffer.position + buffer.size <= frame_limit(old buffers) }
 
   var covered_to = 0, removed = 0
   spec var last_start = 0
@@ -135,6 +136,9 @@ pub fn assign_positions(edit buffers: [Buffer]) {
     invariant removed % alignment == 0 and last_start <= covered_to
     invariant removed == 0 or 0 < removed < last_start
     invariant every later in buffers[at..] { last_start <= later.start }
+
+    invariant covered_to - removed <= frame_limit((old buffers)[..at])
+    invariant every done in buffers[..at] { done.position + done.size <= covered_to - removed }
 
     // A buffer has moved as far as the last one did, or else it ends before that one in the frame.
     invariant every done in buffers[..at] {
@@ -245,6 +249,8 @@ pub spec fn is_well_placed(buffer: Buffer) -> Bool {
     and (buffer.position > 0 or buffer.start == 0)
     and buffer.position <= buffer.start
 }
+
+pub spec fn frame_limit(buffers: [Buffer]) -> Int { buffers.sum(buffer => buffer.size + alignment) }
 
 pub spec fn keep_their_relations(buffers: [Buffer]) -> Bool {
   every j in 0..buffers.size {

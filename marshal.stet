@@ -78,6 +78,10 @@ pub fn pack(function: Signature, memory: Space, arguments: [Int], edit message: 
     message.starts_with(old message) and request.is_for(message[(old message).size..], call)
   }
 
+  claim if succeeds {
+    request.fits_in(message[(old message).size..], call, call.footprint())
+  }
+
   buffers = request.write(function, memory, arguments, edit message)
   Pending { call: proof_only(call), buffers }
 }
@@ -109,6 +113,7 @@ pub fn serve<E>(
   }
 
   claim run.calls.size <= 1
+  claim if request.is_honest(message, function, (old memory).largest_allocation()) { run called }
   claim if fails { answer == old answer }
 
   // The reply has the bytes that the function filled, as it left them, and no others.

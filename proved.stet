@@ -50,6 +50,12 @@ pub fn call_library(
   spec near = Call { signature: function, arguments, memory: old caller }
   claim never panics
 
+  // A valid call reaches the library, once, if the callee has room for it.
+  claim Library.run.calls.size <= 1
+  claim if near.is_valid() and near.footprint() <= (old callee).largest_allocation() {
+    Library.run called
+  }
+
   // The callee finds the caller's values and input, in buffers that overlap just as the caller's
   // do.
   claim before Library.run(found, moved) {
@@ -74,6 +80,10 @@ pub fn call_library(
   spec var left = callee
   spec var returned = 0
   pending = marshal.pack(function, caller, arguments, edit sent)
+  prove if near.footprint() <= callee.largest_allocation() {
+    request.is_honest(sent, function, callee.largest_allocation())
+  }
+
   marshal.serve(function, edit callee, sent, edit answer, (edit frame, moved) => {
     spec far = Call { signature: function, arguments: moved, memory: frame }
     proof request.call_arrives(sent, near, far)

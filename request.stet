@@ -5,7 +5,7 @@
 //   8 bytes each   the length of each buffer whose length is stored, in order of address
 //   the rest       each input byte once, in order of address
 
-part proofs/arrival, proofs/request
+part proofs/arrival, proofs/honest_request, proofs/request
 
 import ./layout { Buffer }
 import ./signature { Pointer, Signature, pointer_at }
@@ -45,7 +45,12 @@ pub fn write(
     message.starts_with(old message) and is_laid_out(message[(old message).size..], call, result)
   }
 
+  claim if succeeds {
+    fits_in(message[(old message).size..], call, call.footprint())
+  }
+
   var buffers = find_in_memory(signature, memory, arguments)
+  proof terms.buffers_make_the_footprint(call, buffers)
   layout.assign_positions(edit buffers)
   data_size = layout.assign_pieces(edit buffers)
   message.reserve(id_size + (arguments.size + buffers.size) * word_size + data_size)
@@ -175,13 +180,33 @@ pub fn read(signature: Signature, message: [u8], edit memory: Space) -> Frame
     any size: Size { result.is_in_block(memory, size) }
   }
 
+  spec room = (old memory).largest_allocation()
+  claim if is_honest(message, signature, room) { succeeds }
+
+  proof if is_honest(message, signature, room) {
+    honest_request_starts_well(message, signature, room)
+  }
+
   var arguments = read_arguments(signature, message)
+  proof if is_honest(message, signature, room) {
+    honest_pointers_are_found(message, signature, room, arguments)
+  }
+
   var buffers = find_buffers(signature, arguments)
+  proof if is_honest(message, signature, room) {
+    honest_lengths_are_read(message, signature, room, arguments, buffers)
+  }
+
   data = message[read_lengths(signature, message, arguments, edit buffers)..]
-  check_exclusive(buffers)
   spec measured = buffers
-  if layout.assign_pieces(edit buffers) != data.size { fail BadMessage.wrong_size }
+  data_size = layout.assign_pieces(edit buffers)
   proof same_headers(signature, measured, buffers)
+  proof if is_honest(message, signature, room) {
+    honest_data_is_accepted(message, signature, room, arguments, buffers)
+  }
+
+  check_exclusive(buffers)
+  if data_size != data.size { fail BadMessage.wrong_size }
   check_lengths(buffers, data)
 
   spec words = arguments
@@ -288,6 +313,7 @@ fn frame_size(buffers: [Buffer]) -> Size {
   proved require every buffer in buffers { buffer.end() <= address_limit }
   claim never panics
   claim every buffer in buffers { buffer.end() <= result }
+  claim result == 0 or any buffer in buffers { buffer.end() == result }
 
   var size = 0
   for buffer in buffers { size = max(size, buffer.start + buffer.size) }
@@ -406,6 +432,22 @@ spec fn can_find(signature: Signature, arguments: [Int], parameter: Int) -> Bool
 pub spec fn is_for(message: [u8], call: Call) -> Bool {
   opaque
   any buffers: List<Buffer> { is_laid_out(message, call, buffers) }
+}
+
+// The request's frame takes at most that many bytes.
+pub spec fn fits_in(message: [u8], call: Call, room: Int) -> Bool {
+  room >= 0 and every parameter in 0..call.arguments.size {
+    call.pointer(parameter) is none
+      or argument_in(message, parameter) + call.size(parameter) <= room
+  }
+}
+
+// It's the request for some call of the function, whose frame takes at most that many bytes.
+pub spec fn is_honest(message: [u8], signature: Signature, room: Int) -> Bool {
+  opaque
+  any call: Call {
+    identical(call.signature, signature) and is_for(message, call) and fits_in(message, call, room)
+  }
 }
 
 // This is `is_for`, with the call's buffers named. Its data is each of their input bytes once, in

@@ -48,6 +48,7 @@ pub fn Space.new(capacity: Size, lowest: Address = 0x1000) -> Space {
 // Maps a block of zeros, and returns its address.
 pub fn Space.allocate(edit self, size: Size) -> Address fails OutOfMemory {
   claim never panics
+  claim succeeds == (size <= (old self).largest_allocation())
   claim if fails { identical(self, old self) }
   claim if succeeds { @has_block(result, size) and result % alignment == 0 }
   claim if succeeds { 0 < result <= address_limit - size }
@@ -159,6 +160,18 @@ pub spec fn Space.has_block(self, start: Int, size: Int) -> Bool {
 pub spec fn Space.is_mapped(self, address: Int, size: Int) -> Bool {
   opaque
   size == 0 or any block in @blocks { block.covers(address, size) }
+}
+
+// It's limited by the capacity that's left, and by the addresses above the last block.
+pub spec fn Space.largest_allocation(self) -> Int {
+  opaque
+  used_up_to = if @blocks.last() is some(last) {
+    last.start + last.bytes.size
+  } else {
+    Int(@lowest)
+  }
+
+  min(@available, address_limit - (used_up_to / alignment + 1) * alignment)
 }
 
 // This is 0 where nothing is mapped.

@@ -34,6 +34,15 @@ pub spec fn Call.size(self, parameter: Int) -> Int {
 
 pub spec fn Call.end(self, parameter: Int) -> Int { @argument(parameter) + @size(parameter) }
 
+// The most memory that the call may take in the callee: its buffers, and 64 bytes for each.
+pub spec fn Call.footprint(self) -> Int {
+  range_list(0, @arguments.size).sum(parameter => @footprint_of(parameter))
+}
+
+spec fn Call.footprint_of(self, parameter: Int) -> Int {
+  if @pointer(parameter) is none { 0 } else { @size(parameter) + 64 }
+}
+
 // Each buffer is in memory for all of its length, and no exclusive one shares a byte.
 pub spec fn Call.is_valid(self) -> Bool {
   @arguments.size == @signature.parameters.size

@@ -84,3 +84,33 @@ internal proof fn buffers_have_one_shape(near: Call, a: [Buffer], far: Call, b: 
 
   layout.same_parameters(a, b)
 }
+
+internal proof fn buffers_make_the_footprint(call: Call, buffers: [Buffer]) {
+  require call.has_buffers(buffers)
+  claim layout.frame_limit(buffers) == call.footprint()
+
+  first_buffers_make_the_footprint(call, buffers, call.arguments.size)
+}
+
+proof fn first_buffers_make_the_footprint(call: Call, buffers: [Buffer], count: Int) {
+  require call.has_buffers(buffers) and 0 <= count <= call.arguments.size
+  decreases count
+  claim buffers.sum(buffer => if buffer.parameter < count { buffer.size + 64 } else { 0 })
+    == range_list(0, count).sum(parameter => call.footprint_of(parameter))
+
+  if count > 0 {
+    last = count - 1
+    first_buffers_make_the_footprint(call, buffers, last)
+    if call.pointer(last) is not none {
+      pointer_has_buffer(call, buffers, last)
+      sum_differs_at(
+        buffers,
+        index_of(buffers, last),
+        buffer => if buffer.parameter < count { buffer.size + 64 } else { 0 },
+        buffer => if buffer.parameter < last { buffer.size + 64 } else { 0 },
+      )
+    } else {
+      prove every buffer in buffers { buffer.parameter != last }
+    }
+  }
+}
