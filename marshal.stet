@@ -126,11 +126,24 @@ pub fn serve<E>(
     }
   }
 
+  // Once the function has returned, with its frame still there, only an overrun stops the reply.
+  claim every request.read(_, _, found) returned _ {
+    every run(left, arguments, _) returned returned {
+      call = terms.Call { signature: function, arguments, memory: found }
+      if left.keeps_blocks_of(found) { succeeds == call.has_room(left, returned) }
+    }
+  }
+
   size_before = answer.size
   var frame = request.read(function, message, edit memory)
   spec found = memory
   {
     returned = run(edit memory, frame.arguments, body)
+    proof if memory.keeps_blocks_of(found) {
+      call = terms.Call { signature: function, arguments: frame.arguments, memory: found }
+      terms.call_is_in_block(call, frame.buffers, memory, frame.address, frame.size)
+    }
+
     reply.write(
       function,
       frame.arguments,
@@ -181,6 +194,8 @@ pub fn Pending.finish(take self, edit memory: Space, answer: [u8]) -> Int
       call.is_filled(address, memory, result) or memory.agrees_at(old memory, address)
     }
   }
+
+  claim if reply.is_honest(answer, call) and call.is_mapped_in(old memory) { succeeds }
 
   var buffers = take @buffers
   reply.apply(@call, edit buffers, answer, edit memory)

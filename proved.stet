@@ -63,6 +63,14 @@ pub fn call_library(
     near.has_shape_of(far) and near.has_input_in(far)
   }
 
+  // If the library returns, and has freed nothing that it found, only an overrun fails the call.
+  claim every Library.run(found, moved) returned effect {
+    far = Call { signature: function, arguments: moved, memory: found }
+    if not effect.has_failed and effect.left.keeps_blocks_of(found) {
+      succeeds == far.has_room(effect.left, effect.returned)
+    }
+  }
+
   // The caller gets the result, and each byte that was filled, and nothing else of its changes.
   claim if succeeds {
     any Library.run(found, moved) returned effect {
@@ -93,6 +101,8 @@ pub fn call_library(
     outcome
   })
 
+  prove reply.is_for(answer, far, left, returned)
+  prove reply.is_honest(answer, near)
   got = pending.finish(edit caller, answer)
   proof reply.output_returns(answer, near, caller, got, far, left, returned)
   got

@@ -7,7 +7,7 @@
 // It has no addresses or positions. Where its bytes go is decided by the caller's own record of the
 // call, so the most that a callee can do is lie about a count.
 
-part proofs/reply, proofs/return
+part proofs/honest_reply, proofs/reply, proofs/return
 
 import ./layout { Buffer }
 import ./signature { Signature }
@@ -115,16 +115,22 @@ pub fn apply(
     }
   }
 
+  claim if is_honest(message, call) and call.is_mapped_in(old memory) { succeeds }
+
+  proof if is_honest(message, call) { honest_counts_are_read(message, call, buffers) }
   (returned, data_at) = read_header(message, edit buffers)
   data = message[data_at..]
   spec counted = buffers
-  if layout.assign_pieces(edit buffers) != data.size { fail BadMessage.wrong_size }
+  data_size = layout.assign_pieces(edit buffers)
   proof same_headers(counted, buffers)
   prove call.has_buffers(buffers) and are_counted(message, buffers)
   proof holders_are_whole(message, call, buffers)
+  proof if is_honest(message, call) { honest_data_is_accepted(message, call, buffers) }
+  if data_size != data.size { fail BadMessage.wrong_size }
   check_counts(buffers, data)
 
   // This is the last thing that can fail, and nothing has been written yet.
+  proof if call.is_mapped_in(memory) { wire.pieces_are_mapped(call, buffers, memory) }
   check_mapped(buffers, memory)
   wire.scatter(buffers, data, edit memory)
   proof counts_are_in_memory(message, call, buffers, memory)
@@ -231,6 +237,16 @@ fn check_mapped(buffers: [Buffer], memory: Space) fails Fault {
 pub spec fn is_for(message: [u8], call: Call, after: Space, returned: Int) -> Bool {
   opaque
   any buffers: List<Buffer> { is_laid_out(message, call, buffers, after, returned) }
+}
+
+// It's the reply of some callee that was given the caller's call.
+pub spec fn is_honest(message: [u8], near: Call) -> Bool {
+  opaque
+  any far: Call {
+    any left: Space {
+      near.has_shape_of(far) and is_for(message, far, left, wire.signed_word(message, 0))
+    }
+  }
 }
 
 // This is `is_for`, with the call's buffers named. Its data is each of their filled bytes once, in

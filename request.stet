@@ -163,7 +163,7 @@ fn find_in_memory(signature: Signature, memory: Space, arguments: [Int]) -> List
 }
 
 // A call as the callee has it. The buffers lie in the block at `address`, in order.
-pub data Frame { address: Address, arguments: List<Int>, buffers: List<Buffer> }
+pub data Frame { address: Address, size: Size, arguments: List<Int>, buffers: List<Buffer> }
 
 // Rebuilds a call in a new block of the callee's memory. Nothing is allocated there until all of
 // the request has been checked.
@@ -176,8 +176,11 @@ pub fn read(signature: Signature, message: [u8], edit memory: Space) -> Frame
     is_laid_out(message, call, result.buffers) and call.has_zeros_outside_input()
   }
 
+  claim if succeeds { memory.has_block(result.address, result.size) }
   claim if succeeds {
-    any size: Size { result.is_in_block(memory, size) }
+    every buffer in result.buffers {
+      result.address <= buffer.start and buffer.end() <= result.address + result.size
+    }
   }
 
   spec room = (old memory).largest_allocation()
@@ -230,7 +233,7 @@ pub fn read(signature: Signature, message: [u8], edit memory: Space) -> Frame
     prove call.has_zeros_outside_input()
   }
 
-  Frame { address, arguments, buffers }
+  Frame { address, size, arguments, buffers }
 }
 
 // Returns the arguments as they're sent, so a pointer is its position in the frame.
@@ -408,11 +411,6 @@ inline fn measure<E>(edit buffer: Buffer, arguments: [Int], stored_at: fn(Size) 
 }
 
 // The claims are written in terms of these definitions, which are never compiled.
-
-pub spec fn Frame.is_in_block(self, memory: Space, size: Int) -> Bool {
-  memory.has_block(@address, size)
-    and every buffer in @buffers { @address <= buffer.start and buffer.end() <= @address + size }
-}
 
 // A pointer that isn't null is an address, and has somewhere to store its count of filled items.
 spec fn can_find(signature: Signature, arguments: [Int], parameter: Int) -> Bool {

@@ -193,6 +193,15 @@ pub spec fn Space.integer_at(self, address: Int, width: Int) -> Int {
   }
 }
 
+// None of the earlier space's blocks has been freed.
+pub spec fn Space.keeps_blocks_of(self, earlier: Space) -> Bool {
+  every start: Int {
+    every size: Int {
+      if earlier.has_block(start, size) { @has_block(start, size) }
+    }
+  }
+}
+
 // Whether the two spaces have the same blocks mapped, whatever those hold.
 pub spec fn Space.has_blocks_of(self, other: Space) -> Bool {
   @available == other.available

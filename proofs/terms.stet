@@ -114,3 +114,25 @@ proof fn first_buffers_make_the_footprint(call: Call, buffers: [Buffer], count: 
     }
   }
 }
+
+internal proof fn call_is_in_block(
+  call: Call,
+  buffers: [Buffer],
+  memory: Space,
+  start: Int,
+  size: Int,
+) {
+  require call.has_buffers(buffers) and memory.has_block(start, size)
+  require every buffer in buffers { start <= buffer.start and buffer.end() <= start + size }
+  claim call.is_mapped_in(memory)
+
+  space.block_is_mapped(memory, start, size)
+  prove every parameter in 0..call.arguments.size {
+    memory.is_mapped(call.argument(parameter), call.size(parameter))
+  } by {
+    if call.pointer(parameter) is not none {
+      pointer_has_buffer(call, buffers, parameter)
+      space.part_is_mapped(memory, start, size, call.argument(parameter), call.size(parameter))
+    }
+  }
+}

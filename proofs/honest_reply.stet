@@ -1,0 +1,93 @@
+// Shows that an honest reply passes each stage of being read.
+part of reply
+
+spec fn passes_the_checks(message: [u8], buffers: [Buffer]) -> Bool {
+  header_size(buffers) + layout.data_size(buffers) == message.size and every buffer in buffers {
+    stores_its_count(buffer, buffers, message[header_size(buffers)..])
+  }
+}
+
+// What reading needs to know about the sender's buffers.
+spec fn was_sent(message: [u8], buffers: [Buffer], sent: [Buffer]) -> Bool {
+  layout.have_one_shape(buffers, sent)
+    and are_counted(message, sent)
+    and layout.pieces_are_exact(sent)
+    and passes_the_checks(message, sent)
+}
+
+proof fn laid_out_passes(message: [u8], far: Call, sent: [Buffer], left: Space, returned: Int) {
+  require is_laid_out(message, far, sent, left, returned)
+  claim are_counted(message, sent) and passes_the_checks(message, sent)
+
+  data = message[header_size(sent)..]
+  header_counts_the_buffers(message, far, sent, left, returned)
+  holders_are_whole(message, far, sent)
+  prove every buffer in sent { stores_its_count(buffer, sent, data) } by {
+    prove terms.is_argument(buffer, far.signature, far.arguments) and far.can_pass(buffer.parameter)
+    if buffer.pointer.filled is :stored_at(holder) {
+      wire.count_is_in_memory(data, far, sent, left, holder, buffer.wanted_items())
+    }
+  }
+}
+
+proof fn honest_was_sent(message: [u8], near: Call, buffers: [Buffer]) {
+  require is_honest(message, near) and near.has_buffers(buffers)
+  claim any sent: List<Buffer> { was_sent(message, buffers, sent) }
+
+  returned = wire.signed_word(message, 0)
+  prove every far: Call {
+    every left: Space {
+      every sent: List<Buffer> {
+        if near.has_shape_of(far) and is_laid_out(message, far, sent, left, returned) {
+          was_sent(message, buffers, sent)
+        }
+      }
+    }
+  } by {
+    terms.buffers_have_one_shape(near, buffers, far, sent)
+    laid_out_passes(message, far, sent, left, returned)
+  }
+}
+
+proof fn honest_counts_are_read(message: [u8], near: Call, buffers: [Buffer]) {
+  require is_honest(message, near) and near.has_buffers(buffers)
+  claim message.size >= 8 and every i in 0..buffers.size { has_count(message, buffers, i) }
+
+  honest_was_sent(message, near, buffers)
+  prove every sent: List<Buffer> {
+    if was_sent(message, buffers, sent) {
+      every i in 0..buffers.size { has_count(message, buffers, i) }
+    }
+  } by {
+    same_headers(buffers, sent)
+  }
+}
+
+proof fn sent_data_is_accepted(message: [u8], buffers: [Buffer], sent: [Buffer]) {
+  require was_sent(message, buffers, sent)
+  require are_counted(message, buffers) and layout.pieces_are_exact(buffers)
+  claim passes_the_checks(message, buffers)
+
+  data = message[header_size(sent)..]
+  sides_have_one_layout(message, buffers, sent)
+  layout.same_data_size(buffers, sent)
+  prove every i, buffer in buffers { stores_its_count(buffer, buffers, data) } by {
+    prove stores_its_count(sent[i], sent, data)
+    if buffer.pointer.filled is :stored_at(holder) {
+      wire.same_counts(data, buffers, sent, holder, buffer.wanted_items())
+    }
+  }
+}
+
+proof fn honest_data_is_accepted(message: [u8], near: Call, buffers: [Buffer]) {
+  require is_honest(message, near) and near.has_buffers(buffers)
+  require are_counted(message, buffers) and layout.pieces_are_exact(buffers)
+  claim passes_the_checks(message, buffers)
+
+  honest_was_sent(message, near, buffers)
+  prove every sent: List<Buffer> {
+    if was_sent(message, buffers, sent) { passes_the_checks(message, buffers) }
+  } by {
+    sent_data_is_accepted(message, buffers, sent)
+  }
+}
