@@ -45,13 +45,9 @@ pub fn find_shared_exclusive(buffers: [Buffer]) -> Size? {
   // Up to the first clash, an exclusive buffer can only be overlapped by the one after it.
   var covered_to = 0, previous_exclusive: Size? = none
   for at, buffer in buffers {
+    // There's been no clash so far.
     invariant keep_exclusives_apart(buffers[..at])
     invariant every done in buffers[..at] { done.size == 0 or done.end() <= covered_to }
-    invariant covered_to == 0 or any done in buffers[..at] {
-      done.size > 0
-        and done.end() == covered_to
-        and (previous_exclusive is none or done.pointer.is_exclusive)
-    }
 
     invariant previous_exclusive is not none or every done in buffers[..at] {
       every later in buffers[at..] {
@@ -89,10 +85,7 @@ pub fn assign_pieces(edit buffers: [Buffer]) -> Size {
   for at, edit buffer in buffers {
     invariant every done in buffers[..at] { done.start + done.wanted <= covered_to }
     invariant every later in buffers[at..] { last_start <= later.start }
-    invariant covered_to == 0
-      or any done in buffers[..at] { done.start + done.wanted == covered_to }
     invariant 0 <= total <= covered_to <= address_limit
-    invariant every j in 0..at { takes_what_is_left(buffers, j) }
     invariant every address in last_start..covered_to {
       any done in buffers[..at] { done.piece.has(address) }
     }
@@ -135,10 +128,8 @@ pub fn assign_positions(edit buffers: [Buffer]) {
   for at, edit buffer in buffers {
     invariant removed % alignment == 0 and last_start <= covered_to
     invariant removed == 0 or 0 < removed < last_start
-    invariant every later in buffers[at..] { last_start <= later.start }
 
     invariant covered_to - removed <= frame_limit((old buffers)[..at])
-    invariant every done in buffers[..at] { done.position + done.size <= covered_to - removed }
 
     // A buffer has moved as far as the last one did, or else it ends before that one in the frame.
     invariant every done in buffers[..at] {

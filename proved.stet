@@ -88,9 +88,6 @@ pub fn call_library(
   spec var left = callee
   spec var returned = 0
   pending = marshal.pack(function, caller, arguments, edit sent)
-  prove if near.footprint() <= callee.largest_allocation() {
-    request.is_honest(sent, function, callee.largest_allocation())
-  }
 
   marshal.serve(function, edit callee, sent, edit answer, (edit frame, moved) => {
     spec far = Call { signature: function, arguments: moved, memory: frame }

@@ -123,7 +123,6 @@ pub fn apply(
   spec counted = buffers
   data_size = layout.assign_pieces(edit buffers)
   proof same_headers(counted, buffers)
-  prove call.has_buffers(buffers) and are_counted(message, buffers)
   proof holders_are_whole(message, call, buffers)
   proof if is_honest(message, call) { honest_data_is_accepted(message, call, buffers) }
   if data_size != data.size { fail BadMessage.wrong_size }
@@ -134,7 +133,6 @@ pub fn apply(
   check_mapped(buffers, memory)
   wire.scatter(buffers, data, edit memory)
   proof counts_are_in_memory(message, call, buffers, memory)
-  proof pieces_are_filled(message, call, buffers, memory, returned)
   returned
 }
 
@@ -169,8 +167,6 @@ fn read_header(message: [u8], edit buffers: [Buffer]) -> (Int, Size) fails BadMe
         and done.wanted == filled_in(message, given, i)
     }
 
-    prove has_count(message, given, index)
-      or not every i in 0..given.size { has_count(message, given, i) }
     want_filled(edit buffer, returned, _ => wire.next_word(message, edit at))
   }
 

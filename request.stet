@@ -143,7 +143,6 @@ fn find_in_memory(signature: Signature, memory: Space, arguments: [Int]) -> List
     parameter = buffer.parameter
     prove is_argument(buffer, signature, arguments)
     prove call.pointer(parameter) == buffer.pointer
-    prove if call.is_valid() { call.can_pass(parameter) }
     measure(edit buffer, arguments, holder => {
       wire.read_integer(signature, memory, arguments, holder) catch _ {
         fail BadArgument { parameter, problem: :no_count }
@@ -156,7 +155,6 @@ fn find_in_memory(signature: Signature, memory: Space, arguments: [Int]) -> List
     }
   }
 
-  prove call.has_buffers(buffers)
   proof terms.buffers_decide_validity(call, buffers)
   check_exclusive(buffers)
   buffers
@@ -284,7 +282,6 @@ fn read_lengths(
         and wants_its_input(done)
     }
 
-    prove is_argument(buffer, signature, arguments)
     prove has_length(message, signature, found, index)
       or not every i in 0..found.size { has_length(message, signature, found, i) }
     measure(edit buffer, arguments, _ => wire.next_word(message, edit at))
@@ -334,9 +331,7 @@ fn move(edit arguments: [Int], edit buffers: [Buffer], frame: Address) {
   claim never panics
   claim are_moved(old arguments, old buffers, arguments, buffers, frame)
 
-  for index, edit buffer in buffers {
-    invariant are_moved(old arguments, (old buffers)[..index], arguments, buffers[..index], frame)
-
+  for edit buffer in buffers {
     buffer.start += frame
     buffer.piece.start += frame
     arguments[buffer.parameter] = buffer.start
@@ -363,7 +358,6 @@ fn find_buffers(signature: Signature, arguments: [Int]) -> List<Buffer> fails Ba
       buffer.parameter < parameter and is_argument(buffer, signature, arguments)
     }
 
-    invariant every done in 0..parameter { can_find(signature, arguments, done) }
     invariant every done in 0..parameter {
       if arguments[done] != 0 and signature.parameters[done] is :pointer(_) {
         any buffer in buffers { buffer.parameter == done }

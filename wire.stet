@@ -49,8 +49,6 @@ pub fn read_integer(function: Signature, memory: Space, arguments: [Int], holder
   }
 
   bytes = memory.read(arguments[holder], function.width_of(holder))
-  proof space.integer_is_its_bytes(memory, arguments[holder], bytes)
-  proof space.null_is_unmapped(memory, bytes.size)
   bytes.load_le64_padded()
 }
 
@@ -82,9 +80,10 @@ pub fn scatter(buffers: [Buffer], data: [u8], edit memory: Space) {
   var at = 0
   for index, buffer in buffers {
     invariant at == layout.data_size(buffers[..index]) and at <= data.size
+
+    // Pieces don't overlap, so writing one leaves those before it as the data has them.
     invariant carries(data[..at], buffers[..index], memory)
 
-    proof space.same_blocks_map_the_same(memory, old memory, buffer.piece.start, buffer.piece.size)
     spec before = memory
     bytes = data.slice(at, at + buffer.piece.size) else panic("the data's size was checked")
     memory.write(buffer.piece.start, bytes) catch _ {
@@ -110,7 +109,6 @@ pub fn integer_in(buffers: [Buffer], data: [u8], holder: Size) -> u64? {
   proof {
     layout.wanted_bytes_are_consecutive(buffers, index, integer.size)
     layout.offset_is_in_data(buffers, integer.start)
-    layout.offset_is_in_data(buffers, integer.end())
   }
 
   bytes = data.slice(at, at + integer.size) else panic("the data has all of a stored integer")

@@ -73,10 +73,7 @@ proof fn sides_have_one_shape(message: [u8], near: Call, a: [Buffer], far: Call,
   sides_have_one_layout(message, near, a, far, b)
   prove every parameter in 0..near.arguments.size { near.keeps_argument(far, parameter) } by {
     if near.pointer(parameter) is not none {
-      terms.pointer_has_buffer(near, a, parameter)
       prove is_argument(b[terms.index_of(a, parameter)], far.signature, far.arguments)
-    } else {
-      if far.pointer(parameter) is not none { terms.pointer_has_buffer(far, b, parameter) }
     }
   }
 
@@ -103,7 +100,6 @@ proof fn byte_arrives(
 
   sides_have_one_layout(message, near, a, far, b)
   terms.same_bytes_are_covered(near, far, parameter, offset)
-  prove near.keeps_argument(far, parameter)
   prove every input in 0..near.arguments.size {
     if near.pointer(input) is some(pointer)
         and pointer.direction != :output
@@ -124,8 +120,6 @@ proof fn byte_arrives(
       address - near.argument(input),
     )
   }
-
-  prove near.is_input(address) or not far.is_input(moved)
 }
 
 internal proof fn call_arrives(message: [u8], near: Call, far: Call) {

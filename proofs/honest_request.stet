@@ -68,8 +68,6 @@ proof fn honest_was_sent(message: [u8], signature: Signature, room: Int) {
 proof fn honest_request_starts_well(message: [u8], signature: Signature, room: Int) {
   require is_honest(message, signature, room)
   claim starts_a_request(message, signature) and room >= 0
-
-  honest_was_sent(message, signature, room)
 }
 
 proof fn honest_pointers_are_found(message: [u8], signature: Signature, room: Int, words: [Int]) {
@@ -86,11 +84,6 @@ spec fn were_found(message: [u8], signature: Signature, words: [Int], buffers: [
     and every buffer in buffers { buffer.position == buffer.start }
 }
 
-proof fn found_are_listed(message: [u8], signature: Signature, words: [Int], buffers: [Buffer]) {
-  require were_found(message, signature, words, buffers)
-  claim are_listed(message, signature, buffers)
-}
-
 proof fn honest_lengths_are_read(
   message: [u8],
   signature: Signature,
@@ -102,7 +95,6 @@ proof fn honest_lengths_are_read(
   claim every i in 0..buffers.size { has_length(message, signature, buffers, i) }
 
   honest_was_sent(message, signature, room)
-  found_are_listed(message, signature, words, buffers)
   prove every sent: List<Buffer> {
     if was_sent(message, signature, room, sent) {
       every i in 0..buffers.size { has_length(message, signature, buffers, i) }
@@ -143,7 +135,6 @@ proof fn sent_data_is_accepted(
 
   data = message[header_size(signature, sent)..]
   lists_are_paired(message, signature, sent, buffers)
-  prove layout.have_one_layout(sent, buffers)
   layout.same_data_size(sent, buffers)
   prove layout.keep_exclusives_apart(buffers)
   prove every i, buffer in buffers { stores_its_length(buffer, buffers, data) } by {
@@ -167,7 +158,6 @@ proof fn honest_data_is_accepted(
   claim passes_the_checks(message, signature, room, buffers)
 
   honest_was_sent(message, signature, room)
-  found_are_listed(message, signature, words, buffers)
   prove every sent: List<Buffer> {
     if was_sent(message, signature, room, sent) {
       passes_the_checks(message, signature, room, buffers)

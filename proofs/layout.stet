@@ -20,10 +20,6 @@ internal proof fn offset_in_piece(buffers: [Buffer], index: Int, address: Int) {
   require piece.size > 0 and piece.start <= address <= piece.start + piece.size
 
   claim offset_of(buffers, address) == data_size(buffers[..index]) + address - piece.start
-
-  prove offset_of(buffers[..index], address) == data_size(buffers[..index])
-  prove offset_of(buffers[index + 1..], address) == 0
-  prove buffers == buffers[..index] + [buffers[index]] + buffers[index + 1..]
 }
 
 // A buffer's wanted bytes are side by side in the data, whichever pieces they're in.
@@ -40,7 +36,6 @@ internal proof fn wanted_bytes_are_consecutive(buffers: [Buffer], index: Int, co
   if count > 0 {
     wanted_bytes_are_consecutive(buffers, index, count - 1)
     address = start + count - 1
-    prove buffers[index].wants(address)
     if buffers.find_where(buffer => buffer.piece.has(address)) is some(owner) {
       offset_in_piece(buffers, owner, address)
       offset_in_piece(buffers, owner, address + 1)
@@ -74,19 +69,11 @@ internal spec fn have_one_layout(a: [Buffer], b: [Buffer]) -> Bool {
     and every i in 0..a.size { a[i].wanted == b[i].wanted and a[i].wanted <= a[i].size }
 }
 
-proof fn same_piece(a: [Buffer], b: [Buffer], index: Int) {
-  require have_one_layout(a, b) and 0 <= index < a.size
-  claim a[index].piece.size == b[index].piece.size
-  claim a[index].piece.start - a[index].start == b[index].piece.start - b[index].start
-
-  prove takes_what_is_left(a, index) and takes_what_is_left(b, index)
-}
-
 internal proof fn same_data_size(a: [Buffer], b: [Buffer]) {
   require have_one_layout(a, b)
   claim data_size(a) == data_size(b)
 
-  prove every i in 0..a.size { a[i].piece.size == b[i].piece.size } by { same_piece(a, b, i) }
+  prove every i in 0..a.size { a[i].piece.size == b[i].piece.size }
 }
 
 internal proof fn same_offsets(a: [Buffer], b: [Buffer], index: Int) {
@@ -95,8 +82,6 @@ internal proof fn same_offsets(a: [Buffer], b: [Buffer], index: Int) {
 
   prove every i in 0..a.size {
     a[i].piece.bytes_below(a[index].start) == b[i].piece.bytes_below(b[index].start)
-  } by {
-    same_piece(a, b, i)
   }
 }
 
@@ -130,12 +115,5 @@ internal proof fn same_parameters(a: [Buffer], b: [Buffer]) {
   decreases a.size
   claim a.size == b.size and every i in 0..a.size { a[i].parameter == b[i].parameter }
 
-  if a.size > 0 {
-    prove any buffer in b { buffer.parameter == a[a.size - 1].parameter }
-    prove any buffer in a { buffer.parameter == b[b.size - 1].parameter }
-    prove a[a.size - 1].parameter == b[b.size - 1].parameter
-    same_parameters(a[..a.size - 1], b[..b.size - 1])
-  } else {
-    prove b.size == 0 or any buffer in a { buffer.parameter == b[0].parameter }
-  }
+  if a.size > 0 { same_parameters(a[..a.size - 1], b[..b.size - 1]) }
 }

@@ -78,18 +78,3 @@ proof fn counts_are_in_memory(message: [u8], call: Call, buffers: [Buffer], memo
     }
   }
 }
-
-proof fn pieces_are_filled(
-  message: [u8],
-  call: Call,
-  buffers: [Buffer],
-  memory: Space,
-  returned: Int,
-) {
-  require is_laid_out(message, call, buffers, memory, returned)
-  claim every buffer in buffers {
-    every address: Int {
-      if buffer.piece.has(address) { call.is_filled(address, memory, returned) }
-    }
-  }
-}

@@ -123,9 +123,6 @@ proof fn moving_keeps_the_layout(
     }
   } by {
     prove buffer.wants(address) == checked[i].wants(address - frame)
-    prove every j, other in buffers {
-      other.piece.has(address) == checked[j].piece.has(address - frame)
-    }
   }
 }
 

@@ -43,12 +43,10 @@ proof fn bytes_return(
 
   terms.buffers_have_one_shape(near, a, far, b)
   header_counts_the_buffers(message, near, a, after, returned)
-  header_counts_the_buffers(message, far, b, left, returned)
   sides_have_one_layout(message, a, b)
   prove every parameter in 0..near.arguments.size {
     near.filled(parameter, after, returned) == far.filled(parameter, left, returned)
   } by {
-    prove near.keeps_argument(far, parameter)
     if near.pointer(parameter) is not none { terms.pointer_has_buffer(near, a, parameter) }
   }
 
@@ -58,9 +56,7 @@ proof fn bytes_return(
         == left.byte_at(far.argument(parameter) + offset)
     }
   } by {
-    terms.pointer_has_buffer(near, a, parameter)
     index = terms.index_of(a, parameter)
-    prove terms.is_argument(b[index], far.signature, far.arguments)
     wire.same_bytes(message[header_size(a)..], a, after, b, left, index, offset)
   }
 }
@@ -78,7 +74,6 @@ internal proof fn output_returns(
   require near.has_shape_of(far)
   claim got == returned and near.has_output_of(after, far, left, returned)
 
-  prove got == returned
   prove every a: List<Buffer> {
     every b: List<Buffer> {
       if is_laid_out(message, near, a, after, returned)

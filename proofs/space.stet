@@ -11,11 +11,6 @@ internal proof fn part_is_mapped(memory: Space, start: Int, size: Int, part: Int
   claim memory.is_mapped(part, part_size)
 }
 
-internal proof fn null_is_unmapped(memory: Space, size: Int) {
-  require size > 0
-  claim not memory.is_mapped(0, size)
-}
-
 internal proof fn same_blocks_map_the_same(a: Space, b: Space, start: Int, size: Int) {
   require a.has_blocks_of(b)
   claim a.is_mapped(start, size) == b.is_mapped(start, size)

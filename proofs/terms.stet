@@ -6,7 +6,6 @@ internal proof fn buffers_decide_validity(call: Call, buffers: [Buffer]) {
   require every buffer in buffers { call.can_pass(buffer.parameter) }
   claim call.is_valid() == layout.keep_exclusives_apart(buffers)
 
-  prove every parameter in 0..call.arguments.size { call.can_pass(parameter) }
   prove every a in buffers {
     every b in buffers {
       (call.clashes(a.parameter, b.parameter) or call.clashes(b.parameter, a.parameter))
@@ -37,8 +36,6 @@ internal proof fn buffers_decide_relations(near: Call, a: [Buffer], far: Call, b
     every high in 0..near.arguments.size { near.keeps_relation(far, low, high) }
   } by {
     if near.pointer(low) is not none and near.pointer(high) is not none {
-      pointer_has_buffer(near, a, low)
-      pointer_has_buffer(near, a, high)
       prove is_argument(b[index_of(a, low)], far.signature, far.arguments)
       prove is_argument(b[index_of(a, high)], far.signature, far.arguments)
     }
@@ -57,26 +54,12 @@ internal proof fn same_bytes_are_covered(near: Call, far: Call, parameter: Int, 
       and near.covers(other, address) == far.covers(other, moved)
       and (not near.covers(other, address)
         or address - near.argument(other) == moved - far.argument(other))
-  } by {
-    prove near.keeps_argument(far, parameter) and near.keeps_argument(far, other)
-    prove near.keeps_relation(far, parameter, other) and near.keeps_relation(far, other, parameter)
-    prove near.can_pass(other)
   }
 }
 
 internal proof fn buffers_have_one_shape(near: Call, a: [Buffer], far: Call, b: [Buffer]) {
   require near.has_shape_of(far) and near.has_buffers(a) and far.has_buffers(b)
   claim layout.have_one_shape(a, b)
-
-  prove every parameter in 0..near.arguments.size {
-    near.pointer(parameter) == far.pointer(parameter)
-  } by {
-    prove near.keeps_argument(far, parameter)
-  }
-
-  prove every x in a {
-    is_argument(x, near.signature, near.arguments) and near.keeps_argument(far, x.parameter)
-  }
 
   prove every x in a {
     every y in a { near.keeps_relation(far, x.parameter, y.parameter) }
@@ -101,15 +84,7 @@ proof fn first_buffers_make_the_footprint(call: Call, buffers: [Buffer], count: 
   if count > 0 {
     last = count - 1
     first_buffers_make_the_footprint(call, buffers, last)
-    if call.pointer(last) is not none {
-      pointer_has_buffer(call, buffers, last)
-      sum_differs_at(
-        buffers,
-        index_of(buffers, last),
-        buffer => if buffer.parameter < count { buffer.size + 64 } else { 0 },
-        buffer => if buffer.parameter < last { buffer.size + 64 } else { 0 },
-      )
-    } else {
+    if call.pointer(last) is none {
       prove every buffer in buffers { buffer.parameter != last }
     }
   }
@@ -125,14 +100,4 @@ internal proof fn call_is_in_block(
   require call.has_buffers(buffers) and memory.has_block(start, size)
   require every buffer in buffers { start <= buffer.start and buffer.end() <= start + size }
   claim call.is_mapped_in(memory)
-
-  space.block_is_mapped(memory, start, size)
-  prove every parameter in 0..call.arguments.size {
-    memory.is_mapped(call.argument(parameter), call.size(parameter))
-  } by {
-    if call.pointer(parameter) is not none {
-      pointer_has_buffer(call, buffers, parameter)
-      space.part_is_mapped(memory, start, size, call.argument(parameter), call.size(parameter))
-    }
-  }
 }

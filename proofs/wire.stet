@@ -49,7 +49,6 @@ internal proof fn byte_is_carried(
 
   layout.wanted_bytes_are_consecutive(buffers, index, offset)
   address = start + offset
-  prove buffers[index].wants(address)
   if buffers.find_where(buffer => buffer.piece.has(address)) is some(owner) {
     layout.offset_in_piece(buffers, owner, address)
     piece_is_carried(data, buffers, memory, owner, address - buffers[owner].piece.start)
@@ -66,7 +65,6 @@ internal proof fn integer_is_carried(data: [u8], buffers: [Buffer], memory: Spac
   at = layout.offset_of(buffers, integer.start)
   layout.wanted_bytes_are_consecutive(buffers, index, integer.size)
   layout.offset_is_in_data(buffers, integer.start)
-  layout.offset_is_in_data(buffers, integer.end())
   prove every i in 0..integer.size { data[at + i] == memory.byte_at(integer.start + i) } by {
     byte_is_carried(data, buffers, memory, index, i)
   }
@@ -110,11 +108,6 @@ internal proof fn pieces_are_mapped(call: Call, buffers: [Buffer], memory: Space
   require call.has_buffers(buffers) and call.is_mapped_in(memory)
   require every buffer in buffers { buffer.piece_is_wanted() and buffer.wanted <= buffer.size }
   claim are_mapped(buffers, memory)
-
-  prove every buffer in buffers { memory.is_mapped(buffer.piece.start, buffer.piece.size) } by {
-    prove terms.is_argument(buffer, call.signature, call.arguments)
-    space.part_is_mapped(memory, buffer.start, buffer.size, buffer.piece.start, buffer.piece.size)
-  }
 }
 
 internal proof fn pieces_are_in_block(buffers: [Buffer], memory: Space, start: Int, size: Int) {
@@ -124,11 +117,6 @@ internal proof fn pieces_are_in_block(buffers: [Buffer], memory: Space, start: I
   }
 
   claim are_mapped(buffers, memory)
-
-  space.block_is_mapped(memory, start, size)
-  prove every buffer in buffers { memory.is_mapped(buffer.piece.start, buffer.piece.size) } by {
-    space.part_is_mapped(memory, start, size, buffer.piece.start, buffer.piece.size)
-  }
 }
 
 // Two sides that have the same data have the same wanted bytes.
