@@ -184,28 +184,17 @@ pub fn read(signature: Signature, message: [u8], edit memory: Space) -> Frame
   spec room = (old memory).largest_allocation()
   claim if is_honest(message, signature, room) { succeeds }
 
-  proof if is_honest(message, signature, room) {
-    honest_request_starts_well(message, signature, room)
-  }
-
+  proof honest_request_starts_well(message, signature, room)
   var arguments = read_arguments(signature, message)
-  proof if is_honest(message, signature, room) {
-    honest_pointers_are_found(message, signature, room, arguments)
-  }
-
+  proof honest_pointers_are_found(message, signature, room, arguments)
   var buffers = find_buffers(signature, arguments)
-  proof if is_honest(message, signature, room) {
-    honest_lengths_are_read(message, signature, room, arguments, buffers)
-  }
-
-  data = message[read_lengths(signature, message, arguments, edit buffers)..]
+  proof honest_lengths_are_read(message, signature, room, arguments, buffers)
+  data_at = read_lengths(signature, message, arguments, edit buffers)
+  data = message[data_at..]
   spec measured = buffers
   data_size = layout.assign_pieces(edit buffers)
   proof same_headers(signature, measured, buffers)
-  proof if is_honest(message, signature, room) {
-    honest_data_is_accepted(message, signature, room, arguments, buffers)
-  }
-
+  proof honest_data_is_accepted(message, signature, room, arguments, buffers)
   check_exclusive(buffers)
   if data_size != data.size { fail BadMessage.wrong_size }
   check_lengths(buffers, data)
@@ -221,16 +210,9 @@ pub fn read(signature: Signature, message: [u8], edit memory: Space) -> Frame
   proof wire.pieces_are_in_block(buffers, memory, address, size)
   wire.scatter(buffers, data, edit memory)
   proof space.same_blocks_map_the_same(memory, empty, address, size)
-  proof {
-    call = Call { signature, arguments, memory }
-    frame_is_the_call(message, words, checked, call, buffers, address, size)
-    prove every at in address..address + size {
-      (any buffer in buffers { buffer.wants(at) }) or memory.byte_at(at) == 0
-    }
-
-    prove call.has_zeros_outside_input()
-  }
-
+  spec call = Call { signature, arguments, memory }
+  proof frame_is_the_call(message, words, checked, call, buffers, address, size)
+  proof the_rest_is_zeros(call, buffers, address, size)
   Frame { address, size, arguments, buffers }
 }
 

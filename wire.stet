@@ -154,6 +154,7 @@ pub spec fn can_hold(buffers: [Buffer], holder: Int) -> Bool {
 
 // The data stores that count in the integer that the parameter `holder` points to.
 pub spec fn stores(data: [u8], buffers: [Buffer], holder: Int, count: Int) -> Bool {
+  opaque
   any integer in buffers {
     integer.parameter == holder and integer_of(data, buffers, integer) == count
   }

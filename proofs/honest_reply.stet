@@ -25,6 +25,8 @@ proof fn laid_out_passes(message: [u8], far: Call, sent: [Buffer], left: Space, 
   prove every buffer in sent { stores_its_count(buffer, sent, data) } by {
     prove terms.is_argument(buffer, far.signature, far.arguments) and far.can_pass(buffer.parameter)
     if buffer.pointer.filled is :stored_at(holder) {
+      prove signature.is_well_declared(buffer.pointer, far.signature.parameters)
+      prove far.pointer(holder) is not none and buffer.wanted_items() == far.stored(holder, left)
       wire.count_is_in_memory(data, far, sent, left, holder, buffer.wanted_items())
     }
   }

@@ -3,6 +3,7 @@ part of request
 
 // What reading needs to know about the sender's buffers.
 spec fn was_sent(message: [u8], signature: Signature, room: Int, sent: [Buffer]) -> Bool {
+  opaque
   data_at = header_size(signature, sent)
   starts_a_request(message, signature)
     and are_listed(message, signature, sent)
@@ -32,6 +33,10 @@ proof fn laid_out_was_sent(message: [u8], call: Call, room: Int, sent: [Buffer])
   data = message[header_size(call.signature, sent)..]
   header_lists_the_buffers(message, call, sent)
   terms.buffers_decide_validity(call, sent)
+  prove every other in sent { terms.has_fixed_size(other) } by {
+    prove is_argument(other, call.signature, call.arguments)
+  }
+
   prove every buffer in sent {
     buffer.position + buffer.size <= min(room, address_limit)
       and stores_its_length(buffer, sent, data)
@@ -43,7 +48,8 @@ proof fn laid_out_was_sent(message: [u8], call: Call, room: Int, sent: [Buffer])
   } by {
     prove is_argument(buffer, call.signature, call.arguments) and call.can_pass(buffer.parameter)
     if buffer.pointer.length is :stored_at(length) {
-      wire.count_is_in_memory(data, call, sent, call.memory, length, buffer.room())
+      prove buffer.room() == call.stored(length, call.memory)
+      length_is_in_memory(data, call, sent, buffer, length)
     }
 
     if buffer.pointer.filled is :stored_at(count) { terms.pointer_has_buffer(call, sent, count) }
@@ -56,8 +62,10 @@ proof fn honest_was_sent(message: [u8], signature: Signature, room: Int) {
 
   prove every call: Call {
     every sent: List<Buffer> {
-      if is_laid_out(message, call, sent) and fits_in(message, call, room) {
-        was_sent(message, call.signature, room, sent)
+      if identical(call.signature, signature)
+          and is_laid_out(message, call, sent)
+          and fits_in(message, call, room) {
+        was_sent(message, signature, room, sent)
       }
     }
   } by {
@@ -66,15 +74,20 @@ proof fn honest_was_sent(message: [u8], signature: Signature, room: Int) {
 }
 
 proof fn honest_request_starts_well(message: [u8], signature: Signature, room: Int) {
-  require is_honest(message, signature, room)
-  claim starts_a_request(message, signature) and room >= 0
+  claim if is_honest(message, signature, room) {
+    starts_a_request(message, signature) and room >= 0
+  }
+
+  if is_honest(message, signature, room) { honest_was_sent(message, signature, room) }
 }
 
 proof fn honest_pointers_are_found(message: [u8], signature: Signature, room: Int, words: [Int]) {
-  require is_honest(message, signature, room) and are_its_words(words, message, signature)
-  claim every parameter in 0..words.size { can_find(signature, words, parameter) }
+  require are_its_words(words, message, signature)
+  claim if is_honest(message, signature, room) {
+    every parameter in 0..words.size { can_find(signature, words, parameter) }
+  }
 
-  honest_was_sent(message, signature, room)
+  if is_honest(message, signature, room) { honest_was_sent(message, signature, room) }
 }
 
 // The reader's buffers start at their positions.
@@ -91,9 +104,12 @@ proof fn honest_lengths_are_read(
   words: [Int],
   buffers: [Buffer],
 ) {
-  require is_honest(message, signature, room) and were_found(message, signature, words, buffers)
-  claim every i in 0..buffers.size { has_length(message, signature, buffers, i) }
+  require were_found(message, signature, words, buffers)
+  claim if is_honest(message, signature, room) {
+    every i in 0..buffers.size { has_length(message, signature, buffers, i) }
+  }
 
+  if not is_honest(message, signature, room) { return }
   honest_was_sent(message, signature, room)
   prove every sent: List<Buffer> {
     if was_sent(message, signature, room, sent) {
@@ -152,11 +168,14 @@ proof fn honest_data_is_accepted(
   words: [Int],
   buffers: [Buffer],
 ) {
-  require is_honest(message, signature, room) and were_found(message, signature, words, buffers)
+  require were_found(message, signature, words, buffers)
   require every i in 0..buffers.size { is_measured(message, signature, buffers, i) }
   require layout.pieces_are_exact(buffers)
-  claim passes_the_checks(message, signature, room, buffers)
+  claim if is_honest(message, signature, room) {
+    passes_the_checks(message, signature, room, buffers)
+  }
 
+  if not is_honest(message, signature, room) { return }
   honest_was_sent(message, signature, room)
   prove every sent: List<Buffer> {
     if was_sent(message, signature, room, sent) {

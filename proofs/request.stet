@@ -147,25 +147,110 @@ proof fn frame_is_the_call(
 
   claim is_laid_out(message, call, buffers)
 
-  data = message[header_size(signature, checked)..]
   moving_keeps_the_layout(signature, words, checked, call.arguments, buffers, frame)
   same_headers(signature, checked, buffers)
-  space.block_is_mapped(call.memory, frame, size)
   prove every i, buffer in buffers {
     buffer.size == call.size(buffer.parameter) and call.can_pass(buffer.parameter)
   } by {
-    prove is_argument(buffer, signature, call.arguments)
-    prove is_measured(message, signature, checked, i)
-    prove can_find(signature, words, buffer.parameter)
+    moved_buffer_is_declared(message, words, checked, call, buffers, frame, i)
+    space.block_is_mapped(call.memory, frame, size)
     space.part_is_mapped(call.memory, frame, size, buffer.start, buffer.size)
-    if buffer.pointer.length is :stored_at(holder) {
-      prove stores_its_length(checked[i], checked, data)
-      prove wire.can_hold(buffers, holder)
-      wire.same_counts(data, checked, buffers, holder, buffer.room())
-      wire.count_is_in_memory(data, call, buffers, call.memory, holder, buffer.room())
-    }
   }
 
+  prove layout.keep_exclusives_apart(buffers)
   terms.buffers_decide_validity(call, buffers)
   prove has_header(message, signature, call.arguments, buffers)
+}
+
+proof fn moved_buffer_is_declared(
+  message: [u8],
+  words: [Int],
+  checked: [Buffer],
+  call: Call,
+  buffers: [Buffer],
+  frame: Int,
+  index: Int,
+) {
+  spec signature = call.signature
+  spec data = message[header_size(signature, checked)..]
+
+  require is_checked(message, signature, words, checked)
+  require are_moved(words, checked, call.arguments, buffers, frame) and frame > 0
+  require wire.carries(data, buffers, call.memory) and 0 <= index < buffers.size
+
+  spec buffer = buffers[index]
+  claim buffer.size == call.size(buffer.parameter)
+  claim if buffer.pointer.length is :stored_at(holder) { call.argument(holder) != 0 }
+  claim if buffer.pointer.filled is :stored_at(holder) { call.argument(holder) != 0 }
+
+  moving_keeps_the_layout(signature, words, checked, call.arguments, buffers, frame)
+  prove is_argument(buffer, signature, call.arguments)
+  prove is_measured(message, signature, checked, index)
+  prove can_find(signature, words, buffer.parameter)
+  prove every i, other in buffers { wants_its_input(other) and terms.has_fixed_size(other) } by {
+    prove is_measured(message, signature, checked, i)
+  }
+
+  if buffer.pointer.length is :stored_at(holder) {
+    prove stores_its_length(checked[index], checked, data)
+    prove buffer.size == buffer.room() * buffer.pointer.item_size
+    wire.same_counts(data, checked, buffers, holder, buffer.room())
+    length_is_in_memory(data, call, buffers, buffer, holder)
+  }
+}
+
+// The length that the data stores for a buffer is the one that's in memory.
+proof fn length_is_in_memory(
+  data: [u8],
+  call: Call,
+  buffers: [Buffer],
+  buffer: Buffer,
+  holder: Size,
+) {
+  require are_the_pointers(buffers, call.signature, call.arguments)
+  require wire.carries(data, buffers, call.memory) and layout.pieces_are_exact(buffers)
+  require every other in buffers { wants_its_input(other) and terms.has_fixed_size(other) }
+  require is_argument(buffer, call.signature, call.arguments)
+    and buffer.pointer.length == :stored_at(holder)
+  claim wire.stores(data, buffers, holder, buffer.room())
+    == (call.argument(holder) != 0 and buffer.room() == call.stored(holder, call.memory))
+
+  prove signature.is_well_declared(buffer.pointer, call.signature.parameters)
+  prove every other in buffers {
+    other.parameter != holder or other.wanted == other.size == call.signature.item_size(holder)
+  } by {
+    prove is_argument(other, call.signature, call.arguments)
+  }
+
+  wire.count_is_in_memory(data, call, buffers, call.memory, holder, buffer.room())
+}
+
+// Whatever no piece was written to is still as it was allocated.
+proof fn the_rest_is_zeros(call: Call, buffers: [Buffer], frame: Int, size: Int) {
+  require call.has_buffers(buffers) and layout.pieces_are_exact(buffers)
+  require every buffer in buffers {
+    wants_its_input(buffer) and frame <= buffer.start and buffer.end() <= frame + size
+  }
+
+  require every address in frame..frame + size {
+    (any buffer in buffers { buffer.piece.has(address) }) or call.memory.byte_at(address) == 0
+  }
+
+  claim call.has_zeros_outside_input()
+
+  prove every buffer in buffers {
+    every address in buffer.piece.start..buffer.piece.start + buffer.piece.size {
+      call.is_input(address)
+    }
+  } by {
+    prove is_argument(buffer, call.signature, call.arguments)
+      and call.covers(buffer.parameter, address)
+  }
+
+  prove every parameter in 0..call.arguments.size {
+    call.size(parameter) == 0
+      or (frame <= call.argument(parameter) and call.end(parameter) <= frame + size)
+  } by {
+    if call.pointer(parameter) is not none { terms.pointer_has_buffer(call, buffers, parameter) }
+  }
 }

@@ -101,3 +101,11 @@ internal proof fn call_is_in_block(
   require every buffer in buffers { start <= buffer.start and buffer.end() <= start + size }
   claim call.is_mapped_in(memory)
 }
+
+internal spec fn has_fixed_size(buffer: Buffer) -> Bool {
+  if buffer.pointer.length is :fixed(count) {
+    buffer.size == count * buffer.pointer.item_size
+  } else {
+    true
+  }
+}
