@@ -16,7 +16,8 @@ pub data Buffer {
   wanted: Size = 0,
   // The wanted bytes that no earlier buffer wants. A message's data is these pieces, end to end.
   piece: Piece = Piece { start: 0, size: 0 },
-  // Where it goes in the callee's frame, which is the one block that holds all the buffers.
+  // Where it goes in the callee's frame, which is the one block that holds all the buffers. It
+  // starts as `start`, which is already right for a buffer that's read from a request.
   position: Address = 0,
 }
 

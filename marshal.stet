@@ -112,6 +112,9 @@ pub fn serve<E>(
     call.is_valid() and request.is_for(message, call) and call.has_zeros_outside_input()
   }
 
+  // No request can write over what the callee already had in memory.
+  claim before run(found, _, _) { found.keeps_bytes_of(old memory) }
+  claim run called or identical(memory, old memory)
   claim run.calls.size <= 1
   claim if request.is_honest(message, function, (old memory).largest_allocation()) { run called }
   claim if fails { answer == old answer }

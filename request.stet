@@ -169,6 +169,7 @@ pub fn read(signature: Signature, message: [u8], edit memory: Space) -> Frame
     fails BadMessage | BadArgument | OutOfMemory {
   claim never panics
   claim if fails { identical(memory, old memory) }
+  claim memory.keeps_bytes_of(old memory)
   claim if succeeds {
     spec call = Call { signature, arguments: result.arguments, memory }
     is_laid_out(message, call, result.buffers) and call.has_zeros_outside_input()
@@ -210,6 +211,7 @@ pub fn read(signature: Signature, message: [u8], edit memory: Space) -> Frame
   proof wire.pieces_are_in_block(buffers, memory, address, size)
   wire.scatter(buffers, data, edit memory)
   proof space.same_blocks_map_the_same(memory, empty, address, size)
+  proof space.writing_a_new_block_keeps_the_rest(old memory, empty, memory, address, size)
   spec call = Call { signature, arguments, memory }
   proof frame_is_the_call(message, words, checked, call, buffers, address, size)
   proof the_rest_is_zeros(call, buffers, address, size)

@@ -51,6 +51,11 @@ pub fn Space.allocate(edit self, size: Size) -> Address fails OutOfMemory {
   claim succeeds == (size <= (old self).largest_allocation())
   claim if fails { identical(self, old self) }
   claim if succeeds { @has_block(result, size) and result % alignment == 0 }
+  claim @keeps_bytes_of(old self)
+  claim if succeeds {
+    every address in result..result + size { not (old self).is_mapped(address, 1) }
+  }
+
   claim if succeeds { 0 < result <= address_limit - size }
   claim if succeeds {
     every address in result..result + size { @byte_at(address) == 0 }
@@ -190,6 +195,15 @@ pub spec fn Space.integer_at(self, address: Int, width: Int) -> Int {
     0
   } else {
     @byte_at(address) + 256 * @integer_at(address + 1, width - 1)
+  }
+}
+
+// Each byte that the earlier space had is still there, unchanged.
+pub spec fn Space.keeps_bytes_of(self, earlier: Space) -> Bool {
+  every address: Int {
+    if earlier.is_mapped(address, 1) {
+      @is_mapped(address, 1) and @byte_at(address) == earlier.byte_at(address)
+    }
   }
 }
 

@@ -23,3 +23,19 @@ internal proof fn integer_is_its_bytes(memory: Space, address: Int, bytes: [u8])
 
   if bytes.size > 0 { integer_is_its_bytes(memory, address + 1, bytes[1..]) }
 }
+
+internal proof fn writing_a_new_block_keeps_the_rest(
+  before: Space,
+  empty: Space,
+  after: Space,
+  start: Int,
+  size: Int,
+) {
+  require empty.keeps_bytes_of(before) and after.has_blocks_of(empty)
+  require every address in start..start + size { not before.is_mapped(address, 1) }
+  require every address: Int {
+    start <= address < start + size or after.agrees_at(empty, address)
+  }
+
+  claim after.keeps_bytes_of(before)
+}
