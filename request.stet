@@ -175,13 +175,7 @@ pub fn read(signature: Signature, message: [u8], edit memory: Space) -> Frame
     is_laid_out(message, call, result.buffers) and call.has_zeros_outside_input()
   }
 
-  claim if succeeds { memory.has_block(result.address, result.size) }
-  claim if succeeds {
-    every buffer in result.buffers {
-      result.address <= buffer.start and buffer.end() <= result.address + result.size
-    }
-  }
-
+  claim if succeeds { result.lies_in(memory) }
   spec room = (old memory).largest_allocation()
   claim if is_honest(message, signature, room) { succeeds }
 
@@ -199,10 +193,34 @@ pub fn read(signature: Signature, message: [u8], edit memory: Space) -> Frame
   check_exclusive(buffers)
   if data_size != data.size { fail BadMessage.wrong_size }
   check_lengths(buffers, data)
+  rebuild(proof_only(signature), proof_only(message), arguments, buffers, data, edit memory)
+}
 
-  spec words = arguments
-  spec checked = buffers
-  prove is_checked(message, signature, words, checked)
+// Allocates the frame of a request that has been checked, and puts the data in it.
+fn rebuild(
+  signature: ProofOnly<Signature>,
+  message: ProofOnly<List<u8>>,
+  take arguments: List<Int>,
+  take buffers: List<Buffer>,
+  data: [u8],
+  edit memory: Space,
+) -> Frame fails OutOfMemory {
+  spec words = old arguments
+  spec checked = old buffers
+  proved require is_checked(message, signature, words, checked)
+  proved require data == message[header_size(signature, checked)..]
+  claim never panics
+  claim if fails { identical(memory, old memory) }
+  claim memory.keeps_bytes_of(old memory)
+  claim if succeeds {
+    spec call = Call { signature, arguments: result.arguments, memory }
+    is_laid_out(message, call, result.buffers) and call.has_zeros_outside_input()
+  }
+
+  claim if succeeds { result.lies_in(memory) }
+  spec room = (old memory).largest_allocation()
+  claim if room >= 0 and every buffer in checked { buffer.end() <= room } { succeeds }
+
   size = frame_size(buffers)
   address = memory.allocate(size)
   spec empty = memory
@@ -389,6 +407,12 @@ inline fn measure<E>(edit buffer: Buffer, arguments: [Int], stored_at: fn(Size) 
 }
 
 // The claims are written in terms of these definitions, which are never compiled.
+
+pub spec fn Frame.lies_in(self, memory: Space) -> Bool {
+  memory.has_block(@address, @size) and every buffer in @buffers {
+    @address <= buffer.start and buffer.end() <= @address + @size
+  }
+}
 
 // A pointer that isn't null is an address, and has somewhere to store its count of filled items.
 spec fn can_find(signature: Signature, arguments: [Int], parameter: Int) -> Bool {

@@ -17,18 +17,44 @@ spec fn was_sent(message: [u8], buffers: [Buffer], sent: [Buffer]) -> Bool {
 
 proof fn laid_out_passes(message: [u8], far: Call, sent: [Buffer], left: Space, returned: Int) {
   require is_laid_out(message, far, sent, left, returned)
-  claim are_counted(message, sent) and passes_the_checks(message, sent)
+  claim passes_the_checks(message, sent)
 
   data = message[header_size(sent)..]
-  header_counts_the_buffers(message, far, sent, left, returned)
-  holders_are_whole(message, far, sent)
-  prove every buffer in sent { stores_its_count(buffer, sent, data) } by {
+
+  // Without this step, the search is a long one.
+  prove data.size == layout.data_size(sent)
+  prove every i in 0..sent.size { stores_its_count(sent[i], sent, data) } by {
+    count_is_stored(message, far, sent, left, returned, i)
+  }
+}
+
+proof fn count_is_stored(
+  message: [u8],
+  far: Call,
+  sent: [Buffer],
+  left: Space,
+  returned: Int,
+  index: Int,
+) {
+  require is_laid_out(message, far, sent, left, returned) and 0 <= index < sent.size
+
+  spec data = message[header_size(sent)..]
+  spec buffer = sent[index]
+  claim stores_its_count(buffer, sent, data)
+
+  if buffer.pointer.filled is :stored_at(holder) {
     prove terms.is_argument(buffer, far.signature, far.arguments) and far.can_pass(buffer.parameter)
-    if buffer.pointer.filled is :stored_at(holder) {
-      prove signature.is_well_declared(buffer.pointer, far.signature.parameters)
-      prove far.pointer(holder) is not none and buffer.wanted_items() == far.stored(holder, left)
-      wire.count_is_in_memory(data, far, sent, left, holder, buffer.wanted_items())
+    prove signature.is_well_declared(buffer.pointer, far.signature.parameters)
+    prove far.pointer(holder) is not none
+    prove buffer.wanted == buffer.pointer.item_size * far.stored(holder, left)
+    prove buffer.wanted_items() == far.stored(holder, left)
+    prove every other in sent {
+      other.parameter != holder or other.wanted == other.size == far.signature.item_size(holder)
+    } by {
+      prove terms.is_argument(other, far.signature, far.arguments)
     }
+
+    wire.count_is_in_memory(data, far, sent, left, holder, buffer.wanted_items())
   }
 }
 
@@ -47,6 +73,7 @@ proof fn honest_was_sent(message: [u8], near: Call, buffers: [Buffer]) {
     }
   } by {
     terms.buffers_have_one_shape(near, buffers, far, sent)
+    header_counts_the_buffers(message, far, sent, left, returned)
     laid_out_passes(message, far, sent, left, returned)
   }
 }
