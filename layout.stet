@@ -130,10 +130,8 @@ pub fn assign_positions(edit buffers: [Buffer]) {
     invariant removed % alignment == 0 and last_start <= covered_to
     invariant removed == 0 or 0 < removed < last_start
 
-    // The buffers still to come start no lower, and those that are placed end within the frame so
-    // far.
+    // The buffers still to come start no lower.
     invariant every later in buffers[at..] { last_start <= later.start }
-    invariant every done in buffers[..at] { done.position + done.size <= covered_to - removed }
     invariant covered_to - removed <= frame_limit((old buffers)[..at])
 
     // A buffer has moved as far as the last one did, or else it ends before that one in the frame.

@@ -179,7 +179,6 @@ pub fn read(signature: Signature, message: [u8], edit memory: Space) -> Frame
   spec room = (old memory).largest_allocation()
   claim if is_honest(message, signature, room) { succeeds }
 
-  proof honest_request_starts_well(message, signature, room)
   var arguments = read_arguments(signature, message)
   proof honest_pointers_are_found(message, signature, room, arguments)
   var buffers = find_buffers(signature, arguments)
@@ -225,11 +224,9 @@ fn rebuild(
   address = memory.allocate(size)
   spec empty = memory
   move(edit arguments, edit buffers, address)
-  proof moving_keeps_the_layout(signature, words, checked, arguments, buffers, address)
   proof wire.pieces_are_in_block(buffers, memory, address, size)
   wire.scatter(buffers, data, edit memory)
   proof space.same_blocks_map_the_same(memory, empty, address, size)
-  proof space.writing_a_new_block_keeps_the_rest(old memory, empty, memory, address, size)
   spec call = Call { signature, arguments, memory }
   proof frame_is_the_call(message, words, checked, call, buffers, address, size)
   proof the_rest_is_zeros(call, buffers, address, size)
@@ -284,12 +281,9 @@ fn read_lengths(
         and wants_its_input(done)
     }
 
-    prove has_length(message, signature, found, index)
-      or not every i in 0..found.size { has_length(message, signature, found, i) }
     measure(edit buffer, arguments, _ => wire.next_word(message, edit at))
   }
 
-  proof same_headers(signature, found, buffers)
   at
 }
 

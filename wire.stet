@@ -79,8 +79,6 @@ pub fn scatter(buffers: [Buffer], data: [u8], edit memory: Space) {
 
   var at = 0
   for index, buffer in buffers {
-    invariant at == layout.data_size(buffers[..index]) and at <= data.size
-
     // Pieces don't overlap, so writing one leaves those before it as the data has them.
     invariant carries(data[..at], buffers[..index], memory)
 

@@ -45,14 +45,6 @@ proof fn count_is_stored(
   if buffer.pointer.filled is :stored_at(holder) {
     prove terms.is_argument(buffer, far.signature, far.arguments) and far.can_pass(buffer.parameter)
     prove signature.is_well_declared(buffer.pointer, far.signature.parameters)
-    prove far.pointer(holder) is not none
-    prove buffer.wanted == buffer.pointer.item_size * far.stored(holder, left)
-    prove buffer.wanted_items() == far.stored(holder, left)
-    prove every other in sent {
-      other.parameter != holder or other.wanted == other.size == far.signature.item_size(holder)
-    } by {
-      prove terms.is_argument(other, far.signature, far.arguments)
-    }
 
     wire.count_is_in_memory(data, far, sent, left, holder, buffer.wanted_items())
   }

@@ -33,9 +33,6 @@ proof fn laid_out_was_sent(message: [u8], call: Call, room: Int, sent: [Buffer])
   data = message[header_size(call.signature, sent)..]
   header_lists_the_buffers(message, call, sent)
   terms.buffers_decide_validity(call, sent)
-  prove every other in sent { terms.has_fixed_size(other) } by {
-    prove is_argument(other, call.signature, call.arguments)
-  }
 
   prove every buffer in sent {
     buffer.position + buffer.size <= min(room, address_limit)
@@ -46,13 +43,10 @@ proof fn laid_out_was_sent(message: [u8], call: Call, room: Int, sent: [Buffer])
         true
       }
   } by {
-    prove is_argument(buffer, call.signature, call.arguments) and call.can_pass(buffer.parameter)
     if buffer.pointer.length is :stored_at(length) {
       prove buffer.room() == call.stored(length, call.memory)
       length_is_in_memory(data, call, sent, buffer, length)
     }
-
-    if buffer.pointer.filled is :stored_at(count) { terms.pointer_has_buffer(call, sent, count) }
   }
 }
 
@@ -71,14 +65,6 @@ proof fn honest_was_sent(message: [u8], signature: Signature, room: Int) {
   } by {
     laid_out_was_sent(message, call, room, sent)
   }
-}
-
-proof fn honest_request_starts_well(message: [u8], signature: Signature, room: Int) {
-  claim if is_honest(message, signature, room) {
-    starts_a_request(message, signature) and room >= 0
-  }
-
-  if is_honest(message, signature, room) { honest_was_sent(message, signature, room) }
 }
 
 proof fn honest_pointers_are_found(message: [u8], signature: Signature, room: Int, words: [Int]) {

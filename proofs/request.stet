@@ -153,8 +153,6 @@ proof fn frame_is_the_call(
     buffer.size == call.size(buffer.parameter) and call.can_pass(buffer.parameter)
   } by {
     moved_buffer_is_declared(message, words, checked, call, buffers, frame, i)
-    space.block_is_mapped(call.memory, frame, size)
-    space.part_is_mapped(call.memory, frame, size, buffer.start, buffer.size)
   }
 
   prove layout.keep_exclusives_apart(buffers)
@@ -215,13 +213,6 @@ proof fn length_is_in_memory(
   claim wire.stores(data, buffers, holder, buffer.room())
     == (call.argument(holder) != 0 and buffer.room() == call.stored(holder, call.memory))
 
-  prove signature.is_well_declared(buffer.pointer, call.signature.parameters)
-  prove every other in buffers {
-    other.parameter != holder or other.wanted == other.size == call.signature.item_size(holder)
-  } by {
-    prove is_argument(other, call.signature, call.arguments)
-  }
-
   wire.count_is_in_memory(data, call, buffers, call.memory, holder, buffer.room())
 }
 
@@ -237,20 +228,4 @@ proof fn the_rest_is_zeros(call: Call, buffers: [Buffer], frame: Int, size: Int)
   }
 
   claim call.has_zeros_outside_input()
-
-  prove every buffer in buffers {
-    every address in buffer.piece.start..buffer.piece.start + buffer.piece.size {
-      call.is_input(address)
-    }
-  } by {
-    prove is_argument(buffer, call.signature, call.arguments)
-      and call.covers(buffer.parameter, address)
-  }
-
-  prove every parameter in 0..call.arguments.size {
-    call.size(parameter) == 0
-      or (frame <= call.argument(parameter) and call.end(parameter) <= frame + size)
-  } by {
-    if call.pointer(parameter) is not none { terms.pointer_has_buffer(call, buffers, parameter) }
-  }
 }

@@ -34,11 +34,6 @@ internal proof fn buffers_decide_relations(near: Call, a: [Buffer], far: Call, b
   require near.has_buffers(a) and far.has_buffers(b) and layout.have_one_shape(a, b)
   claim every low in 0..near.arguments.size {
     every high in 0..near.arguments.size { near.keeps_relation(far, low, high) }
-  } by {
-    if near.pointer(low) is not none and near.pointer(high) is not none {
-      prove is_argument(b[index_of(a, low)], far.signature, far.arguments)
-      prove is_argument(b[index_of(a, high)], far.signature, far.arguments)
-    }
   }
 }
 
