@@ -4,6 +4,7 @@
 - **Is aliasing declared, or found?** The spec's first line lists it among the things declared, but its programmer only marks directions and lengths. Here overlaps are found from the addresses in each call, and a pointer may also be declared exclusive, which refuses them.
 - **How does a reply claim an amount of data?** The spec doesn't say. Here it's the number that the caller will go by: the function's result, or a count stored through another pointer, as the signature declares.
 - **Does a null output have no room, or take no part?** Here it takes no part, so no count is held against it. Otherwise a call that passes null to ask how much room it needs would always be refused.
+- **Should a request's size be limited by more than the callee's capacity?** The spec gives no limit, and here there's no other. So rule 6 relies on a capacity that the machine can really supply.
 
 ## Rules that must always hold
 1. Bytes that are only output are never sent to the callee, and nor is any byte outside my buffers.

@@ -68,23 +68,40 @@ An item is a byte unless you give an `item_size`. So zlib's `uncompress(to, &to_
 
 Your transport has to mark where each message ends, bring each reply to its own `Pending`, and tell the caller when `serve` fails, since there's no reply then. The formats are at the top of request.stet and reply.stet.
 
-A `Space` has `allocate`, `place`, `free`, `read`, `write` and `has`. Its `capacity` is what limits the memory that a request can take in the callee. A call needs its buffers' bytes there, and up to 64 more for each buffer.
+A `Space` has `allocate`, `place`, `free`, `read`, `write` and `has`. Its `capacity` is what limits the memory that a request can take in the callee, so keep that within what the machine has. A call needs its buffers' bytes there, and up to 64 more for each buffer.
 
 bench/main.stet times whole calls. On one core of a small server, a `memmove` of 64 bytes took about 180 ns, one of 64 KiB took 10 µs, and one of 512 MiB took 0.4 s.
 
 ## What's proved
-- **Bytes that are only output are never in a request's data.** After its header, a request has each input byte of the call's buffers once, and nothing else.
-- **No reply changes a byte outside the call's output buffers,** so bytes that are only input are never copied back.
-- **A reply that's refused changes nothing,** and one whose result claims more than a `:by_result` buffer has room for is never accepted.
-- **The positions that are worked out for overlapping buffers are exactly as far apart as their addresses.** Separate buffers stay apart and in order, and each keeps its alignment up to 64.
+**Of a whole call,** for any signature, arguments and function, if the messages arrive as they were sent:
+- **The callee finds your input.** Values and nulls are as you passed them, and each buffer has its declared length and its alignment up to 64. It holds your input bytes, and zeros in place of bytes that are only output.
+- **Overlapping buffers keep their exact distance,** and so do those that touch. Others stay apart and in order.
+- **You get the function's result, and each byte that it filled.** No other byte of yours changes.
+- **A valid call goes through.** `pack` accepts a call exactly when each buffer is in memory for its whole length, each integer that a buffer names isn't null, and no exclusive buffer shares a byte. The function then runs once, if the callee can allocate the buffers' bytes and 64 more for each. If it returns, and has freed no block that it found, the call only fails if it claims more than there's room for.
 
-Each of the buffers that those speak of is proved to be a declared argument, with its address, its direction, and its length if that's `:fixed` or an `:argument`.
+**Of the messages that are written:**
+- **Bytes that are only output are never sent.** A request has the id, the values, the buffers' positions, the stored lengths and each input byte once, and nothing else.
+- **Bytes that are only input are never in a reply.** It has the result, the stored counts and each filled byte once, and nothing else.
+- A `pack` or a `serve` that fails appends nothing.
+
+**Of any message that's read,** however it was damaged or forged:
+- **No request gives the function a buffer that's shorter than its length says,** whether that's fixed, an argument or stored, or an exclusive buffer that shares a byte. Nor does it change a byte that the callee already had.
+- **No reply changes a byte outside your output buffers.**
+- **A reply that claims more than there's room for is refused,** whether the claim is its result or a count that it would leave in memory. **A refused reply changes nothing.**
+- **No message makes `function_id`, `serve` or `finish` panic.** Nor does `pack`, given the right number of arguments.
+
+The claims are on those functions in marshal.stet, and on a whole call in proved.stet. terms.stet defines their words, and proofs/ has the lemmas.
+
+### Where the proofs stop
+- **Running out of real memory isn't covered.** A request of 20 bytes can ask for all of the callee's `capacity`, and the process stops if the machine can't supply that.
+- Your function may still panic. And it's given one block for all of its buffers, so nothing stops it from writing past one of them into another.
+- A null pointer arrives as null whatever its length says, so your function has to test for it.
+- They go by the `Signature`, and both sides need the same one. Only the id is checked.
+- A reply isn't tied to its request. A forged one that fits can put any bytes in your outputs.
 
 ## What's only tested
-These are tested on examples, on damaged messages, and on generated calls against a plain version that follows each byte.
-- That no pointer is left out, and that `:stored_at` lengths are read correctly.
-- That a reply is refused if a `:stored_at` count is too large, or isn't the one that it would leave in memory.
-- That a request's header has the right positions, and none of the caller's addresses.
-- All of `serve`: that the callee finds the arguments where they should be, and that its reply has each output byte once.
-- That honest calls are accepted, and the caller gets what the callee wrote.
-- That `exclusive` refuses just the overlaps, and that no message causes a panic.
+These are tested on examples, on damaged messages, and on generated calls against a plain version that follows each byte. The generated calls have null and exclusive pointers, lie in three blocks, and store counts in integers of each width that may overlap.
+- That `input`, `output`, `both`, `integer` and `exclusive` make the declarations that they should.
+- That a request is the same wherever your blocks are, apart from their alignment, so it doesn't give away your addresses.
+- Which failure a refusal has, and which parameter it names.
+- That `serve` frees its block, and that `free` gives back a block's capacity and leaves the others alone.
