@@ -77,7 +77,7 @@ bench/main.stet times whole calls. On one core of a small server, a `memmove` of
 - **The callee finds your input.** Values and nulls are as you passed them, and each buffer has its declared length and its alignment up to 64. It holds your input bytes, and zeros in place of bytes that are only output.
 - **Overlapping buffers keep their exact distance,** and so do those that touch. Others stay apart and in order.
 - **You get the function's result, and each byte that it filled.** No other byte of yours changes.
-- **A valid call goes through.** `pack` accepts a call exactly when each buffer is in memory for its whole length, each integer that a buffer names isn't null, and no exclusive buffer shares a byte. The function then runs once, if the callee can allocate the buffers' bytes and 64 more for each. If it returns, and has freed no block that it found, the call only fails if it claims more than there's room for.
+- **A valid call goes through.** `pack` accepts a call exactly when each pointer is null or an address, each buffer that isn't empty lies within one block, each integer that a buffer names isn't null, and no exclusive buffer shares a byte. The function then runs once, if the callee can allocate the buffers' bytes and 64 more for each. If it returns, and has freed no block that it found, the call only fails if it claims more than there's room for.
 
 **Of the messages that are written:**
 - **Bytes that are only output are never sent.** A request has the id, the values, the buffers' positions, the stored lengths and each input byte once, and nothing else.
