@@ -138,6 +138,16 @@ test "if one output was freed during the call, the others aren't written" {
   expect caller.read(arguments[0], 2) == "..".bytes
 }
 
+test "a reply isn't written to a new block that has a freed output's address" {
+  var caller = new_caller(), request = List<u8>()
+  buffer = caller.place("......")
+  pending = marshal.pack(by_result(), caller, [buffer, 3], edit request)
+  caller.free(buffer)
+  expect caller.place("balance=100") == buffer
+  expect pending.finish(edit caller, concat([words([2]), "late"])) fails Fault { .. }
+  expect caller.read(buffer, 11) == "balance=100".bytes
+}
+
 test "no count is held against a null buffer" {
   var caller = new_caller()
   expect answered(by_result(), edit caller, [0, 0], words([500])) == 500
@@ -178,4 +188,20 @@ test "a function that frees its own frame sends nothing" {
   }) fails Fault { .. }
 
   expect answer.is_empty()
+}
+
+test "a new block that has a freed frame's address is neither sent nor freed" {
+  var caller = new_caller(), callee = Space.new(1000), answer = List<u8>(), frame = 0
+  block = caller.allocate(6)
+  request = request_for(by_result(), caller, [block, 3])
+  secret = "SECRET".repeat(20)
+  returned = each(0, 3)
+  expect marshal.serve(by_result(), edit callee, request, edit answer, (edit memory, arguments) => {
+    frame = arguments[0] - 64
+    memory.free(frame)
+    expect memory.place(secret) == frame
+    returned
+  }) fails Fault { .. }
+
+  expect answer.is_empty() and callee.read(frame, secret.size) == secret.bytes
 }
