@@ -20,7 +20,7 @@
 - Buffers that only touch keep their distance too, so a pointer to a buffer's end can be declared as an empty buffer.
 - Any other buffer, even an output, has to lie within one block of the caller's space, or nothing is sent.
 - A buffer that isn't null is refused if the pointer to its stored length or count is null.
-- A buffer's room is fixed when the call is packed. If the caller frees it before a reply that would write to it, the reply is refused.
+- A buffer's room is fixed when the call is packed. If the caller frees it before a reply that would write to it, the reply is refused, even if a new block has its address.
 - A function that reports more than there's room for, as `snprintf` does by design, gets no reply if it's declared `:by_result`. Declare its buffer as `:all`.
 - Pointers inside buffers, and a result that's a pointer, are passed as plain numbers, and mean nothing on the other side.
 - Addresses run from 1 to 2^56. A pointer outside that range is refused, even to an empty buffer.

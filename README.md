@@ -81,12 +81,12 @@ bench/main.stet times whole calls. On one core of a small server, a `memmove` of
 
 **Of the messages that are written:**
 - **Bytes that are only output are never sent.** A request has the id, the values, the buffers' positions, the stored lengths and each input byte once, and nothing else.
-- **Bytes that are only input are never in a reply.** It has the result, the stored counts and each filled byte once, and nothing else.
+- **Bytes that are only input are never in a reply.** It has the result, the stored counts and each filled byte once, and nothing else. None of them comes from a block that the function allocated.
 - A `pack` or a `serve` that fails appends nothing.
 
 **Of any message that's read,** however it was damaged or forged:
 - **No request gives the function a buffer that's shorter than its length says,** whether that's fixed, an argument or stored, or an exclusive buffer that shares a byte. Nor does it change a byte that the callee already had.
-- **No reply changes a byte outside your output buffers.**
+- **No reply changes a byte outside your output buffers,** nor in a block that you allocated after `pack`, even at a freed buffer's address.
 - **A reply that claims more than there's room for is refused,** whether the claim is its result or a count that it would leave in memory. **A refused reply changes nothing.**
 - **No message makes `function_id`, `serve` or `finish` panic.** Nor does `pack`, given the right number of arguments.
 

@@ -61,8 +61,9 @@ pub fn exclusive(parameter: Parameter) -> Parameter {
 }
 
 // What the caller remembers about a call until its reply comes.
-pub unique type Pending { call: ProofOnly<terms.Call>, buffers: List<Buffer> }
+pub unique type Pending { call: ProofOnly<terms.Call>, buffers: List<Buffer>, since: Int }
   claim @call.is_valid() and @call.has_buffers(@buffers)
+  claim @since == @call.memory.allocations
 
 // Begins a call on the caller's side, by appending its request to the message. Each argument is a
 // 64-bit word, and a pointer is an address in `memory`, or 0 for null. A failure appends nothing.
@@ -83,7 +84,7 @@ pub fn pack(function: Signature, memory: Space, arguments: [Int], edit message: 
   }
 
   buffers = request.write(function, memory, arguments, edit message)
-  Pending { call: proof_only(call), buffers }
+  Pending { call: proof_only(call), buffers, since: memory.allocations }
 }
 
 // Returns the id of the signature that a request was packed with, so that a callee that offers
@@ -125,6 +126,7 @@ pub fn serve<E>(
       any run(left, arguments, _) returned returned {
         call = terms.Call { signature: function, arguments, memory: found }
         reply.is_for(answer[(old answer).size..], call, left, returned)
+          and call.fills_its_own_blocks(left, returned)
       }
     }
   }
@@ -140,6 +142,7 @@ pub fn serve<E>(
   size_before = answer.size
   var frame = request.read(function, message, edit memory)
   spec found = memory
+  since = memory.allocations
   {
     returned = run(edit memory, frame.arguments, body)
     proof if memory.keeps_blocks_of(found) {
@@ -152,17 +155,18 @@ pub fn serve<E>(
       frame.arguments,
       edit frame.buffers,
       proof_only(found),
+      since,
       memory,
       returned,
       edit answer,
     )
   } catch e {
-    memory.free(frame.address)
+    memory.free_older(frame.address, since)
     fail e
   }
 
   // This only fails if the function has freed the frame itself.
-  memory.free(frame.address) catch e {
+  memory.free_older(frame.address, since) catch e {
     answer.truncate(size_before)
     fail e
   }
@@ -188,6 +192,12 @@ pub fn Pending.finish(take self, edit memory: Space, answer: [u8]) -> Int
     call.is_output(address) or memory.agrees_at(old memory, address)
   }
 
+  // Nor does a byte change in a block that was allocated after `pack`, wherever that is.
+  claim every address: Int {
+    (old memory).is_mapped_since(address, 1, call.memory.allocations)
+      or memory.agrees_at(old memory, address)
+  }
+
   // Each count that the caller then finds, in the result or in memory, fits its buffer.
   claim if succeeds { call.has_room(memory, result) }
 
@@ -201,5 +211,5 @@ pub fn Pending.finish(take self, edit memory: Space, answer: [u8]) -> Int
   claim if reply.is_honest(answer, call) and call.is_mapped_in(old memory) { succeeds }
 
   var buffers = take @buffers
-  reply.apply(@call, edit buffers, answer, edit memory)
+  reply.apply(@call, @since, edit buffers, answer, edit memory)
 }

@@ -88,6 +88,7 @@ pub fn call_library(
   spec var left = callee
   spec var returned = 0
   pending = marshal.pack(function, caller, arguments, edit sent)
+  prove near.is_mapped_in(caller)
 
   marshal.serve(function, edit callee, sent, edit answer, (edit frame, moved) => {
     spec far = Call { signature: function, arguments: moved, memory: frame }

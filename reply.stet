@@ -25,18 +25,19 @@ Overrun is Shown {
 }
 
 // Appends the reply to a call that has returned in the callee's memory. A failure appends nothing.
-// `found` is that memory as the function found it.
+// `found` is that memory as the function found it, after `since` allocations.
 pub fn write(
   signature: Signature,
   arguments: [Int],
   edit buffers: [Buffer],
   found: ProofOnly<Space>,
+  since: Int,
   memory: Space,
   returned: Int,
   edit message: List<u8>,
 ) fails Overrun | Fault {
   spec call = Call { signature, arguments, memory: found }
-  proved require call.is_valid() and call.has_buffers(buffers)
+  proved require call.is_valid() and call.has_buffers(buffers) and since == found.allocations
   claim never panics
   claim if fails { message == old message }
   claim if call.is_mapped_in(memory) { succeeds == call.has_room(memory, returned) }
@@ -44,6 +45,8 @@ pub fn write(
     message.starts_with(old message)
       and is_laid_out(message[(old message).size..], call, buffers, memory, returned)
   }
+
+  claim if succeeds { call.fills_its_own_blocks(memory, returned) }
 
   for index, edit buffer in buffers {
     invariant every i, done in buffers[..index] {
@@ -67,7 +70,7 @@ pub fn write(
   data_size = layout.assign_pieces(edit buffers)
   prove call.has_buffers(buffers)
   proof if call.is_mapped_in(memory) { wire.pieces_are_mapped(call, buffers, memory) }
-  check_mapped(buffers, memory)
+  check_mapped(buffers, memory, since)
 
   message.reserve((1 + buffers.size) * word_size + data_size)
   spec before = message
@@ -101,13 +104,18 @@ fn put_header(buffers: [Buffer], returned: Int, edit message: List<u8>) {
 // Copies a reply's bytes into the caller's memory, and returns the function's result.
 pub fn apply(
   call: ProofOnly<Call>,
+  since: Int,
   edit buffers: [Buffer],
   message: [u8],
   edit memory: Space,
 ) -> Int fails BadMessage | Overrun | Fault {
-  proved require call.is_valid() and call.has_buffers(buffers)
+  proved require call.is_valid() and call.has_buffers(buffers) and since == call.memory.allocations
   claim never panics
   claim if fails { identical(memory, old memory) }
+  claim every address: Int {
+    (old memory).is_mapped_since(address, 1, since) or memory.agrees_at(old memory, address)
+  }
+
   claim if succeeds { is_laid_out(message, call, buffers, memory, result) }
   claim if succeeds {
     every address: Int {
@@ -130,7 +138,7 @@ pub fn apply(
 
   // This is the last thing that can fail, and nothing has been written yet.
   proof if call.is_mapped_in(memory) { wire.pieces_are_mapped(call, buffers, memory) }
-  check_mapped(buffers, memory)
+  check_mapped(buffers, memory, since)
   wire.scatter(buffers, data, edit memory)
   proof counts_are_in_memory(message, call, buffers, memory)
   returned
@@ -215,12 +223,13 @@ inline fn want_filled<E>(edit buffer: Buffer, returned: Int, stored_at: fn(Size)
   buffer.wanted = Int(claimed) * buffer.pointer.item_size
 }
 
-// Either side may have freed a block while the call was under way.
-fn check_mapped(buffers: [Buffer], memory: Space) fails Fault {
-  claim succeeds == wire.are_mapped(buffers, memory)
+// Either side may have freed a block while the call was under way, and allocated another there.
+fn check_mapped(buffers: [Buffer], memory: Space, since: Int) fails Fault {
+  claim succeeds == wire.are_mapped_since(buffers, memory, since)
+  claim if succeeds { wire.are_mapped(buffers, memory) }
 
   for buffer in buffers {
-    if not memory.has(buffer.piece.start, buffer.piece.size) {
+    if not memory.still_has(buffer.piece.start, buffer.piece.size, since) {
       fail Fault { address: buffer.piece.start, size: buffer.piece.size }
     }
   }

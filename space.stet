@@ -11,18 +11,24 @@ pub const address_limit = 1 << 56
 // The address 0 is null, and is never mapped.
 pub type Address = Int where 0 <= it <= address_limit
 
-type Block { start: Address, bytes: List<u8> }
+// A freed block's address may be used again, but its serial never is. That's how many blocks were
+// allocated before it.
+type Block { start: Address, bytes: List<u8>, serial: Int }
 
 pub type Space {
   lowest: Address,
   // How many more bytes may be allocated.
   pub readonly available: Int,
+  // How many blocks have ever been allocated. Whatever keeps an address while other code runs keeps
+  // this too, and passes it as `since`, so that it can't take a later block for its own.
+  internal readonly allocations: Int,
   blocks: List<Block>,
 }
   claim every i in 0..@blocks.size {
     every j in 0..i { @blocks[j].start + @blocks[j].bytes.size < @blocks[i].start }
   }
   claim every block in @blocks { 0 < block.start <= address_limit - block.bytes.size }
+  claim every block in @blocks { block.serial < @allocations }
   claim 0 <= @available <= address_limit - @blocks.sum(block => block.bytes.size)
 
 // An access that doesn't lie within one block, or a free of something that isn't a block.
@@ -42,7 +48,7 @@ OutOfMemory is Shown {
 
 // Makes an empty space. Its blocks lie above `lowest`, and hold at most `capacity` bytes in all.
 pub fn Space.new(capacity: Size, lowest: Address = 0x1000) -> Space {
-  Space { lowest, available: capacity, blocks: [] }
+  Space { lowest, available: capacity, allocations: 0, blocks: [] }
 }
 
 // Maps a block of zeros, and returns its address.
@@ -58,6 +64,12 @@ pub fn Space.allocate(edit self, size: Size) -> Address fails OutOfMemory {
 
   claim if succeeds { 0 < result <= address_limit - size }
   claim if succeeds {
+    @allocations > old @allocations and every address in result..result + size {
+      not @is_mapped_since(address, 1, old @allocations)
+    }
+  }
+
+  claim if succeeds {
     every address in result..result + size { @byte_at(address) == 0 }
   }
 
@@ -65,11 +77,12 @@ pub fn Space.allocate(edit self, size: Size) -> Address fails OutOfMemory {
 
   // Blocks never touch, so that running off the end of one is a fault.
   start = (used_up_to / alignment + 1) * alignment
-  if size > @available or start + size > address_limit {
+  if size > @available or start + size > address_limit or @allocations == Int.max_value() {
     fail OutOfMemory { size, available: @available }
   }
 
-  @blocks.push(Block { start, bytes: List.filled(size, u8(0)) })
+  @blocks.push(Block { start, bytes: List.filled(size, u8(0)), serial: @allocations })
+  @allocations += 1
   @available -= size
   start
 }
@@ -90,8 +103,21 @@ pub fn Space.free(edit self, address: Int) fails Fault {
     if (old self).has_block(address, size) { succeeds }
   }
 
+  @free_older(address, since: @allocations)
+}
+
+// Frees the block that starts at the address, unless it was allocated after `since`.
+internal fn Space.free_older(edit self, address: Int, since: Int) fails Fault {
+  claim never panics
+  claim succeeds == any size: Int { (old self).has_block_since(address, size, since) }
+  claim if fails { identical(self, old self) }
+
   index = @find(address, 0) else fail Fault { address, size: 0 }
-  if @blocks[index].start != address { fail Fault { address, size: 0 } }
+  if @blocks[index].start != address or @blocks[index].serial >= since {
+    fail Fault { address, size: 0 }
+  }
+
+  prove @has_block_since(address, @blocks[index].bytes.size, since)
   @available += @blocks.remove(index).bytes.size
 }
 
@@ -101,6 +127,14 @@ pub fn Space.has(self, address: Int, size: Int) -> Bool {
   claim result == @is_mapped(address, size)
 
   size == 0 or @find(address, size) is not none
+}
+
+// Whether the range is in a block that has been there ever since `since`.
+internal fn Space.still_has(self, address: Int, size: Int, since: Int) -> Bool {
+  claim never panics
+  claim result == @is_mapped_since(address, size, since)
+
+  size == 0 or (@find(address, size) is some(index) and @blocks[index].serial < since)
 }
 
 // Borrows the bytes, without copying them.
@@ -167,9 +201,25 @@ pub spec fn Space.is_mapped(self, address: Int, size: Int) -> Bool {
   size == 0 or any block in @blocks { block.covers(address, size) }
 }
 
-// It's limited by the capacity that's left, and by the addresses above the last block.
+// These two leave out the blocks that came after the first `since` allocations.
+
+pub spec fn Space.has_block_since(self, start: Int, size: Int, since: Int) -> Bool {
+  opaque
+  any block in @blocks {
+    block.start == start and block.bytes.size == size and block.serial < since
+  }
+}
+
+pub spec fn Space.is_mapped_since(self, address: Int, size: Int, since: Int) -> Bool {
+  opaque
+  size == 0 or any block in @blocks { block.covers(address, size) and block.serial < since }
+}
+
+// It's limited by the capacity that's left, and by the addresses above the last block. Serials run
+// out too, though that would take centuries.
 pub spec fn Space.largest_allocation(self) -> Int {
   opaque
+  if @allocations == Int.max_value() { return -1 }
   used_up_to = if @blocks.last() is some(last) {
     last.start + last.bytes.size
   } else {
@@ -211,7 +261,7 @@ pub spec fn Space.keeps_bytes_of(self, earlier: Space) -> Bool {
 pub spec fn Space.keeps_blocks_of(self, earlier: Space) -> Bool {
   every start: Int {
     every size: Int {
-      if earlier.has_block(start, size) { @has_block(start, size) }
+      if earlier.has_block(start, size) { @has_block_since(start, size, earlier.allocations) }
     }
   }
 }
@@ -219,9 +269,12 @@ pub spec fn Space.keeps_blocks_of(self, earlier: Space) -> Bool {
 // Whether the two spaces have the same blocks mapped, whatever those hold.
 pub spec fn Space.has_blocks_of(self, other: Space) -> Bool {
   @available == other.available
+    and @allocations == other.allocations
     and @blocks.size == other.blocks.size
     and every i, block in @blocks {
-      block.start == other.blocks[i].start and block.bytes.size == other.blocks[i].bytes.size
+      block.start == other.blocks[i].start
+        and block.bytes.size == other.blocks[i].bytes.size
+        and block.serial == other.blocks[i].serial
     }
 }
 

@@ -117,9 +117,20 @@ pub spec fn Call.has_room(self, after: Space, returned: Int) -> Bool {
   every parameter in 0..@arguments.size { @filled(parameter, after, returned) <= @size(parameter) }
 }
 
-// Every buffer is still in memory.
+// Every buffer is still in memory, in the block that it was in when the call began.
 pub spec fn Call.is_mapped_in(self, after: Space) -> Bool {
-  every parameter in 0..@arguments.size { after.is_mapped(@argument(parameter), @size(parameter)) }
+  every parameter in 0..@arguments.size {
+    after.is_mapped_since(@argument(parameter), @size(parameter), @memory.allocations)
+  }
+}
+
+// No filled byte is in a block that was allocated after the call began.
+pub spec fn Call.fills_its_own_blocks(self, after: Space, returned: Int) -> Bool {
+  every address: Int {
+    if @is_filled(address, after, returned) {
+      after.is_mapped_since(address, 1, @memory.allocations)
+    }
+  }
 }
 
 // There's one buffer for each pointer that isn't null, with its address and its declared size.

@@ -161,3 +161,9 @@ pub spec fn stores(data: [u8], buffers: [Buffer], holder: Int, count: Int) -> Bo
 pub spec fn are_mapped(buffers: [Buffer], memory: Space) -> Bool {
   every buffer in buffers { memory.is_mapped(buffer.piece.start, buffer.piece.size) }
 }
+
+pub spec fn are_mapped_since(buffers: [Buffer], memory: Space, since: Int) -> Bool {
+  every buffer in buffers {
+    memory.is_mapped_since(buffer.piece.start, buffer.piece.size, since)
+  }
+}

@@ -92,7 +92,7 @@ internal proof fn call_is_in_block(
   start: Int,
   size: Int,
 ) {
-  require call.has_buffers(buffers) and memory.has_block(start, size)
+  require call.has_buffers(buffers) and memory.has_block_since(start, size, call.memory.allocations)
   require every buffer in buffers { start <= buffer.start and buffer.end() <= start + size }
   claim call.is_mapped_in(memory)
 }

@@ -107,7 +107,7 @@ internal proof fn count_is_in_memory(
 internal proof fn pieces_are_mapped(call: Call, buffers: [Buffer], memory: Space) {
   require call.has_buffers(buffers) and call.is_mapped_in(memory)
   require every buffer in buffers { buffer.piece_is_wanted() and buffer.wanted <= buffer.size }
-  claim are_mapped(buffers, memory)
+  claim are_mapped(buffers, memory) and are_mapped_since(buffers, memory, call.memory.allocations)
 }
 
 internal proof fn pieces_are_in_block(buffers: [Buffer], memory: Space, start: Int, size: Int) {
