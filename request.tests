@@ -131,6 +131,14 @@ test "a small request can't take more memory than the callee's space allows" {
   expect read(function, concat([id, words([-64, 1])]), edit callee) fails BadArgument { .. }
 }
 
+test "a request can't take memory by putting a small buffer far up its frame" {
+  var callee = Space.new(1 << 31)
+  function = Signature.new(7, [input(:fixed(4))])
+  expect read(function, concat([id, words([64]), "abcd"]), edit callee) succeeds
+  position = each(1 << 30, 65)
+  expect read(function, concat([id, words([position]), "abcd"]), edit callee) fails BadMessage(_)
+}
+
 test "an exclusive buffer may touch another, but both sides refuse an overlap" {
   var caller = new_caller(), callee = new_callee()
   block = caller.allocate(12)
