@@ -115,6 +115,13 @@ pub fn serve<E>(
 
   // No request can write over what the callee already had in memory.
   claim before run(found, _, _) { found.keeps_bytes_of(old memory) }
+
+  // Nor can it take more memory than its buffers need.
+  claim before run(found, arguments, _) {
+    call = terms.Call { signature: function, arguments, memory: found }
+    (old memory).available - found.available <= call.footprint()
+  }
+
   claim run called or identical(memory, old memory)
   claim run.calls.size <= 1
   claim if request.is_honest(message, function, (old memory).largest_allocation()) { run called }
