@@ -86,6 +86,7 @@ bench/main.stet times whole calls. On one core of a small server, a `memmove` of
 
 **Of any message that's read,** however it was damaged or forged:
 - **No request gives the function a buffer that's shorter than its length says,** whether that's fixed, an argument or stored, or an exclusive buffer that shares a byte. Nor does it change a byte that the callee already had.
+- **No request takes more of the callee's space than its buffers need,** which is their declared lengths and 64 bytes for each.
 - **No reply changes a byte outside your output buffers,** nor in a block that you allocated after `pack`, even at a freed buffer's address.
 - **A reply that claims more than there's room for is refused,** whether the claim is its result or a count that it would leave in memory. **A refused reply changes nothing.**
 - **No message makes `function_id`, `serve` or `finish` panic.** Nor does `pack`, given the right number of arguments.

@@ -149,6 +149,10 @@ pub fn serve<E>(
   size_before = answer.size
   var frame = request.read(function, message, edit memory)
   spec found = memory
+  proof terms.buffers_make_the_footprint(
+    terms.Call { signature: function, arguments: frame.arguments, memory },
+    frame.buffers,
+  )
   since = memory.allocations
   {
     returned = run(edit memory, frame.arguments, body)

@@ -4,12 +4,14 @@
 //   8 bytes each   the arguments. A pointer is sent as its position in the frame, or 0 for null
 //   8 bytes each   the length of each buffer whose length is stored, in order of address
 //   the rest       each input byte once, in order of address
+//
+// The frame is no larger than its buffers, and 64 bytes more for each.
 
 part proofs/arrival, proofs/honest_request, proofs/request
 
 import ./layout { Buffer }
 import ./signature { Pointer, Signature, pointer_at }
-import ./space { Address, OutOfMemory, Space, address_limit }
+import ./space { Address, OutOfMemory, Space, address_limit, alignment }
 import ./terms { Call, are_the_pointers, is_argument }
 import ./wire { BadMessage, word_size }
 
@@ -176,6 +178,10 @@ pub fn read(signature: Signature, message: [u8], edit memory: Space) -> Frame
   }
 
   claim if succeeds { result.lies_in(memory) }
+  claim if succeeds {
+    (old memory).available - memory.available <= layout.frame_limit(result.buffers)
+  }
+
   spec room = (old memory).largest_allocation()
   claim if is_honest(message, signature, room) { succeeds }
 
@@ -192,6 +198,7 @@ pub fn read(signature: Signature, message: [u8], edit memory: Space) -> Frame
   check_exclusive(buffers)
   if data_size != data.size { fail BadMessage.wrong_size }
   check_lengths(buffers, data)
+  check_spread(buffers)
   rebuild(proof_only(signature), proof_only(message), arguments, buffers, data, edit memory)
 }
 
@@ -206,7 +213,7 @@ fn rebuild(
 ) -> Frame fails OutOfMemory {
   spec words = old arguments
   spec checked = old buffers
-  proved require is_checked(message, signature, words, checked)
+  proved require is_checked(message, signature, words, checked) and is_compact(checked)
   proved require data == message[header_size(signature, checked)..]
   claim never panics
   claim if fails { identical(memory, old memory) }
@@ -217,6 +224,10 @@ fn rebuild(
   }
 
   claim if succeeds { result.lies_in(memory) }
+  claim if succeeds {
+    (old memory).available - memory.available <= layout.frame_limit(result.buffers)
+  }
+
   spec room = (old memory).largest_allocation()
   claim if room >= 0 and every buffer in checked { buffer.end() <= room } { succeeds }
 
@@ -303,6 +314,24 @@ fn check_lengths(buffers: [Buffer], data: [u8]) fails BadMessage {
       fail BadMessage.wrong_count(buffer.parameter)
     }
   }
+}
+
+// The gaps between buffers are allocated too, so a forged position could otherwise take all of the
+// callee's memory, however small the function's buffers are.
+fn check_spread(buffers: [Buffer]) fails BadMessage {
+  proved require every buffer in buffers { buffer.end() <= address_limit }
+  claim never panics
+  claim succeeds == is_compact(buffers)
+
+  var needed: i128 = 0
+  for index, buffer in buffers {
+    invariant needed == layout.frame_limit(buffers[..index])
+    invariant needed <= index * (address_limit + alignment)
+
+    needed += buffer.size + alignment
+  }
+
+  if frame_size(buffers) > needed { fail BadMessage.spread_out }
 }
 
 fn frame_size(buffers: [Buffer]) -> Size {
@@ -408,6 +437,10 @@ pub spec fn Frame.lies_in(self, memory: Space) -> Bool {
   }
 }
 
+spec fn is_compact(buffers: [Buffer]) -> Bool {
+  every buffer in buffers { buffer.end() <= layout.frame_limit(buffers) }
+}
+
 // A pointer that isn't null is an address, and has somewhere to store its count of filled items.
 spec fn can_find(signature: Signature, arguments: [Int], parameter: Int) -> Bool {
   pointer = pointer_at(signature.parameters, parameter) else return true
@@ -436,11 +469,14 @@ pub spec fn fits_in(message: [u8], call: Call, room: Int) -> Bool {
   }
 }
 
-// It's the request for some call of the function, whose frame takes at most that many bytes.
+// It's the request for some call of the function, whose frame takes at most that many bytes, and no
+// more than its buffers need.
 pub spec fn is_honest(message: [u8], signature: Signature, room: Int) -> Bool {
   opaque
   any call: Call {
-    identical(call.signature, signature) and is_for(message, call) and fits_in(message, call, room)
+    identical(call.signature, signature)
+      and is_for(message, call)
+      and fits_in(message, call, min(room, call.footprint()))
   }
 }
 

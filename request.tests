@@ -127,7 +127,7 @@ test "a small request can't take more memory than the callee's space allows" {
   var callee = new_callee()
   function = Signature.new(7, [output(:argument(1)), :value])
   expect read(function, concat([id, words([64, 1 << 50])]), edit callee) fails OutOfMemory { .. }
-  expect read(function, concat([id, words([1 << 50, 1])]), edit callee) fails OutOfMemory { .. }
+  expect read(function, concat([id, words([1 << 50, 1])]), edit callee) fails BadMessage.spread_out
   expect read(function, concat([id, words([-64, 1])]), edit callee) fails BadArgument { .. }
 }
 
@@ -136,7 +136,11 @@ test "a request can't take memory by putting a small buffer far up its frame" {
   function = Signature.new(7, [input(:fixed(4))])
   expect read(function, concat([id, words([64]), "abcd"]), edit callee) succeeds
   position = each(1 << 30, 65)
-  expect read(function, concat([id, words([position]), "abcd"]), edit callee) fails BadMessage(_)
+  expect read(
+    function,
+    concat([id, words([position]), "abcd"]),
+    edit callee,
+  ) fails BadMessage.spread_out
 }
 
 test "an exclusive buffer may touch another, but both sides refuse an overlap" {

@@ -57,6 +57,7 @@ pub fn Space.allocate(edit self, size: Size) -> Address fails OutOfMemory {
   claim succeeds == (size <= (old self).largest_allocation())
   claim if fails { identical(self, old self) }
   claim if succeeds { @has_block(result, size) and result % alignment == 0 }
+  claim if succeeds { @available == old @available - size }
   claim @keeps_bytes_of(old self)
   claim if succeeds {
     every address in result..result + size { not (old self).is_mapped(address, 1) }

@@ -18,6 +18,8 @@ pub type BadMessage =
   | wrong_size
   // The count that it gives for this parameter isn't the one that it stores in memory.
   | wrong_count(Size)
+  // A request's buffers are so far apart that its frame would take more memory than they need.
+  | spread_out
 
 BadMessage is Shown {
   fn text(self) -> Text {
@@ -25,6 +27,7 @@ BadMessage is Shown {
       :other_function(id) => "the request is for another function, whose id is {id}"
       :wrong_size => "the message is longer or shorter than its own numbers say"
       :wrong_count(parameter) => "the message has two different counts for argument {parameter}"
+      :spread_out => "the request asks for more memory than its buffers need"
     }
   }
 }

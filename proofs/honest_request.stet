@@ -16,6 +16,7 @@ spec fn was_sent(message: [u8], signature: Signature, room: Int, sent: [Buffer])
     and every i, buffer in sent {
       buffer.size == size_in(message, signature, sent, i)
         and buffer.position + buffer.size <= min(room, address_limit)
+        and buffer.position + buffer.size <= layout.frame_limit(sent)
         and wants_its_input(buffer)
         and stores_its_length(buffer, sent, message[data_at..])
         and if buffer.pointer.filled is :stored_at(holder) {
@@ -27,12 +28,13 @@ spec fn was_sent(message: [u8], signature: Signature, room: Int, sent: [Buffer])
 }
 
 proof fn laid_out_was_sent(message: [u8], call: Call, room: Int, sent: [Buffer]) {
-  require is_laid_out(message, call, sent) and fits_in(message, call, room)
+  require is_laid_out(message, call, sent) and fits_in(message, call, min(room, call.footprint()))
   claim was_sent(message, call.signature, room, sent)
 
   data = message[header_size(call.signature, sent)..]
   header_lists_the_buffers(message, call, sent)
   terms.buffers_decide_validity(call, sent)
+  terms.buffers_make_the_footprint(call, sent)
 
   prove every buffer in sent {
     buffer.position + buffer.size <= min(room, address_limit)
@@ -58,7 +60,7 @@ proof fn honest_was_sent(message: [u8], signature: Signature, room: Int) {
     every sent: List<Buffer> {
       if identical(call.signature, signature)
           and is_laid_out(message, call, sent)
-          and fits_in(message, call, room) {
+          and fits_in(message, call, min(room, call.footprint())) {
         was_sent(message, signature, room, sent)
       }
     }
@@ -114,6 +116,7 @@ spec fn passes_the_checks(
 ) -> Bool {
   data_at = header_size(signature, buffers)
   layout.keep_exclusives_apart(buffers)
+    and is_compact(buffers)
     and data_at + layout.data_size(buffers) == message.size
     and every buffer in buffers {
       buffer.end() <= room and stores_its_length(buffer, buffers, message[data_at..])
@@ -138,6 +141,7 @@ proof fn sent_data_is_accepted(
   data = message[header_size(signature, sent)..]
   lists_are_paired(message, signature, sent, buffers)
   layout.same_data_size(sent, buffers)
+  prove layout.frame_limit(sent) == layout.frame_limit(buffers)
   prove layout.keep_exclusives_apart(buffers)
   prove every i, buffer in buffers { stores_its_length(buffer, buffers, data) } by {
     prove stores_its_length(sent[i], sent, data)
