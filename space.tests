@@ -75,3 +75,12 @@ test "a space behaves like a map from addresses to bytes" (steps: List<Step>) {
   expect space.available == (1 << 20) - model.size
   for address, byte in model { expect space.read(address, 1) == [byte] }
 }
+
+// This takes a second or less, and minutes if each free moves the later blocks.
+test "half a million blocks can be freed in the order that they were allocated" {
+  set_time_limit(30s)
+  var space = Space.new(1 << 30)
+  addresses = List.filled_by(500_000, _ => space.allocate(16))
+  for address in addresses { space.free(address) }
+  expect space.available == 1 << 30
+}
