@@ -1,3 +1,5 @@
+import random
+
 test "a block starts as zeros, and keeps what's written to it" {
   var space = Space.new(100)
   address = space.allocate(4)
@@ -83,4 +85,27 @@ test "half a million blocks can be freed in the order that they were allocated" 
   addresses = List.filled_by(500_000, _ => space.allocate(16))
   for address in addresses { space.free(address) }
   expect space.available == 1 << 30
+}
+
+// Each block is replaced once, at a random time, and then all are freed in a random order.
+test "no order of allocating, using and freeing makes a large space slow" {
+  set_time_limit(30s)
+  var space = Space.new(1 << 30), rng = random.new(1)
+  var addresses = List.filled_by(300_000, _ => space.allocate(rng.below(100)))
+  rng.shuffle(edit addresses)
+  for index, edit address in addresses {
+    space.free(address)
+    address = space.place(u64(index).le_bytes())
+  }
+
+  var order = List.filled_by(addresses.size, index => index)
+  rng.shuffle(edit order)
+  for index in order {
+    expect space.read(addresses[index], 8) == u64(index).le_bytes()
+    space.free(addresses[index])
+    expect not space.has(addresses[index], 1)
+    expect space.free(addresses[index]) fails Fault { .. }
+  }
+
+  expect space.available == 1 << 30 and space.allocate(1) == 0x1000 + alignment
 }
