@@ -11,9 +11,14 @@ pub const address_limit = 1 << 56
 // The address 0 is null, and is never mapped.
 pub type Address = Int where 0 <= it <= address_limit
 
-// A freed block's address may be used again, but its serial never is. That's how many blocks were
-// allocated before it.
-type Block { start: Address, bytes: List<u8>, serial: Int }
+type Block {
+  start: Address,
+  bytes: List<u8>,
+  // How many blocks were allocated before it. Its address may be used again, but this never is.
+  serial: Int,
+  // A freed block stays in the list for a while, with no bytes, so that the others needn't move.
+  is_freed: Bool = false,
+}
 
 pub type Space {
   lowest: Address,
@@ -23,12 +28,15 @@ pub type Space {
   // this too, and passes it as `since`, so that it can't take a later block for its own.
   internal readonly allocations: Int,
   blocks: List<Block>,
+  freed_count: Int,
 }
   claim every i in 0..@blocks.size {
     every j in 0..i { @blocks[j].start + @blocks[j].bytes.size < @blocks[i].start }
   }
   claim every block in @blocks { 0 < block.start <= address_limit - block.bytes.size }
   claim every block in @blocks { block.serial < @allocations }
+  claim every block in @blocks { not block.is_freed or block.bytes.is_empty() }
+  claim @freed_count == @blocks.count(block => block.is_freed)
   claim 0 <= @available <= address_limit - @blocks.sum(block => block.bytes.size)
 
 // An access that doesn't lie within one block, or a free of something that isn't a block.
@@ -48,7 +56,7 @@ OutOfMemory is Shown {
 
 // Makes an empty space. Its blocks lie above `lowest`, and hold at most `capacity` bytes in all.
 pub fn Space.new(capacity: Size, lowest: Address = 0x1000) -> Space {
-  Space { lowest, available: capacity, allocations: 0, blocks: [] }
+  Space { lowest, available: capacity, allocations: 0, blocks: [], freed_count: 0 }
 }
 
 // Maps a block of zeros, and returns its address.
@@ -114,12 +122,28 @@ internal fn Space.free_older(edit self, address: Int, since: Int) fails Fault {
   claim if fails { identical(self, old self) }
 
   index = @find(address, 0) else fail Fault { address, size: 0 }
-  if @blocks[index].start != address or @blocks[index].serial >= since {
+  block = @blocks[index]
+  if block.start != address or block.is_freed or block.serial >= since {
     fail Fault { address, size: 0 }
   }
 
-  prove @has_block_since(address, @blocks[index].bytes.size, since)
-  @available += @blocks.remove(index).bytes.size
+  prove @has_block_since(address, block.bytes.size, since)
+  @available += block.bytes.size
+  @blocks[index].bytes = []
+  @blocks[index].is_freed = true
+  @freed_count += 1
+
+  // The next block goes after the last one that's in use.
+  while @blocks.last() is some(last) and last.is_freed {
+    _ = @blocks.pop()
+    @freed_count -= 1
+  }
+
+  // This moves fewer blocks than have been freed since it last ran.
+  if @freed_count > @blocks.size / 2 {
+    @blocks.retain(other => not other.is_freed)
+    @freed_count = 0
+  }
 }
 
 // Whether the range can be read and written. An empty one always can, wherever it is.
@@ -192,9 +216,13 @@ spec fn Block.covers(self, address: Int, size: Int) -> Bool {
   @start <= address and size >= 0 and address + size <= @start + @bytes.size
 }
 
+spec fn Block.is_at(self, start: Int, size: Int) -> Bool {
+  not @is_freed and @start == start and @bytes.size == size
+}
+
 pub spec fn Space.has_block(self, start: Int, size: Int) -> Bool {
   opaque
-  any block in @blocks { block.start == start and block.bytes.size == size }
+  any block in @blocks { block.is_at(start, size) }
 }
 
 pub spec fn Space.is_mapped(self, address: Int, size: Int) -> Bool {
@@ -206,9 +234,7 @@ pub spec fn Space.is_mapped(self, address: Int, size: Int) -> Bool {
 
 pub spec fn Space.has_block_since(self, start: Int, size: Int, since: Int) -> Bool {
   opaque
-  any block in @blocks {
-    block.start == start and block.bytes.size == size and block.serial < since
-  }
+  any block in @blocks { block.is_at(start, size) and block.serial < since }
 }
 
 pub spec fn Space.is_mapped_since(self, address: Int, size: Int, since: Int) -> Bool {
@@ -276,6 +302,7 @@ pub spec fn Space.has_blocks_of(self, other: Space) -> Bool {
       block.start == other.blocks[i].start
         and block.bytes.size == other.blocks[i].bytes.size
         and block.serial == other.blocks[i].serial
+        and block.is_freed == other.blocks[i].is_freed
     }
 }
 
