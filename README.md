@@ -91,7 +91,9 @@ bench/main.stet times whole calls. On one core of a small server, a `memmove` of
 - **A reply that claims more than there's room for is refused,** whether the claim is its result or a count that it would leave in memory. **A refused reply changes nothing.**
 - **No message makes `function_id`, `serve` or `finish` panic.** Nor does `pack`, given the right number of arguments.
 
-The claims are on those functions in marshal.stet, and on a whole call in proved.stet. terms.stet defines their words, and proofs/ has the lemmas.
+**Of a space:** `free` unmaps its block, gives back its capacity, and leaves every other byte alone.
+
+The claims are on those functions in marshal.stet and space.stet, and on a whole call in proved.stet. terms.stet defines their words, and proofs/ has the lemmas.
 
 ### Where the proofs stop
 - **Running out of real memory isn't covered.** A request of 20 bytes can ask for all of the callee's `capacity`, and the process stops if the machine can't supply that.
@@ -105,4 +107,4 @@ These are tested on examples, on damaged messages, and on generated calls agains
 - That `input`, `output`, `both`, `integer` and `exclusive` make the declarations that they should.
 - That a request is the same wherever your blocks are, apart from their alignment, so it doesn't give away your addresses.
 - Which failure a refusal has, and which parameter it names.
-- That `serve` frees its block, and that `free` gives back a block's capacity and leaves the others alone.
+- That `serve` frees its own block, and no other.

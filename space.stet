@@ -109,7 +109,7 @@ pub fn Space.place(edit self, bytes: [u8]) -> Address fails OutOfMemory {
 pub fn Space.free(edit self, address: Int) fails Fault {
   claim never panics
   claim every size: Size {
-    if (old self).has_block(address, size) { succeeds }
+    if (old self).has_block(address, size) { succeeds and @only_lacks(old self, address, size) }
   }
 
   @free_older(address, since: @allocations)
@@ -120,6 +120,9 @@ internal fn Space.free_older(edit self, address: Int, since: Int) fails Fault {
   claim never panics
   claim succeeds == any size: Int { (old self).has_block_since(address, size, since) }
   claim if fails { identical(self, old self) }
+  claim every size: Size {
+    if succeeds and (old self).has_block(address, size) { @only_lacks(old self, address, size) }
+  }
 
   index = @find(address, 0) else fail Fault { address, size: 0 }
   block = @blocks[index]
@@ -280,6 +283,18 @@ pub spec fn Space.keeps_bytes_of(self, earlier: Space) -> Bool {
   every address: Int {
     if earlier.is_mapped(address, 1) {
       @is_mapped(address, 1) and @byte_at(address) == earlier.byte_at(address)
+    }
+  }
+}
+
+// The range is unmapped and its capacity is back, and every other byte is as it was.
+pub spec fn Space.only_lacks(self, earlier: Space, start: Int, size: Int) -> Bool {
+  @available == earlier.available + size and every address: Int {
+    if start <= address < start + size {
+      not @is_mapped(address, 1)
+    } else {
+      @is_mapped(address, 1) == earlier.is_mapped(address, 1)
+        and @byte_at(address) == earlier.byte_at(address)
     }
   }
 }
