@@ -99,6 +99,7 @@ pub fn call_library(
     outcome
   })
 
+  // What `serve` wrote is a reply that `finish` has to accept.
   prove reply.is_for(answer, far, left, returned)
   prove reply.is_honest(answer, near)
   got = pending.finish(edit caller, answer)

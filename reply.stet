@@ -69,6 +69,8 @@ pub fn write(
 
   data_size = layout.assign_pieces(edit buffers)
   prove call.has_buffers(buffers)
+
+  // Without this step, the search is a long one, which a program that imports this may repeat.
   proof if call.is_mapped_in(memory) { wire.pieces_are_mapped(call, buffers, memory) }
   check_mapped(buffers, memory, since)
 

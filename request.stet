@@ -237,6 +237,8 @@ fn rebuild(
   move(edit arguments, edit buffers, address)
   proof wire.pieces_are_in_block(buffers, memory, address, size)
   wire.scatter(buffers, data, edit memory)
+
+  // Writing the data leaves the frame's block where it was.
   proof space.same_blocks_map_the_same(memory, empty, address, size)
   spec call = Call { signature, arguments, memory }
   proof frame_is_the_call(message, words, checked, call, buffers, address, size)
@@ -324,12 +326,7 @@ fn check_spread(buffers: [Buffer]) fails BadMessage {
   claim succeeds == is_compact(buffers)
 
   var needed: i128 = 0
-  for index, buffer in buffers {
-    invariant needed == layout.frame_limit(buffers[..index])
-    invariant needed <= index * (address_limit + alignment)
-
-    needed += buffer.size + alignment
-  }
+  for buffer in buffers { needed += buffer.size + alignment }
 
   if frame_size(buffers) > needed { fail BadMessage.spread_out }
 }
