@@ -68,7 +68,7 @@ An item is a byte unless you give an `item_size`. So zlib's `uncompress(to, &to_
 
 Your transport has to mark where each message ends, bring each reply to its own `Pending`, and tell the caller when `serve` fails, since there's no reply then. The formats are at the top of request.stet and reply.stet.
 
-A `Space` has `allocate`, `place`, `free`, `read`, `write` and `has`. Its `capacity` is what limits the memory that a request can take in the callee, so keep that within what the machine has. A call needs its buffers' bytes there, and up to 64 more for each buffer.
+A `Space` has `allocate`, `place`, `free`, `read`, `write` and `has`. A call needs its buffers' bytes in the callee's space, and up to 64 more for each buffer. That space's `capacity` is the only limit on a request. The reply isn't counted in it, and can be as large again, so keep the capacity under half of what the machine has.
 
 bench/main.stet times whole calls. On one core of a small server, a `memmove` of 64 bytes took about 180 ns, one of 64 KiB took 10 µs, and one of 512 MiB took 0.4 s.
 
@@ -88,7 +88,7 @@ bench/main.stet times whole calls. On one core of a small server, a `memmove` of
 - **No request gives the function a buffer that's shorter than its length says,** whether that's fixed, an argument or stored, or an exclusive buffer that shares a byte. Nor does it change a byte that the callee already had.
 - **No request takes more of the callee's space than its buffers need,** which is their declared lengths and 64 bytes for each.
 - **No reply changes a byte outside your output buffers,** nor in a block that you allocated after `pack`, even at a freed buffer's address.
-- **A reply that claims more than there's room for is refused,** whether the claim is its result or a count that it would leave in memory. **A refused reply changes nothing.**
+- **A reply that claims more than there's room for is refused,** if the buffer is declared as filled `:by_result` or `:stored_at`. **A refused reply changes nothing.**
 - **No message makes `function_id`, `serve` or `finish` panic.** Nor does `pack`, given the right number of arguments.
 
 **Of a space:** `free` unmaps its block, gives back its capacity, and leaves every other byte alone.
@@ -96,15 +96,16 @@ bench/main.stet times whole calls. On one core of a small server, a `memmove` of
 The claims are on those functions in marshal.stet and space.stet, and on a whole call in proved.stet. terms.stet defines their words, and proofs/ has the lemmas.
 
 ### Where the proofs stop
-- **Running out of real memory isn't covered.** A request of 20 bytes can ask for all of the callee's `capacity`, and the process stops if the machine can't supply that.
+- **Running out of real memory isn't covered.** If an output's length isn't fixed, a request of 20 bytes can ask for all of the callee's `capacity`, and the process stops if the machine can't supply that.
 - Your function may still panic. And it's given one block for all of its buffers, so nothing stops it from writing past one of them into another.
 - A null pointer arrives as null whatever its length says, so your function has to test for it.
+- No count is checked for a buffer that's null or filled `:all`, even if its length is stored in an integer that comes back. And a negative result always passes, so test for one before you use it as a size.
 - They go by the `Signature`, and both sides need the same one. Only the id is checked.
-- A reply isn't tied to its request. A forged one that fits can put any bytes in your outputs.
+- A reply isn't tied to its request. A forged one that fits can put any bytes in your outputs. Nor does `finish` check that it's given the same space as `pack`.
 
 ## What's only tested
 These are tested on examples, on damaged messages, and on generated calls against a plain version that follows each byte. The generated calls have null and exclusive pointers, lie in three blocks, and store counts in integers of each width that may overlap.
 - That `input`, `output`, `both`, `integer` and `exclusive` make the declarations that they should.
-- That a request is the same wherever your blocks are, apart from their alignment, so it doesn't give away your addresses.
+- That a request doesn't give away your addresses. It does show your buffers' order, their overlaps and their alignment up to 64.
 - Which failure a refusal has, and which parameter it names.
 - That `serve` frees its own block, and no other.
