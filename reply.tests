@@ -205,3 +205,83 @@ test "a new block that has a freed frame's address is neither sent nor freed" {
 
   expect answer.is_empty() and callee.read(frame, secret.size) == secret.bytes
 }
+
+// Like `getsockopt(value, &length)`.
+fn by_length() -> Signature { Signature.new(3, [output(:stored_at(1)), integer(:both, 4)]) }
+
+fn length_of(count: u32) -> List<u8> { copy count.le_bytes()[..] }
+
+// Makes a whole call to a function that fills its first argument, unless that's null, and stores a
+// length of 4 bytes through its second.
+fn call_storing(
+  function: Signature,
+  edit caller: Space,
+  arguments: [Int],
+  contents: [u8],
+  length: u32,
+  returned: Int,
+) -> Int {
+  answer = reply_from(function, request_for(function, caller, arguments), (edit memory, moved) => {
+    if moved[0] != 0 { memory.write(moved[0], contents) }
+    memory.write(moved[1], length_of(length))
+    returned
+  })
+
+  answered(function, edit caller, arguments, answer)
+}
+
+test "a function that leaves a length larger than its buffer sends nothing" {
+  var caller = new_caller(), callee = Space.new(1000), answer = List<u8>()
+  arguments = [caller.place("...."), caller.place(length_of(4))]
+  request = request_for(by_length(), caller, arguments)
+  returned = each(0, -1)
+  expect marshal.serve(by_length(), edit callee, request, edit answer, (edit memory, moved) => {
+    memory.write(moved[0], "ADDR")
+    memory.write(moved[1], length_of(5))
+    returned
+  }) fails Overrun { parameter: 0, claimed: 5, room: 4 }
+
+  expect answer.is_empty() and callee.available == 1000
+}
+
+test "a reply that leaves a length larger than its buffer changes nothing" {
+  var caller = new_caller()
+  text = caller.place("....")
+  length = caller.place(length_of(4))
+  answer = concat([words([0]), "ADDR", length_of(1000)])
+  expect answered(by_length(), edit caller, [text, length], answer) fails Overrun {
+    parameter: 0,
+    claimed: 1000,
+    room: 4,
+  }
+
+  expect caller.read(text, 4) == "....".bytes and caller.read(length, 4) == length_of(4)
+}
+
+test "a smaller length brings back the whole buffer, and none is held against a null one" {
+  var caller = new_caller()
+  text = caller.place("....")
+  length = caller.place(length_of(4))
+  expect call_storing(by_length(), edit caller, [text, length], "AB", 2, returned: 0) == 0
+  expect caller.read(text, 4) == concat(["AB", [0, 0]]) and caller.read(length, 4) == length_of(2)
+
+  expect call_storing(by_length(), edit caller, [0, length], "", 1000, returned: 0) == 0
+  expect caller.read(length, 4) == length_of(1000)
+}
+
+test "a length that's left counts items" {
+  var caller = new_caller()
+  arguments = [caller.place("abcdefgh"), caller.place(words([2]))]
+  function = Signature.new(3, [both(:stored_at(1), item_size: 4), integer(:both, 8)])
+  expect call_storing(function, edit caller, arguments, "ABCDEFGH", 2, returned: 0) == 0
+  expect call_storing(function, edit caller, arguments, "12345678", 3, returned: 0) fails Overrun {
+    parameter: 0,
+    claimed: 3,
+    room: 2,
+  }
+
+  // As bytes, this many items would wrap round to 0.
+  forged = concat([words([0]), "12345678", words([1 << 62])])
+  expect answered(function, edit caller, arguments, forged) fails Overrun { room: 2, .. }
+  expect caller.read(arguments[0], 8) == "ABCDEFGH".bytes
+}
