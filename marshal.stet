@@ -212,6 +212,15 @@ pub fn Pending.finish(take self, edit memory: Space, answer: [u8]) -> Int
   // Each count that the caller then finds, in the result or in memory, fits its buffer.
   claim if succeeds { call.has_room(memory, result) }
 
+  // A caller that reads as many items as a claimed length then says stays inside that buffer.
+  claim if succeeds {
+    every parameter in 0..call.arguments.size {
+      if call.claimed_length_at(parameter) is some(holder) {
+        call.stored(holder, memory) * call.signature.item_size(parameter) <= call.size(parameter)
+      }
+    }
+  }
+
   // The filled bytes are the reply's, and no others change.
   claim if succeeds {
     reply.is_for(answer, call, memory, result) and every address: Int {

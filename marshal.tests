@@ -180,6 +180,18 @@ fn random_valid_call(edit rng: random.Rng) -> Call {
   }
 }
 
+// Returns where a buffer's length is stored, if that integer goes both ways.
+fn Call.returned_length(self, region: Region) -> Size? {
+  :stored_at(holder) = region.pointer.length else return none
+  if @region_of(holder)?.pointer.direction == Direction.both { holder } else { none }
+}
+
+// Whether the image has more items in a buffer's returned length than the buffer has room for.
+fn Call.is_outgrown(self, region: Region, image: [u8]) -> Bool {
+  holder = @returned_length(region) else return false
+  (@stored(holder, image) else panic("the call is valid")) * region.pointer.item_size > region.size
+}
+
 // Returns which bytes go back, given the image as the callee left it, or none if it claims too
 // much.
 fn Call.returned_bytes(self, seen: [u8], returned: Int) -> List<Bool>? {
@@ -192,7 +204,8 @@ fn Call.returned_bytes(self, seen: [u8], returned: Int) -> List<Bool>? {
         (@stored(holder, seen) else panic("the call is valid")) * region.pointer.item_size
     }
 
-    if size > region.size { return none }
+    is_whole = region.pointer.direction != :input and region.pointer.filled == :all
+    if size > region.size or (is_whole and @is_outgrown(region, seen)) { return none }
     is_returned[region.offset..region.offset + size].fill(true)
   }
 
@@ -233,8 +246,8 @@ fn Call.image_in(self, memory: Space, base: Int) -> List<u8> {
 }
 
 // Stands in for the library. It writes over all of its buffers, even the inputs, and then stores
-// small counts. It does the same to `seen`, which is the image as the plain version's callee has
-// it.
+// small counts, and mostly small lengths. It does the same to `seen`, which is the image as the
+// plain version's callee has it.
 fn Call.scribble(
   self,
   edit memory: Space,
@@ -251,7 +264,11 @@ fn Call.scribble(
   }
 
   for region in @regions {
-    :stored_at(holder) = region.pointer.filled else continue
+    holder = match region.pointer.filled {
+      :stored_at(counter) => counter
+      else => if rng.below(8) == 0 { continue } else { @returned_length(region) else continue }
+    }
+
     integer = @region_of(holder) else panic("the call is valid")
     count = u64(rng.below(region.size / region.pointer.item_size + 2)).le_bytes()
     seen[integer.offset..integer.offset + integer.size].copy_from(count[..integer.size])

@@ -112,9 +112,27 @@ pub spec fn Call.is_filled(self, address: Int, after: Space, returned: Int) -> B
   }
 }
 
-// No count, stored or returned, is more than its buffer has room for.
+// Returns the integer that tells the caller how far to read a buffer that comes back whole, if
+// there is one. It's the buffer's stored length, if that goes both ways.
+pub spec fn Call.claimed_length_at(self, parameter: Int) -> Size? {
+  pointer = @pointer(parameter) else return none
+  :stored_at(holder) = pointer.length else return none
+  integer = pointer_at(@signature.parameters, holder) else return none
+  is_whole = pointer.direction != :input and pointer.filled == :all
+  if is_whole and integer.direction == :both { holder } else { none }
+}
+
+// That length is no more than it was when the call began.
+pub spec fn Call.length_fits(self, parameter: Int, after: Space) -> Bool {
+  holder = @claimed_length_at(parameter) else return true
+  @stored(holder, after) <= @stored(holder, @memory)
+}
+
+// No count, stored or returned, is more than its buffer has room for, and nor is a claimed length.
 pub spec fn Call.has_room(self, after: Space, returned: Int) -> Bool {
-  every parameter in 0..@arguments.size { @filled(parameter, after, returned) <= @size(parameter) }
+  every parameter in 0..@arguments.size {
+    @filled(parameter, after, returned) <= @size(parameter) and @length_fits(parameter, after)
+  }
 }
 
 // Every buffer is still in memory, in the block that it was in when the call began.
