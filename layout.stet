@@ -10,6 +10,8 @@ import ./space { Address, address_limit, alignment }
 pub data Buffer {
   parameter: Size,
   pointer: Pointer,
+  // Whether its length is stored in an integer that comes back.
+  is_length_returned: Bool = false,
   start: Address,
   size: Size = 0,
   // How many bytes from its start have to be in the message that's being written or read.

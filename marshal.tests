@@ -361,6 +361,13 @@ test "the generated calls end in every way, and every kind of call gets to finis
     every block in 0..blocks.size { call.regions.any(region => region.block() == block) }
   })
 
+  expect finished.any(call => {
+    call.regions.any(it => {
+      is_whole = it.pointer.direction != :input and it.pointer.filled == :all
+      is_whole and it.size > 0 and call.returned_length(it) is not none
+    })
+  })
+
   counts = finished.map(call => call.regions.filter(region => call.is_a_count(region)))
   for width in [1, 2, 4, 8] {
     expect counts.any(some_counts => some_counts.any(a => a.size == width))

@@ -5,7 +5,7 @@
 //   the rest       each filled output byte once, in order of address
 //
 // It has no addresses or positions. Where its bytes go is decided by the caller's own record of the
-// call, so the most that a callee can do is lie about a count.
+// call, so the most that a callee can do is lie about a count or a length.
 
 part proofs/honest_reply, proofs/reply, proofs/return
 
@@ -15,7 +15,7 @@ import ./space { Fault, Space }
 import ./terms { Call }
 import ./wire { BadMessage, word_size }
 
-// A claim to have filled more items than a buffer has room for.
+// A count of filled items, or a length that comes back, that's more than a buffer has room for.
 pub data Overrun { parameter: Size, claimed: u64, room: Size }
 
 Overrun is Shown {
@@ -73,6 +73,7 @@ pub fn write(
   // Without this step, the search is a long one, which a program that imports this may repeat.
   proof if call.is_mapped_in(memory) { wire.pieces_are_mapped(call, buffers, memory) }
   check_mapped(buffers, memory, since)
+  check_lengths_in_memory(signature, arguments, buffers, memory)
 
   message.reserve((1 + buffers.size) * word_size + data_size)
   spec before = message
@@ -137,6 +138,7 @@ pub fn apply(
   proof if is_honest(message, call) { honest_data_is_accepted(message, call, buffers) }
   if data_size != data.size { fail BadMessage.wrong_size }
   check_counts(buffers, data)
+  check_lengths_in_data(buffers, data)
 
   // This is the last thing that can fail, and nothing has been written yet.
   proof if call.is_mapped_in(memory) { wire.pieces_are_mapped(call, buffers, memory) }
@@ -202,6 +204,36 @@ fn check_counts(buffers: [Buffer], data: [u8]) fails BadMessage {
   }
 }
 
+// A caller may go by the length that a function leaves, too. The callee finds it in memory.
+fn check_lengths_in_memory(signature: Signature, arguments: [Int], buffers: [Buffer], memory: Space)
+    fails Overrun | Fault {
+  for buffer in buffers {
+    holder = claimed_length_at(buffer) else continue
+    check_room(buffer, wire.read_integer(signature, memory, arguments, holder))
+  }
+}
+
+// The caller finds it in the reply's data, before any of that is written.
+fn check_lengths_in_data(buffers: [Buffer], data: [u8]) fails Overrun {
+  for buffer in buffers {
+    holder = claimed_length_at(buffer) else continue
+    length = wire.integer_in(buffers, data, holder) else panic("pack refuses a null length")
+    check_room(buffer, length)
+  }
+}
+
+// Returns the parameter that stores a buffer's length, if what's left there is a claim about it.
+fn claimed_length_at(buffer: Buffer) -> Size? {
+  :stored_at(holder) = buffer.pointer.length else return none
+  is_whole = buffer.pointer.direction.is_returned and buffer.pointer.filled == :all
+  if is_whole and buffer.is_length_returned { holder } else { none }
+}
+
+fn check_room(buffer: Buffer, claimed: u64) fails Overrun {
+  room = buffer.room()
+  if claimed > u64(room) { fail Overrun { parameter: buffer.parameter, claimed, room } }
+}
+
 // Marks as wanted the bytes of a buffer that are copied back. `stored_at` returns the integer that
 // an argument points to.
 inline fn want_filled<E>(edit buffer: Buffer, returned: Int, stored_at: fn(Size) -> u64 fails E)
@@ -220,8 +252,7 @@ inline fn want_filled<E>(edit buffer: Buffer, returned: Int, stored_at: fn(Size)
     :stored_at(holder) => stored_at(holder)
   }
 
-  room = buffer.room()
-  if claimed > u64(room) { fail Overrun { parameter: buffer.parameter, claimed, room } }
+  check_room(buffer, claimed)
   buffer.wanted = Int(claimed) * buffer.pointer.item_size
 }
 

@@ -285,3 +285,34 @@ test "a length that's left counts items" {
   expect answered(function, edit caller, arguments, forged) fails Overrun { room: 2, .. }
   expect caller.read(arguments[0], 8) == "ABCDEFGH".bytes
 }
+
+test "a length isn't a claim about an input, or about a buffer that has a count of its own" {
+  var caller = new_caller()
+  arguments = [caller.place("...."), caller.place(length_of(4)), caller.place([0])]
+  buffer = each(
+    input(:stored_at(1)),
+    output(:stored_at(1), :by_result),
+    output(:stored_at(1), :stored_at(2)),
+  )
+  function = Signature.new(3, [buffer, integer(:both, 4), integer(:output, 1)])
+  expect call_storing(function, edit caller, arguments, "ADDR", 1000, returned: 0) == 0
+  expect caller.read(arguments[0], 4) == "....".bytes
+  expect caller.read(arguments[1], 4) == length_of(1000)
+}
+
+test "a length can't be raised through its own buffer, nor above an empty buffer's" {
+  var caller = new_caller()
+  block = caller.place(concat(["....", length_of(8)]))
+  forged = concat([words([0]), "ADDR", length_of(9)])
+  expect answered(by_length(), edit caller, [block, block + 4], forged) fails Overrun {
+    room: 8,
+    ..,
+  }
+
+  length = caller.place(length_of(0))
+  expect call_storing(by_length(), edit caller, [block, length], "", 1, returned: 0) fails Overrun {
+    parameter: 0,
+    claimed: 1,
+    room: 0,
+  }
+}

@@ -393,7 +393,8 @@ fn find_buffers(signature: Signature, arguments: [Int]) -> List<Buffer> fails Ba
       fail BadArgument { parameter, problem: :no_count }
     }
 
-    buffers.push(Buffer { parameter, pointer, start, position: start })
+    is_length_returned = signature.returns_length_of(pointer)
+    buffers.push(Buffer { parameter, pointer, is_length_returned, start, position: start })
   }
 
   layout.sort(edit buffers)

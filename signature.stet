@@ -79,6 +79,15 @@ internal fn Signature.width_of(self, holder: Size) -> ItemSize {
   integer_at(@parameters, holder)?.item_size else panic("Signature.new checked each :stored_at")
 }
 
+// Whether a buffer's length is stored in an integer that comes back.
+internal fn Signature.returns_length_of(self, pointer: Pointer) -> Bool {
+  claim never panics
+  claim result == has_length_both_ways(pointer, @parameters)
+
+  :stored_at(holder) = pointer.length else return false
+  @parameters.get(holder) is some(:pointer(integer)) and integer.direction == :both
+}
+
 fn Pointer.mistake(self, parameters: [Parameter]) -> Mistake? {
   if @length is :argument(index) and parameters.get(index) is not some(:value) {
     return :length_not_a_value
@@ -127,6 +136,12 @@ spec fn is_integer_unless(parameters: [Parameter], index: Int, direction: Direct
   is_integer(parameters, index)
     and pointer_at(parameters, index) is some(pointer)
     and pointer.direction != direction
+}
+
+pub spec fn has_length_both_ways(pointer: Pointer, parameters: [Parameter]) -> Bool {
+  pointer.length is :stored_at(holder)
+    and pointer_at(parameters, holder) is some(integer)
+    and integer.direction == :both
 }
 
 // A length reaches the callee, and a count of filled items comes back.

@@ -4,7 +4,7 @@
 part proofs/terms
 
 import ./layout { Buffer }
-import ./signature { Pointer, Signature, pointer_at }
+import ./signature { Pointer, Signature, has_length_both_ways, pointer_at }
 import ./space { Space, address_limit }
 
 // A call as one side has it, with that side's memory as it is when the call begins.
@@ -117,9 +117,8 @@ pub spec fn Call.is_filled(self, address: Int, after: Space, returned: Int) -> B
 pub spec fn Call.claimed_length_at(self, parameter: Int) -> Size? {
   pointer = @pointer(parameter) else return none
   :stored_at(holder) = pointer.length else return none
-  integer = pointer_at(@signature.parameters, holder) else return none
   is_whole = pointer.direction != :input and pointer.filled == :all
-  if is_whole and integer.direction == :both { holder } else { none }
+  if is_whole and has_length_both_ways(pointer, @signature.parameters) { holder } else { none }
 }
 
 // That length is no more than it was when the call began.
@@ -171,6 +170,7 @@ pub spec fn are_the_pointers(buffers: [Buffer], function: Signature, arguments: 
 
 pub spec fn is_argument(buffer: Buffer, function: Signature, arguments: [Int]) -> Bool {
   pointer_at(function.parameters, buffer.parameter) == buffer.pointer
+    and buffer.is_length_returned == has_length_both_ways(buffer.pointer, function.parameters)
     and arguments.get(buffer.parameter) == some(Int(buffer.start))
     and buffer.start != 0
 }
