@@ -43,6 +43,7 @@ demo/main.stet is a longer example, with several functions, an overlap and a for
 | `both(length, filled)` | A buffer that goes both ways |
 | `integer(direction, width)` | A pointer to one unsigned little-endian integer, such as a `size_t *` |
 | `exclusive(pointer)` | That pointer, with any call refused in which it shares a byte with another |
+| `stores_needed_size(pointer)` | That pointer, with its stored length free to come back larger than the buffer |
 
 | Length | How many items there's room for |
 |-|-|
@@ -59,6 +60,8 @@ demo/main.stet is a longer example, with several functions, an overlap and a for
 An item is a byte unless you give an `item_size`. So zlib's `uncompress(to, &to_size, from, from_size)` is `[output(:stored_at(1), :stored_at(1)), integer(:both, 8), input(:argument(3)), :value]`.
 
 If a buffer comes back whole, and its length is stored in an `integer(:both, …)`, the number that's left there is a claim about the buffer. If that's more items than there was room for at `pack`, the call fails with `Overrun`. So `getsockopt`'s last two are `[output(:stored_at(1)), integer(:both, 4)]`.
+
+Some functions store the size that they would have needed, as `getsockname` does when it cuts an address short. Declare such a buffer as `stores_needed_size(output(:stored_at(1)))`, and it and the number come back unchecked. **That number isn't safe to read up to.** Use the smaller of it and the length that you passed.
 
 ## Making a call
 | Call | What it does | It fails with |
@@ -101,13 +104,13 @@ The claims are on those functions in marshal.stet and space.stet, and on a whole
 - **Running out of real memory isn't covered.** If an output's length isn't fixed, a request of 20 bytes can ask for all of the callee's `capacity`, and the process stops if the machine can't supply that.
 - Your function may still panic. And it's given one block for all of its buffers, so nothing stops it from writing past one of them into another.
 - A null pointer arrives as null whatever its length says, so your function has to test for it.
-- No count or length is checked for a buffer that's null. A stored length isn't checked on the way back if its buffer is only input or is filled `:by_result` or `:stored_at` another integer, or if it's in an `integer(:input, …)` that an output overlaps. And a negative result always passes, so test for one before you use it as a size.
+- No count or length is checked for a buffer that's null. A stored length isn't checked on the way back if its buffer is only input, is declared `stores_needed_size` or is filled `:by_result` or `:stored_at` another integer, or if it's in an `integer(:input, …)` that an output overlaps. And a negative result always passes, so test for one before you use it as a size.
 - They go by the `Signature`, and both sides need the same one. Only the id is checked.
 - A reply isn't tied to its request. A forged one that fits can put any bytes in your outputs. Nor does `finish` check that it's given the same space as `pack`.
 
 ## What's only tested
 These are tested on examples, on damaged messages, and on generated calls against a plain version that follows each byte. The generated calls have null and exclusive pointers, lie in three blocks, and store counts in integers of each width that may overlap.
-- That `input`, `output`, `both`, `integer` and `exclusive` make the declarations that they should.
+- That `input`, `output`, `both`, `integer`, `exclusive` and `stores_needed_size` make the declarations that they should.
 - That a request doesn't give away your addresses. It does show your buffers' order, their overlaps and their alignment up to 64.
 - Which failure a refusal has, and which parameter it names.
 - That `serve` frees its own block, and no other.

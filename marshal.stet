@@ -60,6 +60,15 @@ pub fn exclusive(parameter: Parameter) -> Parameter {
   :pointer(Pointer { ..pointer, is_exclusive: true })
 }
 
+// Declares that the function may leave the size that it needed in a buffer's stored length, as
+// `getsockname` does. That number then comes back unchecked, so it isn't safe to read up to.
+pub fn stores_needed_size(parameter: Parameter) -> Parameter {
+  require parameter is :pointer(_)
+
+  :pointer(pointer) = parameter else panic("only a pointer has a size")
+  :pointer(Pointer { ..pointer, stores_needed_size: true })
+}
+
 // What the caller remembers about a call until its reply comes.
 pub unique type Pending { call: ProofOnly<terms.Call>, buffers: List<Buffer>, since: Int }
   claim @call.is_valid() and @call.has_buffers(@buffers)

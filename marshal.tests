@@ -102,6 +102,7 @@ fn Call.random_pointer(self, edit rng: random.Rng, is_value: [Bool]) -> Pointer 
     filled,
     item_size: 1 + rng.below(3),
     is_exclusive: rng.below(8) == 0,
+    stores_needed_size: rng.below(4) == 0,
   }
 }
 
@@ -205,7 +206,8 @@ fn Call.returned_bytes(self, seen: [u8], returned: Int) -> List<Bool>? {
     }
 
     is_whole = region.pointer.direction != :input and region.pointer.filled == :all
-    if size > region.size or (is_whole and @is_outgrown(region, seen)) { return none }
+    is_checked = is_whole and not region.pointer.stores_needed_size
+    if size > region.size or (is_checked and @is_outgrown(region, seen)) { return none }
     is_returned[region.offset..region.offset + size].fill(true)
   }
 
@@ -361,12 +363,17 @@ test "the generated calls end in every way, and every kind of call gets to finis
     every block in 0..blocks.size { call.regions.any(region => region.block() == block) }
   })
 
-  expect finished.any(call => {
-    call.regions.any(it => {
-      is_whole = it.pointer.direction != :input and it.pointer.filled == :all
-      is_whole and it.size > 0 and call.returned_length(it) is not none
+  measured = finished.flat_map(call => {
+    call.regions.filter(it => {
+      it.pointer.direction != :input and it.size > 0 and call.returned_length(it) is not none
     })
   })
+
+  for is_needed in [false, true] {
+    expect measured.any(
+      it => it.pointer.filled == :all and it.pointer.stores_needed_size == is_needed
+    )
+  }
 
   counts = finished.map(call => call.regions.filter(region => call.is_a_count(region)))
   for width in [1, 2, 4, 8] {

@@ -225,6 +225,7 @@ fn check_lengths_in_data(buffers: [Buffer], data: [u8]) fails Overrun {
 // Returns the parameter that stores a buffer's length, if what's left there is a claim about it.
 fn claimed_length_at(buffer: Buffer) -> Size? {
   :stored_at(holder) = buffer.pointer.length else return none
+  if buffer.pointer.stores_needed_size { return none }
   is_whole = buffer.pointer.direction.is_returned and buffer.pointer.filled == :all
   if is_whole and buffer.is_length_returned { holder } else { none }
 }

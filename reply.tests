@@ -1,5 +1,5 @@
 import ./helpers { new_caller, request_for, words }
-import ./marshal { both, input, integer, output }
+import ./marshal { both, input, integer, output, stores_needed_size }
 
 // Returns the reply that the callee writes when `body` is its function.
 fn reply_from<E>(
@@ -314,5 +314,27 @@ test "a length can't be raised through its own buffer, nor above an empty buffer
     parameter: 0,
     claimed: 1,
     room: 0,
+  }
+}
+
+test "a size that was needed comes back unchecked" {
+  var caller = new_caller()
+  text = caller.place("....")
+  length = caller.place(length_of(4))
+  function = Signature.new(3, [stores_needed_size(output(:stored_at(1))), integer(:both, 4)])
+  expect call_storing(function, edit caller, [text, length], "ADDR", 16, returned: 0) == 0
+  expect caller.read(text, 4) == "ADDR".bytes and caller.read(length, 4) == length_of(16)
+}
+
+test "a needed size excuses no count of filled items, and no other buffer" {
+  var caller = new_caller()
+  arguments = [caller.place("...."), caller.place(length_of(4)), caller.place("....")]
+  needy = stores_needed_size(output(:stored_at(1)))
+  other = each(output(:stored_at(1)), stores_needed_size(output(:stored_at(1), :stored_at(1))))
+  function = Signature.new(3, [needy, integer(:both, 4), other])
+  expect call_storing(function, edit caller, arguments, "ADDR", 16, returned: 0) fails Overrun {
+    parameter: 2,
+    claimed: 16,
+    room: 4,
   }
 }

@@ -32,6 +32,8 @@ pub data Pointer {
   item_size: ItemSize = 1,
   // Whether a call is refused if this buffer shares a byte with any other, as `memcpy` needs.
   is_exclusive: Bool = false,
+  // Whether its stored length may come back as the size that was needed, as `getsockname`'s does.
+  stores_needed_size: Bool = false,
 }
 
 pub type Parameter = value | pointer(Pointer)

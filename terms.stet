@@ -113,10 +113,11 @@ pub spec fn Call.is_filled(self, address: Int, after: Space, returned: Int) -> B
 }
 
 // Returns the integer that tells the caller how far to read a buffer that comes back whole, if
-// there is one. It's the buffer's stored length, if that goes both ways.
+// there is one. It's the buffer's stored length, if that goes both ways and isn't a needed size.
 pub spec fn Call.claimed_length_at(self, parameter: Int) -> Size? {
   pointer = @pointer(parameter) else return none
   :stored_at(holder) = pointer.length else return none
+  if pointer.stores_needed_size { return none }
   is_whole = pointer.direction != :input and pointer.filled == :all
   if is_whole and has_length_both_ways(pointer, @signature.parameters) { holder } else { none }
 }
