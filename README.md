@@ -54,12 +54,13 @@ demo/main.stet is a longer example, with several functions, an overlap and a for
 | Filled | How many items are copied back |
 |-|-|
 | `:all`, the default | All of them, so any that the callee didn't write in an `output` come back as zeros |
+| `:all_unless_negative` | All of them, or none if the function's result is negative. So a `stat` that fails leaves your bytes as they were, except any that another argument fills |
 | `:by_result` | The function's result, or none if that's negative |
 | `:stored_at(i)` | The integer that argument i points to afterward |
 
 An item is a byte unless you give an `item_size`. So zlib's `uncompress(to, &to_size, from, from_size)` is `[output(:stored_at(1), :stored_at(1)), integer(:both, 8), input(:argument(3)), :value]`.
 
-If a buffer comes back whole, and its length is stored in an `integer(:both, …)`, the number that's left there is a claim about the buffer. If that's more items than there was room for at `pack`, the call fails with `Overrun`. So `getsockopt`'s last two are `[output(:stored_at(1)), integer(:both, 4)]`.
+If a buffer comes back whole, and its length is stored in an `integer(:both, …)`, the number that's left there is a claim about the buffer. If that's more items than there was room for at `pack`, the call fails with `Overrun`. So `getsockopt`'s last two are `[output(:stored_at(1)), integer(:both, 4)]`. With `:all_unless_negative`, the number isn't checked after a negative result, since a function often fails in order to say how much room it needs.
 
 Some functions store the size that they would have needed, as `getsockname` does when it cuts an address short. Declare such a buffer as `stores_needed_size(output(:stored_at(1)))`, and it and the number come back unchecked. **That number isn't safe to read up to.** Use the smaller of it and the length that you passed.
 
@@ -104,7 +105,7 @@ The claims are on those functions in marshal.stet and space.stet, and on a whole
 - **Running out of real memory isn't covered.** If an output's length isn't fixed, a request of 20 bytes can ask for all of the callee's `capacity`, and the process stops if the machine can't supply that.
 - Your function may still panic. And it's given one block for all of its buffers, so nothing stops it from writing past one of them into another.
 - A null pointer arrives as null whatever its length says, so your function has to test for it.
-- No count or length is checked for a buffer that's null. A stored length isn't checked on the way back if its buffer is only input, is declared `stores_needed_size` or is filled `:by_result` or `:stored_at` another integer, or if it's in an `integer(:input, …)` that an output overlaps. And a negative result always passes, so test for one before you use it as a size.
+- No count or length is checked for a buffer that's null. A stored length isn't checked on the way back if its buffer is only input, is declared `stores_needed_size` or is filled `:by_result` or `:stored_at` another integer, or if it's in an `integer(:input, …)` that an output overlaps. And a negative result always passes, as does the length that it leaves for an `:all_unless_negative` buffer, so test for one before you use either as a size.
 - They go by the `Signature`, and both sides need the same one. Only the id is checked.
 - A reply isn't tied to its request. A forged one that fits can put any bytes in your outputs. Nor does `finish` check that it's given the same space as `pack`.
 

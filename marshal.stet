@@ -224,7 +224,7 @@ pub fn Pending.finish(take self, edit memory: Space, answer: [u8]) -> Int
   // A caller that reads as many items as a claimed length then says stays inside that buffer.
   claim if succeeds {
     every parameter in 0..call.arguments.size {
-      if call.claimed_length_at(parameter) is some(holder) {
+      if call.claimed_length_at(parameter, result) is some(holder) {
         call.stored(holder, memory) * call.signature.item_size(parameter) <= call.size(parameter)
       }
     }
@@ -234,6 +234,13 @@ pub fn Pending.finish(take self, edit memory: Space, answer: [u8]) -> Int
   claim if succeeds {
     reply.is_for(answer, call, memory, result) and every address: Int {
       call.is_filled(address, memory, result) or memory.agrees_at(old memory, address)
+    }
+  }
+
+  // After a negative result, no byte changes on account of an `:all_unless_negative` buffer.
+  claim if succeeds and result < 0 {
+    every address: Int {
+      call.is_filled_by_another(address, memory, result) or memory.agrees_at(old memory, address)
     }
   }
 

@@ -88,9 +88,10 @@ fn Call.random_pointer(self, edit rng: random.Rng, is_value: [Bool]) -> Pointer 
 
   direction = Direction.all[rng.below(3)]
   var filled = Filled.all
-  match if direction == :input { 0 } else { rng.below(4) } {
+  match if direction == :input { 0 } else { rng.below(5) } {
     0 => {}
     1 => filled = :by_result
+    2 => filled = :all_unless_negative
     else => if @pick(edit rng, it => is_integer(it, unless: :input)) is some(at) {
       filled = :stored_at(at)
     }
@@ -200,12 +201,14 @@ fn Call.returned_bytes(self, seen: [u8], returned: Int) -> List<Bool>? {
   for region in @regions {
     size = match region.pointer.filled {
       :all => if region.pointer.direction == :input { 0 } else { region.size }
+      :all_unless_negative => if returned < 0 { 0 } else { region.size }
       :by_result => returned.clamp(0, 1 << 32) * region.pointer.item_size
       :stored_at(holder) =>
         (@stored(holder, seen) else panic("the call is valid")) * region.pointer.item_size
     }
 
-    is_whole = region.pointer.direction != :input and region.pointer.filled == :all
+    is_whole = (region.pointer.filled == :all and region.pointer.direction != :input)
+      or (region.pointer.filled == :all_unless_negative and returned >= 0)
     is_checked = is_whole and not region.pointer.stores_needed_size
     if size > region.size or (is_checked and @is_outgrown(region, seen)) { return none }
     is_returned[region.offset..region.offset + size].fill(true)
@@ -369,10 +372,10 @@ test "the generated calls end in every way, and every kind of call gets to finis
     })
   })
 
-  for is_needed in [false, true] {
-    expect measured.any(
-      it => it.pointer.filled == :all and it.pointer.stores_needed_size == is_needed
-    )
+  for filled in [Filled.all, :all_unless_negative] {
+    whole = measured.filter(it => it.pointer.filled == filled)
+    expect whole.any(it => it.pointer.stores_needed_size)
+    expect whole.any(it => not it.pointer.stores_needed_size)
   }
 
   counts = finished.map(call => call.regions.filter(region => call.is_a_count(region)))
@@ -423,7 +426,7 @@ test "a damaged reply changes nothing, or only outputs, and its counts fit" (see
     var seen = copy call.image
     serve(function, edit callee, sent, edit answer, (edit memory, moved) => {
       call.scribble(edit memory, moved, edit seen, edit rng)
-      0
+      [0, 0, -1][rng.below(3)]
     }) catch Overrun(_) {
       continue
     }

@@ -73,7 +73,7 @@ pub fn write(
   // Without this step, the search is a long one, which a program that imports this may repeat.
   proof if call.is_mapped_in(memory) { wire.pieces_are_mapped(call, buffers, memory) }
   check_mapped(buffers, memory, since)
-  check_lengths_in_memory(signature, arguments, buffers, memory)
+  check_lengths_in_memory(signature, arguments, buffers, memory, returned)
 
   message.reserve((1 + buffers.size) * word_size + data_size)
   spec before = message
@@ -138,7 +138,7 @@ pub fn apply(
   proof if is_honest(message, call) { honest_data_is_accepted(message, call, buffers) }
   if data_size != data.size { fail BadMessage.wrong_size }
   check_counts(buffers, data)
-  check_lengths_in_data(buffers, data)
+  check_lengths_in_data(buffers, data, returned)
 
   // This is the last thing that can fail, and nothing has been written yet.
   proof if call.is_mapped_in(memory) { wire.pieces_are_mapped(call, buffers, memory) }
@@ -205,28 +205,38 @@ fn check_counts(buffers: [Buffer], data: [u8]) fails BadMessage {
 }
 
 // A caller may go by the length that a function leaves, too. The callee finds it in memory.
-fn check_lengths_in_memory(signature: Signature, arguments: [Int], buffers: [Buffer], memory: Space)
-    fails Overrun | Fault {
+fn check_lengths_in_memory(
+  signature: Signature,
+  arguments: [Int],
+  buffers: [Buffer],
+  memory: Space,
+  returned: Int,
+) fails Overrun | Fault {
   for buffer in buffers {
-    holder = claimed_length_at(buffer) else continue
+    holder = claimed_length_at(buffer, returned) else continue
     check_room(buffer, wire.read_integer(signature, memory, arguments, holder))
   }
 }
 
 // The caller finds it in the reply's data, before any of that is written.
-fn check_lengths_in_data(buffers: [Buffer], data: [u8]) fails Overrun {
+fn check_lengths_in_data(buffers: [Buffer], data: [u8], returned: Int) fails Overrun {
   for buffer in buffers {
-    holder = claimed_length_at(buffer) else continue
+    holder = claimed_length_at(buffer, returned) else continue
     length = wire.integer_in(buffers, data, holder) else panic("pack refuses a null length")
     check_room(buffer, length)
   }
 }
 
 // Returns the parameter that stores a buffer's length, if what's left there is a claim about it.
-fn claimed_length_at(buffer: Buffer) -> Size? {
+fn claimed_length_at(buffer: Buffer, returned: Int) -> Size? {
   :stored_at(holder) = buffer.pointer.length else return none
   if buffer.pointer.stores_needed_size { return none }
-  is_whole = buffer.pointer.direction.is_returned and buffer.pointer.filled == :all
+  is_whole = match buffer.pointer.filled {
+    :all => buffer.pointer.direction.is_returned
+    :all_unless_negative => returned >= 0
+    :by_result | :stored_at(_) => false
+  }
+
   if is_whole and buffer.is_length_returned { holder } else { none }
 }
 
@@ -247,6 +257,10 @@ inline fn want_filled<E>(edit buffer: Buffer, returned: Int, stored_at: fn(Size)
   claimed = match buffer.pointer.filled {
     :all => {
       buffer.wanted = buffer.size
+      return
+    }
+    :all_unless_negative => {
+      buffer.wanted = if returned < 0 { 0 } else { buffer.size }
       return
     }
     :by_result => u64(max(returned, 0))

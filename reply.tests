@@ -338,3 +338,68 @@ test "a needed size excuses no count of filled items, and no other buffer" {
     room: 4,
   }
 }
+
+// Returns the reply of a function that writes through its first argument.
+fn reply_writing(function: Signature, request: [u8], contents: [u8], returned: Int) -> List<u8> {
+  reply_from(function, request, (edit memory, moved) => {
+    memory.write(moved[0], contents)
+    returned
+  })
+}
+
+test "a negative result spares a buffer that's filled unless it's negative" {
+  var caller = new_caller()
+  text = caller.place("old stat")
+  stat = Signature.new(4, [output(:fixed(8), :all_unless_negative)])
+  request = request_for(stat, caller, [text])
+  error = each(-1, Int.min_value())
+  failed = reply_writing(stat, request, "XX", error)
+  expect failed == words([error])
+  expect answered(stat, edit caller, [text], failed) == error
+  expect answered(stat, edit caller, [text], concat([
+    failed,
+    "new stat",
+  ])) fails BadMessage.wrong_size
+  expect caller.read(text, 8) == "old stat".bytes
+
+  expect answered(stat, edit caller, [text], reply_writing(stat, request, "XX", 0)) == 0
+  expect caller.read(text, 8) == concat(["XX", [0, 0, 0, 0, 0, 0]])
+}
+
+test "a spared buffer still gets the bytes that another argument fills" {
+  var caller = new_caller()
+  text = caller.place("abcdefgh")
+  spared = each(output(:fixed(8), :all_unless_negative), both(:fixed(8), :all_unless_negative))
+  function = Signature.new(4, [spared, output(:fixed(2))])
+  arguments = [text, text + 3]
+  answer = reply_writing(function, request_for(function, caller, arguments), "12345678", -1)
+  expect answer == concat([words([-1]), "45"])
+  expect answered(function, edit caller, arguments, answer) == -1
+  expect caller.read(text, 8) == "abc45fgh".bytes
+}
+
+test "a spared buffer's length is only checked if the buffer comes back" {
+  var caller = new_caller()
+  text = caller.place("....")
+  length = caller.place(length_of(4))
+  buffer = output(:stored_at(1), :all_unless_negative)
+  function = Signature.new(4, [buffer, integer(:both, 4)])
+  expect call_storing(function, edit caller, [text, length], "ADDR", 16, returned: -1) == -1
+  expect caller.read(text, 4) == "....".bytes and caller.read(length, 4) == length_of(16)
+
+  caller.write(length, length_of(4))
+  expect call_storing(
+    function,
+    edit caller,
+    [text, length],
+    "ADDR",
+    16,
+    returned: 0,
+  ) fails Overrun { parameter: 0, claimed: 16, room: 4 }
+  forged = concat([words([0]), "ADDR", length_of(16)])
+  expect answered(function, edit caller, [text, length], forged) fails Overrun { claimed: 16, .. }
+
+  needy = Signature.new(4, [stores_needed_size(buffer), integer(:both, 4)])
+  expect call_storing(needy, edit caller, [text, length], "ADDR", 16, returned: 0) == 0
+  expect caller.read(text, 4) == "ADDR".bytes and caller.read(length, 4) == length_of(16)
+}

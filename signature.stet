@@ -18,6 +18,8 @@ pub type Length =
 // How many of a buffer's items are copied back, counting from its start.
 pub type Filled =
   | all
+  // All of them, or none if the function's result is negative, as with `stat`.
+  | all_unless_negative
   // As many as the function's result says, or none if that's negative, as with `read`.
   | by_result
   // As many as the number that another argument points to when the function returns.
@@ -156,7 +158,7 @@ pub spec fn is_well_declared(pointer: Pointer, parameters: [Parameter]) -> Bool 
 
   has_length and match pointer.filled {
     :all => true
-    :by_result => pointer.direction != :input
+    :all_unless_negative | :by_result => pointer.direction != :input
     :stored_at(holder) =>
       pointer.direction != :input and is_integer_unless(parameters, holder, :input)
   }

@@ -25,6 +25,7 @@ test "a stored length has to be one whole integer that's sent" {
     integer(:input, 3),
     input(:fixed(2)),
     both(:fixed(1), :by_result),
+    both(:fixed(1), :all_unless_negative),
   )
   expect mistake_in([input(:stored_at(1)), holder]) == :length_not_sent
   expect mistake_in([input(:stored_at(each(0, 1)))]) == :length_not_sent
@@ -37,7 +38,8 @@ test "a stored count of filled items has to be one whole integer that's returned
 }
 
 test "an input can't be partly filled, and the failure names it" {
-  pointer = Pointer { direction: :input, length: :fixed(4), filled: :by_result }
+  filled = each(Filled.by_result, :all_unless_negative)
+  pointer = Pointer { direction: :input, length: :fixed(4), filled }
   expect Signature.new(1, [:value, :pointer(pointer)]) fails BadSignature {
     parameter: 1,
     mistake: :filled_input,

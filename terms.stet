@@ -101,6 +101,7 @@ pub spec fn Call.filled(self, parameter: Int, after: Space, returned: Int) -> In
   if pointer.direction == :input { return 0 }
   match pointer.filled {
     :all => @size(parameter)
+    :all_unless_negative => if returned >= 0 { @size(parameter) } else { 0 }
     :by_result => pointer.item_size * max(returned, 0)
     :stored_at(holder) => pointer.item_size * @stored(holder, after)
   }
@@ -112,26 +113,37 @@ pub spec fn Call.is_filled(self, address: Int, after: Space, returned: Int) -> B
   }
 }
 
+// The byte is filled by an argument that isn't declared `:all_unless_negative`.
+pub spec fn Call.is_filled_by_another(self, address: Int, after: Space, returned: Int) -> Bool {
+  any parameter in 0..@arguments.size {
+    @pointer(parameter) is some(pointer)
+      and pointer.filled != :all_unless_negative
+      and 0 <= address - @argument(parameter) < @filled(parameter, after, returned)
+  }
+}
+
 // Returns the integer that tells the caller how far to read a buffer that comes back whole, if
 // there is one. It's the buffer's stored length, if that goes both ways and isn't a needed size.
-pub spec fn Call.claimed_length_at(self, parameter: Int) -> Size? {
+pub spec fn Call.claimed_length_at(self, parameter: Int, returned: Int) -> Size? {
   pointer = @pointer(parameter) else return none
   :stored_at(holder) = pointer.length else return none
   if pointer.stores_needed_size { return none }
-  is_whole = pointer.direction != :input and pointer.filled == :all
+  is_whole = pointer.direction != :input
+    and (pointer.filled == :all or (pointer.filled == :all_unless_negative and returned >= 0))
   if is_whole and has_length_both_ways(pointer, @signature.parameters) { holder } else { none }
 }
 
 // That length is no more than it was when the call began.
-pub spec fn Call.length_fits(self, parameter: Int, after: Space) -> Bool {
-  holder = @claimed_length_at(parameter) else return true
+pub spec fn Call.length_fits(self, parameter: Int, after: Space, returned: Int) -> Bool {
+  holder = @claimed_length_at(parameter, returned) else return true
   @stored(holder, after) <= @stored(holder, @memory)
 }
 
 // No count, stored or returned, is more than its buffer has room for, and nor is a claimed length.
 pub spec fn Call.has_room(self, after: Space, returned: Int) -> Bool {
   every parameter in 0..@arguments.size {
-    @filled(parameter, after, returned) <= @size(parameter) and @length_fits(parameter, after)
+    @filled(parameter, after, returned) <= @size(parameter)
+      and @length_fits(parameter, after, returned)
   }
 }
 
