@@ -73,7 +73,8 @@ pub fn write(
   // Without this step, the search is a long one, which a program that imports this may repeat.
   proof if call.is_mapped_in(memory) { wire.pieces_are_mapped(call, buffers, memory) }
   check_mapped(buffers, memory, since)
-  check_lengths_in_memory(signature, arguments, buffers, memory, returned)
+  check_lengths_in_memory(signature, arguments, buffers, found, memory, returned)
+  prove call.has_room(memory, returned)
 
   message.reserve((1 + buffers.size) * word_size + data_size)
   spec before = message
@@ -135,6 +136,7 @@ pub fn apply(
   data_size = layout.assign_pieces(edit buffers)
   proof same_headers(counted, buffers)
   proof holders_are_whole(message, call, buffers)
+  proof lengths_are_whole(message, call, buffers)
   proof if is_honest(message, call) { honest_data_is_accepted(message, call, buffers) }
   if data_size != data.size { fail BadMessage.wrong_size }
   check_counts(buffers, data)
@@ -209,10 +211,23 @@ fn check_lengths_in_memory(
   signature: Signature,
   arguments: [Int],
   buffers: [Buffer],
+  found: ProofOnly<Space>,
   memory: Space,
   returned: Int,
 ) fails Overrun | Fault {
-  for buffer in buffers {
+  spec call = Call { signature, arguments, memory: found }
+  proved require call.is_valid() and call.has_buffers(buffers)
+  claim never panics
+  claim if succeeds {
+    every buffer in buffers { call.length_fits(buffer.parameter, memory, returned) }
+  }
+
+  claim if call.is_mapped_in(memory) and call.has_room(memory, returned) { succeeds }
+
+  for index, buffer in buffers {
+    invariant every done in buffers[..index] { call.length_fits(done.parameter, memory, returned) }
+
+    proof room_is_the_length(call, buffer, returned)
     holder = claimed_length_at(buffer, returned) else continue
     check_room(buffer, wire.read_integer(signature, memory, arguments, holder))
   }
@@ -220,9 +235,17 @@ fn check_lengths_in_memory(
 
 // The caller finds it in the reply's data, before any of that is written.
 fn check_lengths_in_data(buffers: [Buffer], data: [u8], returned: Int) fails Overrun {
-  for buffer in buffers {
+  proved require layout.pieces_are_exact(buffers) and data.size == layout.data_size(buffers)
+  proved require every buffer in buffers { has_its_length(buffer, buffers) }
+  claim never panics
+  claim succeeds == every buffer in buffers { leaves_room(buffer, buffers, data, returned) }
+
+  for index, buffer in buffers {
+    invariant every done in buffers[..index] { leaves_room(done, buffers, data, returned) }
+
     holder = claimed_length_at(buffer, returned) else continue
     length = wire.integer_in(buffers, data, holder) else panic("pack refuses a null length")
+    prove wire.stores(data, buffers, holder, length)
     check_room(buffer, length)
   }
 }

@@ -2,14 +2,17 @@
 part of reply
 
 spec fn passes_the_checks(message: [u8], buffers: [Buffer]) -> Bool {
-  header_size(buffers) + layout.data_size(buffers) == message.size and every buffer in buffers {
-    stores_its_count(buffer, buffers, message[header_size(buffers)..])
-  }
+  header_size(buffers) + layout.data_size(buffers) == message.size
+    and leave_room(message, buffers)
+    and every buffer in buffers {
+      stores_its_count(buffer, buffers, message[header_size(buffers)..])
+    }
 }
 
 // What reading needs to know about the sender's buffers.
 spec fn was_sent(message: [u8], buffers: [Buffer], sent: [Buffer]) -> Bool {
   layout.have_one_shape(buffers, sent)
+    and (every i in 0..sent.size { buffers[i].is_length_returned == sent[i].is_length_returned })
     and are_counted(message, sent)
     and layout.pieces_are_exact(sent)
     and passes_the_checks(message, sent)
@@ -25,6 +28,11 @@ proof fn laid_out_passes(message: [u8], far: Call, sent: [Buffer], left: Space, 
   prove data.size == layout.data_size(sent)
   prove every i in 0..sent.size { stores_its_count(sent[i], sent, data) } by {
     count_is_stored(message, far, sent, left, returned, i)
+  }
+
+  header_counts_the_buffers(message, far, sent, left, returned)
+  prove every i in 0..sent.size { leaves_room(sent[i], sent, data, returned) } by {
+    length_is_in_memory(message, far, sent, left, i)
   }
 }
 
@@ -96,6 +104,18 @@ proof fn sent_data_is_accepted(message: [u8], buffers: [Buffer], sent: [Buffer])
     prove stores_its_count(sent[i], sent, data)
     if buffer.pointer.filled is :stored_at(holder) {
       wire.same_counts(data, buffers, sent, holder, buffer.wanted_items())
+    }
+  }
+
+  returned = wire.signed_word(message, 0)
+  prove every i, buffer in buffers { leaves_room(buffer, buffers, data, returned) } by {
+    prove leaves_room(sent[i], sent, data, returned)
+    if buffer.pointer.length is :stored_at(holder) {
+      prove every length: Int {
+        wire.stores(data, buffers, holder, length) == wire.stores(data, sent, holder, length)
+      } by {
+        wire.same_counts(data, buffers, sent, holder, length)
+      }
     }
   }
 }

@@ -39,6 +39,40 @@ spec fn stores_its_count(buffer: Buffer, buffers: [Buffer], data: [u8]) -> Bool 
   }
 }
 
+// The data has all of the buffer's length, if that comes back.
+spec fn has_its_length(buffer: Buffer, buffers: [Buffer]) -> Bool {
+  if buffer.is_length_returned and buffer.pointer.length is :stored_at(holder) {
+    wire.can_hold(buffers, holder) and any integer in buffers { integer.parameter == holder }
+  } else {
+    true
+  }
+}
+
+// Any length that the data claims for the buffer fits it.
+spec fn leaves_room(buffer: Buffer, buffers: [Buffer], data: [u8], returned: Int) -> Bool {
+  holder = claimed_length_at(buffer, returned) else return true
+  any length in 0..=buffer.room() { wire.stores(data, buffers, holder, length) }
+}
+
+spec fn leave_room(message: [u8], buffers: [Buffer]) -> Bool {
+  header_size(buffers) <= message.size and every buffer in buffers {
+    leaves_room(buffer, buffers, message[header_size(buffers)..], wire.signed_word(message, 0))
+  }
+}
+
+// The code checks the lengths that the claims name, against what they were when the call began.
+proof fn room_is_the_length(call: Call, buffer: Buffer, returned: Int) {
+  require call.is_valid() and terms.is_argument(buffer, call.signature, call.arguments)
+  require buffer.size == call.size(buffer.parameter)
+  claim claimed_length_at(buffer, returned) == call.claimed_length_at(buffer.parameter, returned)
+  claim if buffer.pointer.length is :stored_at(holder) {
+    buffer.room() == call.stored(holder, call.memory)
+      and signature.is_integer(call.signature.parameters, holder)
+      and call.pointer(holder) is not none
+      and call.size(holder) == call.signature.item_size(holder)
+  }
+}
+
 // Where a buffer's stored count is depends only on the declarations of the buffers before it.
 proof fn same_headers(a: [Buffer], b: [Buffer]) {
   require a.size == b.size and every i in 0..a.size { a[i].pointer == b[i].pointer }
@@ -58,17 +92,58 @@ proof fn holders_are_whole(message: [u8], call: Call, buffers: [Buffer]) {
   }
 }
 
+// So does all of an integer that holds a length, if it goes both ways.
+proof fn lengths_are_whole(message: [u8], call: Call, buffers: [Buffer]) {
+  require call.is_valid() and call.has_buffers(buffers) and are_counted(message, buffers)
+  claim every buffer in buffers { has_its_length(buffer, buffers) }
+}
+
+// A length fits in the data just if it does in the memory that the data is from, or is written to.
+proof fn length_is_in_memory(
+  message: [u8],
+  call: Call,
+  buffers: [Buffer],
+  memory: Space,
+  index: Int,
+) {
+  spec data = message[header_size(buffers)..]
+  spec returned = wire.signed_word(message, 0)
+
+  require call.is_valid() and call.has_buffers(buffers) and are_counted(message, buffers)
+  require layout.pieces_are_exact(buffers) and wire.carries(data, buffers, memory)
+  require 0 <= index < buffers.size
+
+  spec buffer = buffers[index]
+  claim leaves_room(buffer, buffers, data, returned)
+    == call.length_fits(buffer.parameter, memory, returned)
+
+  room_is_the_length(call, buffer, returned)
+  if call.claimed_length_at(buffer.parameter, returned) is some(holder) {
+    wire.count_is_in_memory(data, call, buffers, memory, holder, call.stored(holder, memory))
+    prove every length: Int {
+      wire.stores(data, buffers, holder, length) == (length == call.stored(holder, memory))
+    } by {
+      wire.count_is_in_memory(data, call, buffers, memory, holder, length)
+    }
+  }
+}
+
 proof fn counts_are_in_memory(message: [u8], call: Call, buffers: [Buffer], memory: Space) {
   spec data = message[header_size(buffers)..]
 
   require call.is_valid() and call.has_buffers(buffers) and are_counted(message, buffers)
   require layout.pieces_are_exact(buffers) and wire.carries(data, buffers, memory)
   require every buffer in buffers { stores_its_count(buffer, buffers, data) }
+  require leave_room(message, buffers)
 
   claim is_laid_out(message, call, buffers, memory, wire.signed_word(message, 0))
 
   returned = wire.signed_word(message, 0)
   holders_are_whole(message, call, buffers)
+  prove every i, buffer in buffers { call.length_fits(buffer.parameter, memory, returned) } by {
+    length_is_in_memory(message, call, buffers, memory, i)
+  }
+
   prove every i, buffer in buffers {
     buffer.wanted == call.filled(buffer.parameter, memory, returned)
   } by {
