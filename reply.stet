@@ -68,13 +68,11 @@ pub fn write(
   }
 
   data_size = layout.assign_pieces(edit buffers)
-  prove call.has_buffers(buffers)
 
   // Without this step, the search is a long one, which a program that imports this may repeat.
   proof if call.is_mapped_in(memory) { wire.pieces_are_mapped(call, buffers, memory) }
   check_mapped(buffers, memory, since)
   check_lengths_in_memory(signature, arguments, buffers, found, memory, returned)
-  prove call.has_room(memory, returned)
 
   message.reserve((1 + buffers.size) * word_size + data_size)
   spec before = message
@@ -240,9 +238,7 @@ fn check_lengths_in_data(buffers: [Buffer], data: [u8], returned: Int) fails Ove
   claim never panics
   claim succeeds == every buffer in buffers { leaves_room(buffer, buffers, data, returned) }
 
-  for index, buffer in buffers {
-    invariant every done in buffers[..index] { leaves_room(done, buffers, data, returned) }
-
+  for buffer in buffers {
     holder = claimed_length_at(buffer, returned) else continue
     length = wire.integer_in(buffers, data, holder) else panic("pack refuses a null length")
     prove wire.stores(data, buffers, holder, length)

@@ -132,6 +132,7 @@ fn find_in_memory(signature: Signature, memory: Space, arguments: [Int]) -> List
   var buffers = find_buffers(signature, arguments)
   spec found = buffers
   for index, edit buffer in buffers {
+    // Measuring a buffer changes nothing else about it.
     invariant every i, done in buffers[..index] {
       identical(done, Buffer { ..found[i], size: done.size, wanted: done.wanted })
     }
@@ -380,6 +381,7 @@ fn find_buffers(signature: Signature, arguments: [Int]) -> List<Buffer> fails Ba
       buffer.parameter < parameter and is_argument(buffer, signature, arguments)
     }
 
+    // No pointer has been missed.
     invariant every done in 0..parameter {
       if arguments[done] != 0 and signature.parameters[done] is :pointer(_) {
         any buffer in buffers { buffer.parameter == done }

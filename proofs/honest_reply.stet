@@ -106,18 +106,6 @@ proof fn sent_data_is_accepted(message: [u8], buffers: [Buffer], sent: [Buffer])
       wire.same_counts(data, buffers, sent, holder, buffer.wanted_items())
     }
   }
-
-  returned = wire.signed_word(message, 0)
-  prove every i, buffer in buffers { leaves_room(buffer, buffers, data, returned) } by {
-    prove leaves_room(sent[i], sent, data, returned)
-    if buffer.pointer.length is :stored_at(holder) {
-      prove every length: Int {
-        wire.stores(data, buffers, holder, length) == wire.stores(data, sent, holder, length)
-      } by {
-        wire.same_counts(data, buffers, sent, holder, length)
-      }
-    }
-  }
 }
 
 proof fn honest_data_is_accepted(message: [u8], near: Call, buffers: [Buffer]) {

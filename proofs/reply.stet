@@ -120,11 +120,6 @@ proof fn length_is_in_memory(
   room_is_the_length(call, buffer, returned)
   if call.claimed_length_at(buffer.parameter, returned) is some(holder) {
     wire.count_is_in_memory(data, call, buffers, memory, holder, call.stored(holder, memory))
-    prove every length: Int {
-      wire.stores(data, buffers, holder, length) == (length == call.stored(holder, memory))
-    } by {
-      wire.count_is_in_memory(data, call, buffers, memory, holder, length)
-    }
   }
 }
 
