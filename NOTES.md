@@ -8,7 +8,7 @@ None.
 2. Bytes that are only input are never copied back, and no reply changes a byte outside my output buffers.
 3. Overlapping arguments keep their exact relative positions, and the bytes that they share travel once.
 4. A reply that claims more data than I have room for changes nothing, and nor does any other reply that's refused. It claims by its result or a stored count, as the signature declares, or by the length that it leaves in a `:both` integer for a buffer that comes back whole.
-5. The callee sees the input that I passed, and I get the output that it wrote.
+5. The callee sees the input that I passed, and I get the output that it wrote, in the bytes that count as filled.
 6. No message can crash the side that reads it, give the callee a buffer that's shorter than its length says, or take more of its space than the buffers need.
 7. After a negative result, a buffer that's filled `:all_unless_negative` has the bytes that it had before, except those that another argument fills.
 

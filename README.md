@@ -94,7 +94,8 @@ bench/main.stet times whole calls. On one core of a small server, a `memmove` of
 - **No request gives the function a buffer that's shorter than its length says,** whether that's fixed, an argument or stored, or an exclusive buffer that shares a byte. Nor does it change a byte that the callee already had.
 - **No request takes more of the callee's space than its buffers need,** which is their declared lengths and 64 bytes for each.
 - **No reply changes a byte outside your output buffers,** nor in a block that you allocated after `pack`, even at a freed buffer's address.
-- **A reply that claims more than there's room for is refused,** if the buffer is declared as filled `:by_result` or `:stored_at`. **A refused reply changes nothing.**
+- **A reply that claims more than there's room for is refused,** whether it claims by its result, by a stored count, or by the length that it leaves in an `integer(:both, …)` for a buffer that comes back whole and isn't declared `stores_needed_size`. **A refused reply changes nothing.**
+- **After a negative result, an `:all_unless_negative` buffer has the bytes that it had,** except those that another argument fills.
 - **No message makes `function_id`, `serve` or `finish` panic.** Nor does `pack`, given the right number of arguments.
 
 **Of a space:** `free` unmaps its block, gives back its capacity, and leaves every other byte alone.
@@ -105,13 +106,15 @@ The claims are on those functions in marshal.stet and space.stet, and on a whole
 - **Running out of real memory isn't covered.** If an output's length isn't fixed, a request of 20 bytes can ask for all of the callee's `capacity`, and the process stops if the machine can't supply that.
 - Your function may still panic. And it's given one block for all of its buffers, so nothing stops it from writing past one of them into another.
 - A null pointer arrives as null whatever its length says, so your function has to test for it.
-- No count or length is checked for a buffer that's null. A stored length isn't checked on the way back if its buffer is only input, is declared `stores_needed_size` or is filled `:by_result` or `:stored_at` another integer, or if it's in an `integer(:input, …)` that an output overlaps. And a negative result always passes, as does the length that it leaves for an `:all_unless_negative` buffer, so test for one before you use either as a size.
+- No count or length is checked for a buffer that's null.
+- A stored length comes back unchecked if its buffer is only input, is declared `stores_needed_size`, or is filled `:by_result` or by a count in another integer. So does one in an `integer(:input, …)` that an output overlaps.
+- A negative result always passes, and so does the length that it leaves for an `:all_unless_negative` buffer. Test for one before you use either as a size.
 - They go by the `Signature`, and both sides need the same one. Only the id is checked.
 - A reply isn't tied to its request. A forged one that fits can put any bytes in your outputs. Nor does `finish` check that it's given the same space as `pack`.
 
 ## What's only tested
-These are tested on examples, on damaged messages, and on generated calls against a plain version that follows each byte. The generated calls have null and exclusive pointers, lie in three blocks, and store counts in integers of each width that may overlap.
+These are tested on examples, on damaged messages, and on generated calls against a plain version that follows each byte. The generated calls have null and exclusive pointers and each way of being filled, lie in three blocks, and store counts and lengths in integers of each width that may overlap.
 - That `input`, `output`, `both`, `integer`, `exclusive` and `stores_needed_size` make the declarations that they should.
 - That a request doesn't give away your addresses. It does show your buffers' order, their overlaps and their alignment up to 64.
-- Which failure a refusal has, and which parameter it names.
+- Which failure a refusal has, and which parameter and numbers it names.
 - That `serve` frees its own block, and no other.
