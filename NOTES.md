@@ -1,16 +1,19 @@
 # Notes
 
 ## Open questions about the spec
-None.
+1. A buffer that's filled through its terminator has no room, and the function leaves a larger number in its `:both` length. Does that fail? The ticket says that nothing fails if there's no room, and also that the number is checked as it is for a whole buffer. It fails with `Overrun`, as it does for a whole buffer that's empty, since rule 4 must hold. To ask a function what size it needs, declare `stores_needed_size` or pass null.
 
 ## Rules that must always hold
 1. Bytes that are only output are never sent to the callee, and nor is any byte outside my buffers.
 2. Bytes that are only input are never copied back, and no reply changes a byte outside my output buffers.
 3. Overlapping arguments keep their exact relative positions, and the bytes that they share travel once.
-4. A reply that claims more data than I have room for changes nothing, and nor does any other reply that's refused. It claims by its result or a stored count, as the signature declares, or by the length that it leaves in a `:both` integer for a buffer that comes back whole.
+4. A reply that claims more data than I have room for changes nothing, and nor does any other reply that's refused. It claims by its result, a stored count or a string's end, as the signature declares, or by the length that it leaves in a `:both` integer for a buffer that comes back whole or through its terminator.
 5. The callee sees the input that I passed, and I get the output that it wrote, in the bytes that count as filled.
 6. No message can crash the side that reads it, give the callee a buffer that's shorter than its length says, or take more of its space than the buffers need.
 7. After a negative result, a buffer that's filled `:all_unless_negative` has the bytes that it had before, except those that another argument fills.
+8. Whatever a message says, a string that it delivers has a terminator inside its buffer, unless it reaches its limit or has no room.
+9. No byte beyond a measured string is sent, and none beyond the terminator that a buffer is filled through is copied back, unless another argument calls for it.
+10. Finding a string's end takes time for the string, and not for the rest of its block. A string adds at most 8 bytes to each message besides its own, and a signature with no strings pays nothing for them.
 
 ## Other rules
 - Overlaps are found from the addresses in each call. Only their absence is declared, with `exclusive`.
@@ -22,7 +25,11 @@ None.
 - A buffer's room is fixed when the call is packed. If the caller frees it before a reply that would write to it, the reply is refused, even if a new block has its address.
 - A function that reports more than there's room for, as `snprintf` does by design, gets no reply if it's declared `:by_result`. Declare its buffer as `:all`.
 - `stores_needed_size` only turns off the check of that buffer's stored length. A count of filled items is still checked, and so is another buffer whose length is in the same integer. Where there's no such check, it's accepted and does nothing.
-- An integer that holds a length or a count can't itself be filled `:all_unless_negative`.
+- An integer that holds a length or a count can't itself be filled `:all_unless_negative`, or through a terminator.
+- A string whose first byte is in no block is refused as `unmapped`, unless its limit is 0. One that runs to its block's end, even in the middle of an item, is refused as `unterminated`.
+- A reply whose string doesn't end at its first terminator is refused with `BadMessage`, and one whose string doesn't fit with `Overrun`.
+- A buffer that's filled through its terminator but has another kind of length is sent like any other, so the function may find no terminator in it.
+- An `input` string isn't checked on the way back, so an output that overlaps it may write over its terminator.
 - Pointers inside buffers, and a result that's a pointer, are passed as plain numbers, and mean nothing on the other side.
 - Addresses run from 1 to 2^56. A pointer outside that range is refused, even to an empty buffer.
 - Passing the wrong number of arguments to `pack`, or `:value` to `exclusive` or `stores_needed_size`, is a bug in the caller, and panics.
