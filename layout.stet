@@ -113,6 +113,27 @@ pub fn offset_in_data(buffers: [Buffer], address: Address) -> Int {
   buffers.sum(buffer => (address - buffer.piece.start).clamp(0, buffer.piece.size))
 }
 
+// Returns where each buffer's wanted bytes start in a message's data. Asking `offset_in_data` about
+// each would take a pass for each.
+pub fn offsets_in_data(buffers: [Buffer]) -> List<Int> {
+  proved require is_sorted(buffers) and pieces_are_exact(buffers)
+  proved require every buffer in buffers { buffer.start + buffer.wanted <= address_limit }
+  claim never panics
+  claim result.size == buffers.size
+  claim every i, buffer in buffers { result[i] == offset_of(buffers, buffer.start) }
+
+  var offsets = List<Int>(), covered_to = 0, total = 0
+  for buffer in buffers {
+    covered_to = max(covered_to, buffer.start + buffer.wanted)
+    total += buffer.piece.size
+
+    // The data so far ends with each byte from this buffer's start up to `covered_to`.
+    offsets.push(total - (covered_to - buffer.start))
+  }
+
+  offsets
+}
+
 // Packs the buffers into a frame. Only the gaps between them shrink. Each loses a multiple of the
 // alignment and keeps at least one byte.
 pub fn assign_positions(edit buffers: [Buffer]) {

@@ -21,6 +21,7 @@ test "overlapping, nested and separate buffers, worked by hand" {
   expect assign_pieces(edit buffers) == 19
   expect buffers.map(buffer => buffer.piece.size) == [10, 0, 5, 4]
   expect offset_in_data(buffers, 1012) == 12 and offset_in_data(buffers, 5001) == 16
+  expect offsets_in_data(buffers) == [0, 2, 5, 15]
   expect positions(buffers) == [45, 40, 42, 72]
 }
 
@@ -34,6 +35,8 @@ test "the pieces have each wanted byte once, in order" (ranges: List<(u8, u8)>) 
     buffers.flat_map(buffer => List.filled_by(buffer.piece.size, i => buffer.piece.start + i))
   expect carried == wanted and total == wanted.size
   for offset, address in wanted { expect offset_in_data(buffers, address) == offset }
+  expect offsets_in_data(buffers)
+    == buffers.map(buffer => wanted.count(address => address < buffer.start))
 }
 
 test "buffers that touch keep their distance, and others stay apart" (ranges: List<(u8, u8)>) {
