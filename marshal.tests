@@ -75,6 +75,14 @@ fn Call.add_integer(edit self, parameter: Size, edit rng: random.Rng) {
   @regions.push(Region { parameter, offset, size: width, pointer })
 }
 
+fn is_string(pointer: Pointer) -> Bool { pointer.length is :terminated }
+
+// Returns how many items the bytes have through their first terminator, if they have one.
+fn terminated_items(bytes: [u8], item_size: Int) -> Int? {
+  items = List.filled_by(bytes.size / item_size, i => copy bytes[i * item_size..][..item_size])
+  (try items.find(List.filled(item_size, u8(0)))) + 1
+}
+
 // Buffers may share the values and integers that they name, which may come before or after them.
 fn Call.random_pointer(self, edit rng: random.Rng, is_value: [Bool]) -> Pointer {
   var length = Length.fixed([0, 2, 3, 5, 11][rng.below(5)])
@@ -97,6 +105,8 @@ fn Call.random_pointer(self, edit rng: random.Rng, is_value: [Bool]) -> Pointer 
     }
   }
 
+  if direction == :input and rng.below(3) == 0 { length = :terminated }
+
   Pointer {
     direction,
     length,
@@ -115,12 +125,22 @@ fn Call.add_buffer(edit self, parameter: Size, pointer: Pointer, edit rng: rando
     :fixed(count) => count
     :argument(index) => @values[index]
     :stored_at(holder) => @stored(holder, @image) else 0
+    :terminated => return @add_string(parameter, pointer, edit rng)
   }
 
   // Now and then a buffer runs off the end of its block.
   (start, room) = blocks[rng.below(blocks.size)]
   offset = start + rng.below(if rng.below(30) == 0 { room } else { max(room - size, 0) + 1 })
   @regions.push(Region { parameter, offset, size, pointer })
+}
+
+// A string that has no end in its block is given one item too many for it.
+fn Call.add_string(edit self, parameter: Size, pointer: Pointer, edit rng: random.Rng) {
+  (start, room) = blocks[rng.below(blocks.size)]
+  offset = start + rng.below(room)
+  rest = @image[offset..start + room]
+  count = terminated_items(rest, pointer.item_size) else (rest.size / pointer.item_size + 1)
+  @regions.push(Region { parameter, offset, size: count * pointer.item_size, pointer })
 }
 
 type Kind = value | integer | buffer
@@ -134,6 +154,11 @@ fn random_call(edit rng: random.Rng) -> Call {
     parameters: List.filled(kinds.size, Parameter.value),
     values: kinds.map(kind => if kind == :value { rng.below(11) } else { 0 }),
     image: List.filled_by(image_size, _ => u8(1 + rng.below(255))),
+  }
+
+  // Runs of zeros end strings, or fall across their items.
+  for _ in 0..30 {
+    call.image[rng.below(image_size - 6)..][..1 + rng.below(6)].fill(0)
   }
 
   for parameter, kind in kinds {
@@ -160,7 +185,8 @@ fn Call.refusals(self) -> List<BadArgument> {
     }
 
     if region.size > 0 and region.block() is none {
-      refusals.push(BadArgument { parameter, problem: :unmapped })
+      problem = if is_string(region.pointer) { Problem.unterminated } else { :unmapped }
+      refusals.push(BadArgument { parameter, problem })
     }
 
     if region.size >= 1 << 32 {
@@ -219,7 +245,8 @@ fn Call.returned_bytes(self, seen: [u8], returned: Int) -> List<Bool>? {
 
 // Returns the size of a request without its data, and then of a reply.
 fn Call.header_sizes(self) -> (Int, Int) {
-  lengths = @regions.count(region => region.pointer.length is :stored_at(_))
+  lengths =
+    @regions.count(region => region.pointer.length is :stored_at(_) or is_string(region.pointer))
   counts = @regions.count(region => region.pointer.filled is :stored_at(_))
   (4 + 8 * (@values.size + lengths), 8 * (1 + counts))
 }
@@ -378,6 +405,11 @@ test "the generated calls end in every way, and every kind of call gets to finis
     expect whole.any(it => not it.pointer.stores_needed_size)
   }
 
+  strings = finished.flat_map(call => call.regions.filter(it => is_string(it.pointer)))
+  for item_size in 1..=3 {
+    expect strings.any(it => it.pointer.item_size == item_size and it.size > item_size)
+  }
+
   counts = finished.map(call => call.regions.filter(region => call.is_a_count(region)))
   for width in [1, 2, 4, 8] {
     expect counts.any(some_counts => some_counts.any(a => a.size == width))
@@ -443,6 +475,16 @@ test "a damaged reply changes nothing, or only outputs, and its counts fit" (see
   }
 }
 
+// Counts a string's items as a function would. It faults if the string runs out of the frame.
+fn walk_string(memory: Space, address: Int, item_size: Int) -> Int {
+  var count = 1
+  while memory.read(address + (count - 1) * item_size, item_size).any(byte => byte != 0) {
+    count += 1
+  }
+
+  count
+}
+
 test "a damaged request is refused, or its buffers are as long as their lengths say" (seed: u32) {
   var rng = random.new(seed)
   for _ in 0..20 {
@@ -464,6 +506,7 @@ test "a damaged request is refused, or its buffers are as long as their lengths 
             :pointer(integer) = call.parameters[holder] else panic("a holder is a pointer")
             count_in(memory.read(moved[holder], integer.item_size))
           }
+          :terminated => walk_string(memory, moved[parameter], pointer.item_size)
         }
 
         expect memory.has(moved[parameter], count * pointer.item_size)

@@ -160,3 +160,91 @@ test "an exclusive buffer may touch another, but both sides refuse an overlap" {
     edit callee,
   ) fails BadArgument { parameter: 0, problem: :overlaps }
 }
+
+// Like `puts(text)`.
+const puts = Signature.new(7, [input(:terminated)])
+
+// Returns what the callee finds at its first argument, which is `size` bytes long.
+fn found_by(function: Signature, request: [u8], size: Int) -> List<u8> {
+  var callee = new_callee()
+  frame = read(function, request, edit callee)
+  expect frame.arguments[0] != 0 and frame.buffers[0].size == size
+  copy callee.read(frame.arguments[0], size)
+}
+
+test "a string is sent through its terminator, and no further" {
+  var caller = new_caller(), callee = new_callee()
+  text = caller.place("/etc\0SECRET")
+  request = request_for(puts, caller, [text])
+  expect request == concat([id, words([64, 5]), "/etc\0"]) and request.size == 25
+  expect found_by(puts, request, 5) == "/etc\0".bytes
+  expect found_by(puts, request_for(puts, caller, [text + 4]), 1) == [0]
+  expect read(puts, request_for(puts, caller, [0]), edit callee).arguments == [0]
+}
+
+test "a string whose block ends before a terminator is refused" {
+  var caller = new_caller(), message = List<u8>()
+  text = caller.place("abc")
+  _ = caller.allocate(8)
+  expect marshal.pack(puts, caller, [text], edit message) fails BadArgument {
+    parameter: 0,
+    problem: :unterminated,
+  }
+
+  expect marshal.pack(puts, caller, [text + each(-1, 3)], edit message) fails BadArgument {
+    parameter: 0,
+    problem: :unmapped,
+  }
+
+  expect message.is_empty()
+}
+
+test "a wide string ends at a whole item of zeros" {
+  var caller = new_caller()
+  wide = Signature.new(7, [input(:terminated, item_size: 2)])
+  text = caller.place([0x41, 0, 0, 0x42, 0, 0, 0x43, 0])
+  expect request_for(wide, caller, [text]) == concat([id, words([64, 3]), [0x41, 0, 0, 0x42, 0, 0]])
+  short = caller.place([0x41, 0, 0])
+  expect request_for(wide, caller, [short]) fails BadArgument {
+    parameter: 0,
+    problem: :unterminated,
+  }
+}
+
+test "strings that overlap travel once, unless one is exclusive" {
+  var caller = new_caller(), callee = new_callee()
+  text = caller.place("hello\0")
+  string = input(:terminated)
+  function = Signature.new(7, [string, string])
+  request = request_for(function, caller, [text, text + 3])
+  expect request == concat([id, words([64, 67, 6, 3]), "hello\0"])
+  moved = read(function, request, edit callee).arguments
+  expect moved[1] - moved[0] == 3
+
+  apart = Signature.new(7, each([exclusive(string), string], [string, exclusive(string)]))
+  expect request_for(apart, caller, [text, text + 3]) fails BadArgument { problem: :overlaps, .. }
+}
+
+test "a request whose string ends early or late doesn't reach the function" {
+  var callee = new_callee(), answer = List<u8>()
+  forged = each(
+    concat([words([64, 5]), "/etcx"]),
+    concat([words([64, 5]), "/\0tc\0"]),
+    words([64, 0]),
+    concat([words([64, 1 << 56]), "/etc\0"]),
+    concat([words([64, -1]), "/etc\0"]),
+  )
+  expect marshal.serve(puts, edit callee, concat([id, forged]), edit answer, (edit _, _) => {
+    panic("the function ran")
+  }) fails BadMessage.wrong_end(0)
+
+  expect answer.is_empty() and callee.available == 1000
+}
+
+test "a string can't lean on a terminator in another buffer, or run into an exclusive one" {
+  var callee = new_callee()
+  function = Signature.new(7, [input(:terminated), exclusive(input(:fixed(2)))])
+  expect read(function, concat([id, words([61, 64, 3]), "ab\0c\0"]), edit callee) succeeds
+  forged = each(concat([words([61, 64, 3]), "abc\0\0"]), concat([words([61, 64, 5]), "ab\0c\0"]))
+  expect read(function, concat([id, forged]), edit callee) fails BadMessage.wrong_end(0)
+}

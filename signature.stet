@@ -14,6 +14,11 @@ pub type Length =
   | argument(Size)
   // The number that another argument points to, as in `uncompress(buffer, &count, …)`.
   | stored_at(Size)
+  // As many as it holds through its first terminator when the call is packed, as in `puts(text)`.
+  | terminated
+
+// Whether a buffer of this length is a string, which is measured by its terminator.
+internal fn Length.is_string(self) -> Bool { self is :terminated }
 
 // How many of a buffer's items are copied back, counting from its start.
 pub type Filled =
@@ -49,6 +54,7 @@ pub table Mistake     | text: Str {
   length_not_sent     | "its length has to be stored in an integer that's sent"
   filled_not_returned | "its count of filled items has to be stored in an integer that's returned"
   filled_input        | "it's only input, so it can't be partly filled"
+  string_not_input    | "only an input can be measured by its terminator"
 }
 
 pub data BadSignature { parameter: Size, mistake: Mistake }
@@ -101,6 +107,7 @@ fn Pointer.mistake(self, parameters: [Parameter]) -> Mistake? {
     if not (integer_at(parameters, index)?.direction.is_sent else false) { return :length_not_sent }
   }
 
+  if @length.is_string() and @direction != :input { return :string_not_input }
   if @filled is not :all and not @direction.is_returned { return :filled_input }
   if @filled is :stored_at(index) {
     if not (integer_at(parameters, index)?.direction.is_returned else false) {
@@ -148,12 +155,15 @@ pub spec fn has_length_both_ways(pointer: Pointer, parameters: [Parameter]) -> B
     and integer.direction == :both
 }
 
+pub spec fn is_string(pointer: Pointer) -> Bool { pointer.length is :terminated }
+
 // A length reaches the callee, and a count of filled items comes back.
 pub spec fn is_well_declared(pointer: Pointer, parameters: [Parameter]) -> Bool {
   has_length = match pointer.length {
     :fixed(_) => true
     :argument(index) => parameters.get(index) is some(:value)
     :stored_at(holder) => is_integer_unless(parameters, holder, :output)
+    :terminated => pointer.direction == :input
   }
 
   has_length and match pointer.filled {

@@ -45,3 +45,8 @@ test "an input can't be partly filled, and the failure names it" {
     mistake: :filled_input,
   }
 }
+
+test "an output can't be measured by its terminator" {
+  expect mistake_in([input(:terminated, item_size: each(1, 4))]) is none
+  expect mistake_in([output(:terminated)]) == :string_not_input
+}

@@ -178,6 +178,16 @@ pub fn Space.read(self, address: Int, size: Int) -> [u8] fails Fault {
   block.bytes[address - block.start..address - block.start + size]
 }
 
+// Borrows the bytes from the address to the end of its block. There are none if it isn't mapped.
+internal fn Space.rest_of_block(self, address: Int) -> [u8] {
+  claim never panics
+  claim every size: Size { @is_mapped(address, size) == (size <= result.size) }
+  claim every i, byte in result { @byte_at(address + i) == byte }
+
+  block = @blocks[@find(address, 1) else return []]
+  block.bytes[address - block.start..]
+}
+
 pub fn Space.write(edit self, address: Int, bytes: [u8]) fails Fault {
   claim never panics
   claim succeeds == (old self).is_mapped(address, bytes.size)
@@ -275,6 +285,26 @@ pub spec fn Space.integer_at(self, address: Int, width: Int) -> Int {
     0
   } else {
     @byte_at(address) + 256 * @integer_at(address + 1, width - 1)
+  }
+}
+
+// Whether the item of that many bytes is all zeros.
+pub spec fn Space.has_terminator_at(self, address: Int, width: Int) -> Bool {
+  every at in address..address + width { @byte_at(at) == 0 }
+}
+
+// How many items there are through the first terminator, or `limit` if that's fewer. A string that
+// has none in its block runs on past the block's end, so it isn't mapped.
+pub spec fn Space.string_length(self, address: Int, width: Int, limit: Int) -> Int {
+  decreases limit
+  claim min(1, max(limit, 0)) <= result <= max(limit, 0)
+
+  if limit <= 0 {
+    0
+  } else if @has_terminator_at(address, width) {
+    1
+  } else {
+    1 + @string_length(address + width, width, limit - 1)
   }
 }
 

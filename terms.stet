@@ -7,6 +7,9 @@ import ./layout { Buffer }
 import ./signature { Pointer, Signature, has_length_both_ways, pointer_at }
 import ./space { Space, address_limit }
 
+// No space has room for this many items.
+pub const no_limit = u64.max_value()
+
 // A call as one side has it, with that side's memory as it is when the call begins.
 pub spec data Call { signature: Signature, arguments: List<Int>, memory: Space }
 
@@ -29,6 +32,7 @@ pub spec fn Call.size(self, parameter: Int) -> Int {
     :fixed(count) => Int(count)
     :argument(index) => @argument(index)
     :stored_at(holder) => @stored(holder, @memory)
+    :terminated => @memory.string_length(@argument(parameter), pointer.item_size, no_limit)
   }
 }
 

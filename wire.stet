@@ -20,6 +20,8 @@ pub type BadMessage =
   | wrong_count(Size)
   // A request's buffers are so far apart that its frame would take more memory than they need.
   | spread_out
+  // The string that it has for this parameter doesn't end where it says.
+  | wrong_end(Size)
 
 BadMessage is Shown {
   fn text(self) -> Text {
@@ -28,6 +30,8 @@ BadMessage is Shown {
       :wrong_size => "the message is longer or shorter than its own numbers say"
       :wrong_count(parameter) => "the message has two different counts for argument {parameter}"
       :spread_out => "the request asks for more memory than its buffers need"
+      :wrong_end(parameter) =>
+        "the message's string for argument {parameter} ends in the wrong place"
     }
   }
 }
