@@ -20,6 +20,7 @@ pub type Parameter = signature.Parameter
 pub type Pointer = signature.Pointer
 pub type Direction = signature.Direction
 pub type Length = signature.Length
+pub type Limit = signature.Limit
 pub type Filled = signature.Filled
 pub type ItemSize = signature.ItemSize
 pub type BadSignature = signature.BadSignature

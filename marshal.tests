@@ -75,7 +75,16 @@ fn Call.add_integer(edit self, parameter: Size, edit rng: random.Rng) {
   @regions.push(Region { parameter, offset, size: width, pointer })
 }
 
-fn is_string(pointer: Pointer) -> Bool { pointer.length is :terminated }
+fn is_string(pointer: Pointer) -> Bool { pointer.length is :terminated | :terminated_within(_) }
+
+// Returns none if a string has no limit.
+fn limit_in(arguments: [Int], pointer: Pointer) -> Int? {
+  match pointer.length {
+    :terminated_within(:fixed(count)) => Int(count)
+    :terminated_within(:argument(index)) if arguments[index] >= 0 => arguments[index]
+    else => none
+  }
+}
 
 // Returns how many items the bytes have through their first terminator, if they have one.
 fn terminated_items(bytes: [u8], item_size: Int) -> Int? {
@@ -105,7 +114,10 @@ fn Call.random_pointer(self, edit rng: random.Rng, is_value: [Bool]) -> Pointer 
     }
   }
 
-  if direction == :input and rng.below(3) == 0 { length = :terminated }
+  if direction == :input and rng.below(3) == 0 {
+    limit = if is_value[index] { Limit.argument(index) } else { :fixed(rng.below(8)) }
+    length = if rng.below(2) == 0 { :terminated } else { :terminated_within(limit) }
+  }
 
   Pointer {
     direction,
@@ -125,7 +137,7 @@ fn Call.add_buffer(edit self, parameter: Size, pointer: Pointer, edit rng: rando
     :fixed(count) => count
     :argument(index) => @values[index]
     :stored_at(holder) => @stored(holder, @image) else 0
-    :terminated => return @add_string(parameter, pointer, edit rng)
+    :terminated | :terminated_within(_) => return @add_string(parameter, pointer, edit rng)
   }
 
   // Now and then a buffer runs off the end of its block.
@@ -139,7 +151,8 @@ fn Call.add_string(edit self, parameter: Size, pointer: Pointer, edit rng: rando
   (start, room) = blocks[rng.below(blocks.size)]
   offset = start + rng.below(room)
   rest = @image[offset..start + room]
-  count = terminated_items(rest, pointer.item_size) else (rest.size / pointer.item_size + 1)
+  var count = terminated_items(rest, pointer.item_size) else (rest.size / pointer.item_size + 1)
+  if limit_in(@values, pointer) is some(limit) { count = min(count, limit) }
   @regions.push(Region { parameter, offset, size: count * pointer.item_size, pointer })
 }
 
@@ -410,6 +423,14 @@ test "the generated calls end in every way, and every kind of call gets to finis
     expect strings.any(it => it.pointer.item_size == item_size and it.size > item_size)
   }
 
+  limited = finished.flat_map(call => {
+    call.regions.filter_map(it => {
+      limit_in(call.values, it.pointer).map(limit => (it.size / it.pointer.item_size, limit))
+    })
+  })
+
+  expect limited.has((0, 0)) and limited.has((3, 3)) and limited.has((3, 4))
+
   counts = finished.map(call => call.regions.filter(region => call.is_a_count(region)))
   for width in [1, 2, 4, 8] {
     expect counts.any(some_counts => some_counts.any(a => a.size == width))
@@ -476,10 +497,12 @@ test "a damaged reply changes nothing, or only outputs, and its counts fit" (see
 }
 
 // Counts a string's items as a function would. It faults if the string runs out of the frame.
-fn walk_string(memory: Space, address: Int, item_size: Int) -> Int {
-  var count = 1
-  while memory.read(address + (count - 1) * item_size, item_size).any(byte => byte != 0) {
+fn walk_string(memory: Space, address: Int, item_size: Int, limit: Int?) -> Int {
+  var count = 0
+  while limit != count {
+    item = memory.read(address + count * item_size, item_size)
     count += 1
+    if item.all(byte => byte == 0) { break }
   }
 
   count
@@ -506,7 +529,8 @@ test "a damaged request is refused, or its buffers are as long as their lengths 
             :pointer(integer) = call.parameters[holder] else panic("a holder is a pointer")
             count_in(memory.read(moved[holder], integer.item_size))
           }
-          :terminated => walk_string(memory, moved[parameter], pointer.item_size)
+          :terminated | :terminated_within(_) =>
+            walk_string(memory, moved[parameter], pointer.item_size, limit_in(moved, pointer))
         }
 
         expect memory.has(moved[parameter], count * pointer.item_size)

@@ -16,9 +16,17 @@ pub type Length =
   | stored_at(Size)
   // As many as it holds through its first terminator when the call is packed, as in `puts(text)`.
   | terminated
+  // The same, or the limit if that's fewer, as in `strnlen(text, count)`.
+  | terminated_within(Limit)
+
+// The most items that a string has. One that reaches its limit needs no terminator.
+pub type Limit =
+  | fixed(Size)
+  // The value of another argument. It counts as unsigned, so -1 is as good as no limit.
+  | argument(Size)
 
 // Whether a buffer of this length is a string, which is measured by its terminator.
-internal fn Length.is_string(self) -> Bool { self is :terminated }
+internal fn Length.is_string(self) -> Bool { self is :terminated | :terminated_within(_) }
 
 // How many of a buffer's items are copied back, counting from its start.
 pub type Filled =
@@ -55,6 +63,7 @@ pub table Mistake     | text: Str {
   filled_not_returned | "its count of filled items has to be stored in an integer that's returned"
   filled_input        | "it's only input, so it can't be partly filled"
   string_not_input    | "only an input can be measured by its terminator"
+  limit_not_a_value   | "its limit has to come from a parameter that's a value"
 }
 
 pub data BadSignature { parameter: Size, mistake: Mistake }
@@ -108,6 +117,10 @@ fn Pointer.mistake(self, parameters: [Parameter]) -> Mistake? {
   }
 
   if @length.is_string() and @direction != :input { return :string_not_input }
+  if @length is :terminated_within(:argument(index)) and parameters.get(index) is not some(:value) {
+    return :limit_not_a_value
+  }
+
   if @filled is not :all and not @direction.is_returned { return :filled_input }
   if @filled is :stored_at(index) {
     if not (integer_at(parameters, index)?.direction.is_returned else false) {
@@ -155,7 +168,9 @@ pub spec fn has_length_both_ways(pointer: Pointer, parameters: [Parameter]) -> B
     and integer.direction == :both
 }
 
-pub spec fn is_string(pointer: Pointer) -> Bool { pointer.length is :terminated }
+pub spec fn is_string(pointer: Pointer) -> Bool {
+  pointer.length is :terminated | :terminated_within(_)
+}
 
 // A length reaches the callee, and a count of filled items comes back.
 pub spec fn is_well_declared(pointer: Pointer, parameters: [Parameter]) -> Bool {
@@ -163,7 +178,9 @@ pub spec fn is_well_declared(pointer: Pointer, parameters: [Parameter]) -> Bool 
     :fixed(_) => true
     :argument(index) => parameters.get(index) is some(:value)
     :stored_at(holder) => is_integer_unless(parameters, holder, :output)
-    :terminated => pointer.direction == :input
+    :terminated | :terminated_within(:fixed(_)) => pointer.direction == :input
+    :terminated_within(:argument(index)) =>
+      pointer.direction == :input and parameters.get(index) is some(:value)
   }
 
   has_length and match pointer.filled {

@@ -48,5 +48,11 @@ test "an input can't be partly filled, and the failure names it" {
 
 test "an output can't be measured by its terminator" {
   expect mistake_in([input(:terminated, item_size: each(1, 4))]) is none
-  expect mistake_in([output(:terminated)]) == :string_not_input
+  expect mistake_in([output(each(:terminated, :terminated_within(:fixed(4))))]) == :string_not_input
+}
+
+test "a limit can't come from a pointer, or from a parameter that isn't there" {
+  expect mistake_in([input(:terminated_within(:argument(1))), :value]) is none
+  expect mistake_in([input(:terminated_within(:argument(each(0, 1, 2)))), integer(:input, 8)])
+    == :limit_not_a_value
 }

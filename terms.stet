@@ -7,9 +7,6 @@ import ./layout { Buffer }
 import ./signature { Pointer, Signature, has_length_both_ways, pointer_at }
 import ./space { Space, address_limit }
 
-// No space has room for this many items.
-pub const no_limit = u64.max_value()
-
 // A call as one side has it, with that side's memory as it is when the call begins.
 pub spec data Call { signature: Signature, arguments: List<Int>, memory: Space }
 
@@ -32,7 +29,20 @@ pub spec fn Call.size(self, parameter: Int) -> Int {
     :fixed(count) => Int(count)
     :argument(index) => @argument(index)
     :stored_at(holder) => @stored(holder, @memory)
-    :terminated => @memory.string_length(@argument(parameter), pointer.item_size, no_limit)
+    :terminated | :terminated_within(_) =>
+      @memory.string_length(@argument(parameter), pointer.item_size, limit_of(pointer, @arguments))
+  }
+}
+
+// The most items that a string may have. No space has room for 2^64 - 1, so that's no limit.
+pub spec fn limit_of(pointer: Pointer, arguments: [Int]) -> Int {
+  match pointer.length {
+    :terminated_within(:fixed(count)) => Int(count)
+    :terminated_within(:argument(index)) => {
+      value = arguments.get(index) else 0
+      if value < 0 { value + (1 << 64) } else { value }
+    }
+    else => (1 << 64) - 1
   }
 }
 
