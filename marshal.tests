@@ -71,11 +71,16 @@ fn Call.add_integer(edit self, parameter: Size, edit rng: random.Rng) {
   if rng.below(16) == 0 { return }
 
   offset = [47, 272][rng.below(2)] + [0, 0, 1, 4, 8, 8][rng.below(6)]
-  @image[offset..offset + width].copy_from(u64(rng.below(10)).le_bytes()[..width])
+  count = if rng.below(32) == 0 { u64.max_value() } else { u64(rng.below(10)) }
+  @image[offset..offset + width].copy_from(count.le_bytes()[..width])
   @regions.push(Region { parameter, offset, size: width, pointer })
 }
 
 fn is_string(pointer: Pointer) -> Bool { pointer.length is :terminated | :terminated_within(_) }
+
+fn is_returned_string(pointer: Pointer) -> Bool {
+  pointer.filled == :through_terminator or (is_string(pointer) and pointer.direction == :both)
+}
 
 // Returns none if a string has no limit.
 fn limit_in(arguments: [Int], pointer: Pointer) -> Int? {
@@ -105,10 +110,11 @@ fn Call.random_pointer(self, edit rng: random.Rng, is_value: [Bool]) -> Pointer 
 
   direction = Direction.all[rng.below(3)]
   var filled = Filled.all
-  match if direction == :input { 0 } else { rng.below(5) } {
+  match if direction == :input { 0 } else { rng.below(6) } {
     0 => {}
     1 => filled = :by_result
     2 => filled = :all_unless_negative
+    3 => filled = :through_terminator
     else => if @pick(edit rng, it => is_integer(it, unless: :input)) is some(at) {
       filled = :stored_at(at)
     }
@@ -117,6 +123,8 @@ fn Call.random_pointer(self, edit rng: random.Rng, is_value: [Bool]) -> Pointer 
   if direction == :input and rng.below(3) == 0 {
     limit = if is_value[index] { Limit.argument(index) } else { :fixed(rng.below(8)) }
     length = if rng.below(2) == 0 { :terminated } else { :terminated_within(limit) }
+  } else if direction == :both and filled is :all | :through_terminator and rng.below(2) == 0 {
+    length = :terminated
   }
 
   Pointer {
@@ -233,6 +241,11 @@ fn Call.is_outgrown(self, region: Region, image: [u8]) -> Bool {
   (@stored(holder, image) else panic("the call is valid")) * region.pointer.item_size > region.size
 }
 
+// Returns how many of a buffer's bytes an image has through its first terminator, if it has one.
+fn Region.string_size_in(self, image: [u8]) -> Int? {
+  @pointer.item_size * try terminated_items(image[@offset..@offset + @size], @pointer.item_size)
+}
+
 // Returns which bytes go back, given the image as the callee left it, or none if it claims too
 // much.
 fn Call.returned_bytes(self, seen: [u8], returned: Int) -> List<Bool>? {
@@ -244,12 +257,18 @@ fn Call.returned_bytes(self, seen: [u8], returned: Int) -> List<Bool>? {
       :by_result => returned.clamp(0, 1 << 32) * region.pointer.item_size
       :stored_at(holder) =>
         (@stored(holder, seen) else panic("the call is valid")) * region.pointer.item_size
+      :through_terminator => if region.size == 0 { 0 } else { try region.string_size_in(seen) }
     }
 
     is_whole = (region.pointer.filled == :all and region.pointer.direction != :input)
       or (region.pointer.filled == :all_unless_negative and returned >= 0)
-    is_checked = is_whole and not region.pointer.stores_needed_size
+    is_checked = (is_whole or region.pointer.filled == :through_terminator)
+      and not region.pointer.stores_needed_size
     if size > region.size or (is_checked and @is_outgrown(region, seen)) { return none }
+    if is_returned_string(region.pointer) and region.size > 0 {
+      _ = try region.string_size_in(seen)
+    }
+
     is_returned[region.offset..region.offset + size].fill(true)
   }
 
@@ -260,7 +279,7 @@ fn Call.returned_bytes(self, seen: [u8], returned: Int) -> List<Bool>? {
 fn Call.header_sizes(self) -> (Int, Int) {
   lengths =
     @regions.count(region => region.pointer.length is :stored_at(_) or is_string(region.pointer))
-  counts = @regions.count(region => region.pointer.filled is :stored_at(_))
+  counts = @regions.count(region => region.pointer.filled is :stored_at(_) | :through_terminator)
   (4 + 8 * (@values.size + lengths), 8 * (1 + counts))
 }
 
@@ -290,9 +309,9 @@ fn Call.image_in(self, memory: Space, base: Int) -> List<u8> {
   image
 }
 
-// Stands in for the library. It writes over all of its buffers, even the inputs, and then stores
-// small counts, and mostly small lengths. It does the same to `seen`, which is the image as the
-// plain version's callee has it.
+// Stands in for the library. It writes over all of its buffers, even the inputs, and then ends
+// most strings, and stores small counts and mostly small lengths. It does the same to `seen`, which
+// is the image as the plain version's callee has it.
 fn Call.scribble(
   self,
   edit memory: Space,
@@ -306,6 +325,15 @@ fn Call.scribble(
       seen[region.offset + i] = u8(rng.below(256))
       memory.write(moved[region.parameter] + i, [seen[region.offset + i]])
     }
+  }
+
+  for region in @regions {
+    if not is_returned_string(region.pointer) or region.size == 0 { continue }
+    if rng.below(8) == 0 { continue }
+    zeros = List.filled(region.pointer.item_size, u8(0))
+    at = rng.below(region.size / zeros.size) * zeros.size
+    seen[region.offset + at..][..zeros.size].copy_from(zeros)
+    memory.write(moved[region.parameter] + at, zeros)
   }
 
   for region in @regions {
@@ -412,7 +440,7 @@ test "the generated calls end in every way, and every kind of call gets to finis
     })
   })
 
-  for filled in [Filled.all, :all_unless_negative] {
+  for filled in [Filled.all, :all_unless_negative, :through_terminator] {
     whole = measured.filter(it => it.pointer.filled == filled)
     expect whole.any(it => it.pointer.stores_needed_size)
     expect whole.any(it => not it.pointer.stores_needed_size)
@@ -421,6 +449,10 @@ test "the generated calls end in every way, and every kind of call gets to finis
   strings = finished.flat_map(call => call.regions.filter(it => is_string(it.pointer)))
   for item_size in 1..=3 {
     expect strings.any(it => it.pointer.item_size == item_size and it.size > item_size)
+  }
+
+  for filled in [Filled.all, :through_terminator] {
+    expect strings.any(it => it.pointer.direction == :both and it.pointer.filled == filled)
   }
 
   limited = finished.flat_map(call => {

@@ -37,6 +37,8 @@ pub type Filled =
   | by_result
   // As many as the number that another argument points to when the function returns.
   | stored_at(Size)
+  // Those through its first terminator, whatever the result is, as with `gethostname`.
+  | through_terminator
 
 pub type ItemSize = Size where it >= 1
 
@@ -62,7 +64,9 @@ pub table Mistake     | text: Str {
   length_not_sent     | "its length has to be stored in an integer that's sent"
   filled_not_returned | "its count of filled items has to be stored in an integer that's returned"
   filled_input        | "it's only input, so it can't be partly filled"
-  string_not_input    | "only an input can be measured by its terminator"
+  string_not_sent     | "it's only output, so it has no terminator to be measured by"
+  limit_not_input     | "only a string that's input can have a limit"
+  filled_string       | "it's a string, so it has to come back whole or through its terminator"
   limit_not_a_value   | "its limit has to come from a parameter that's a value"
 }
 
@@ -116,12 +120,14 @@ fn Pointer.mistake(self, parameters: [Parameter]) -> Mistake? {
     if not (integer_at(parameters, index)?.direction.is_sent else false) { return :length_not_sent }
   }
 
-  if @length.is_string() and @direction != :input { return :string_not_input }
+  if @length.is_string() and not @direction.is_sent { return :string_not_sent }
+  if @length is :terminated_within(_) and @direction != :input { return :limit_not_input }
   if @length is :terminated_within(:argument(index)) and parameters.get(index) is not some(:value) {
     return :limit_not_a_value
   }
 
   if @filled is not :all and not @direction.is_returned { return :filled_input }
+  if @length.is_string() and not (@filled is :all | :through_terminator) { return :filled_string }
   if @filled is :stored_at(index) {
     if not (integer_at(parameters, index)?.direction.is_returned else false) {
       return :filled_not_returned
@@ -178,14 +184,15 @@ pub spec fn is_well_declared(pointer: Pointer, parameters: [Parameter]) -> Bool 
     :fixed(_) => true
     :argument(index) => parameters.get(index) is some(:value)
     :stored_at(holder) => is_integer_unless(parameters, holder, :output)
-    :terminated | :terminated_within(:fixed(_)) => pointer.direction == :input
+    :terminated => pointer.direction != :output and pointer.filled is :all | :through_terminator
+    :terminated_within(:fixed(_)) => pointer.direction == :input
     :terminated_within(:argument(index)) =>
       pointer.direction == :input and parameters.get(index) is some(:value)
   }
 
   has_length and match pointer.filled {
     :all => true
-    :all_unless_negative | :by_result => pointer.direction != :input
+    :all_unless_negative | :by_result | :through_terminator => pointer.direction != :input
     :stored_at(holder) =>
       pointer.direction != :input and is_integer_unless(parameters, holder, :input)
   }

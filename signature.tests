@@ -25,6 +25,7 @@ test "a stored length has to be one whole integer that's sent" {
     integer(:input, 3),
     input(:fixed(2)),
     both(:fixed(1), :by_result),
+    both(:fixed(1), :through_terminator),
     both(:fixed(1), :all_unless_negative),
   )
   expect mistake_in([input(:stored_at(1)), holder]) == :length_not_sent
@@ -38,7 +39,7 @@ test "a stored count of filled items has to be one whole integer that's returned
 }
 
 test "an input can't be partly filled, and the failure names it" {
-  filled = each(Filled.by_result, :all_unless_negative)
+  filled = each(Filled.by_result, :all_unless_negative, :through_terminator)
   pointer = Pointer { direction: :input, length: :fixed(4), filled }
   expect Signature.new(1, [:value, :pointer(pointer)]) fails BadSignature {
     parameter: 1,
@@ -48,11 +49,19 @@ test "an input can't be partly filled, and the failure names it" {
 
 test "an output can't be measured by its terminator" {
   expect mistake_in([input(:terminated, item_size: each(1, 4))]) is none
-  expect mistake_in([output(each(:terminated, :terminated_within(:fixed(4))))]) == :string_not_input
+  expect mistake_in([output(each(:terminated, :terminated_within(:fixed(4))))]) == :string_not_sent
 }
 
 test "a limit can't come from a pointer, or from a parameter that isn't there" {
   expect mistake_in([input(:terminated_within(:argument(1))), :value]) is none
   expect mistake_in([input(:terminated_within(:argument(each(0, 1, 2)))), integer(:input, 8)])
     == :limit_not_a_value
+}
+
+test "a string that goes both ways has no limit, and comes back whole or through its terminator" {
+  expect mistake_in([both(:terminated, each(:all, :through_terminator))]) is none
+  expect mistake_in([both(:terminated_within(each(:fixed(4), :argument(1)))), :value])
+    == :limit_not_input
+  filled = each(Filled.by_result, :all_unless_negative, :stored_at(1))
+  expect mistake_in([both(:terminated, filled), integer(:output, 8)]) == :filled_string
 }

@@ -4,7 +4,7 @@
 part proofs/terms
 
 import ./layout { Buffer }
-import ./signature { Pointer, Signature, has_length_both_ways, pointer_at }
+import ./signature { Pointer, Signature, has_length_both_ways, is_string, pointer_at }
 import ./space { Space, address_limit }
 
 // A call as one side has it, with that side's memory as it is when the call begins.
@@ -118,7 +118,19 @@ pub spec fn Call.filled(self, parameter: Int, after: Space, returned: Int) -> In
     :all_unless_negative => if returned >= 0 { @size(parameter) } else { 0 }
     :by_result => pointer.item_size * max(returned, 0)
     :stored_at(holder) => pointer.item_size * @stored(holder, after)
+    :through_terminator => if @size(parameter) == 0 {
+      0
+    } else {
+      pointer.item_size * @string_left(parameter, after)
+    }
   }
+}
+
+// How many items a buffer has through its first terminator, or one more than its room if none.
+pub spec fn Call.string_left(self, parameter: Int, after: Space) -> Int {
+  pointer = @pointer(parameter) else return 0
+  room = @size(parameter) / pointer.item_size
+  after.string_length(@argument(parameter), pointer.item_size, room + 1)
 }
 
 pub spec fn Call.is_filled(self, address: Int, after: Space, returned: Int) -> Bool {
@@ -136,15 +148,17 @@ pub spec fn Call.is_filled_by_another(self, address: Int, after: Space, returned
   }
 }
 
-// Returns the integer that tells the caller how far to read a buffer that comes back whole, if
-// there is one. It's the buffer's stored length, if that goes both ways and isn't a needed size.
+// Returns the integer that tells the caller how far to read a buffer that comes back whole or
+// through its terminator, if there is one. It's the buffer's stored length, if that goes both ways
+// and isn't a needed size.
 pub spec fn Call.claimed_length_at(self, parameter: Int, returned: Int) -> Size? {
   pointer = @pointer(parameter) else return none
   :stored_at(holder) = pointer.length else return none
   if pointer.stores_needed_size { return none }
-  is_whole = pointer.direction != :input
-    and (pointer.filled == :all or (pointer.filled == :all_unless_negative and returned >= 0))
-  if is_whole and has_length_both_ways(pointer, @signature.parameters) { holder } else { none }
+  is_claim = pointer.direction != :input
+    and (pointer.filled is :all | :through_terminator
+      or (pointer.filled == :all_unless_negative and returned >= 0))
+  if is_claim and has_length_both_ways(pointer, @signature.parameters) { holder } else { none }
 }
 
 // That length is no more than it was when the call began.
@@ -153,11 +167,23 @@ pub spec fn Call.length_fits(self, parameter: Int, after: Space, returned: Int) 
   @stored(holder, after) <= @stored(holder, @memory)
 }
 
-// No count, stored or returned, is more than its buffer has room for, and nor is a claimed length.
+// A string that comes back whole still has a terminator somewhere.
+pub spec fn Call.string_fits(self, parameter: Int, after: Space) -> Bool {
+  pointer = @pointer(parameter) else return true
+  if is_string(pointer) and pointer.direction == :both and pointer.filled == :all {
+    pointer.item_size * @string_left(parameter, after) <= @size(parameter)
+  } else {
+    true
+  }
+}
+
+// No count, stored or returned, is more than its buffer has room for, and nor is a claimed length
+// or a string.
 pub spec fn Call.has_room(self, after: Space, returned: Int) -> Bool {
   every parameter in 0..@arguments.size {
     @filled(parameter, after, returned) <= @size(parameter)
       and @length_fits(parameter, after, returned)
+      and @string_fits(parameter, after)
   }
 }
 
