@@ -13,7 +13,7 @@
 7. After a negative result, a buffer that's filled `:all_unless_negative` has the bytes that it had before, except those that another argument fills.
 8. Whatever a message says, a string that it delivers has a terminator inside its buffer, unless it reaches its limit or has no room.
 9. No byte beyond a measured string is sent, and none beyond the terminator that a buffer is filled through is copied back, unless another argument calls for it.
-10. Finding a string's end takes time for the string, and not for the rest of its block. A string adds at most 8 bytes to each message besides its own, and a signature with no strings pays nothing for them.
+10. Finding a string's end takes time for the string, and not for the rest of its block. A string adds at most 8 bytes to each message besides its own, and a signature with no strings keeps its messages and its speed.
 
 ## Other rules
 - Overlaps are found from the addresses in each call. Only their absence is declared, with `exclusive`.

@@ -56,8 +56,19 @@ pub data Pointer {
 pub type Parameter = value | pointer(Pointer)
 
 // A declaration that has been checked. Both sides of a call need the same one.
-pub type Signature { pub readonly id: u32, pub readonly parameters: List<Parameter> }
+pub type Signature {
+  pub readonly id: u32,
+  pub readonly parameters: List<Parameter>,
+  // Whether any buffer is measured or filled by its terminator. Other calls skip those checks,
+  // which are also kept out of line, so that they don't slow the code around them.
+  internal readonly has_strings: Bool,
+}
   claim are_well_declared(@parameters)
+  claim @has_strings or every parameter in @parameters {
+    if parameter is :pointer(pointer) {
+      not is_string(pointer) and pointer.filled != :through_terminator
+    }
+  }
 
 pub table Mistake     | text: Str {
   length_not_a_value  | "its length has to come from a parameter that's a value"
@@ -90,7 +101,12 @@ pub fn Signature.new(id: u32, parameters: [Parameter]) -> Signature fails BadSig
     }
   }
 
-  Signature { id, parameters }
+  has_strings = parameters.any(parameter => {
+    :pointer(pointer) = parameter else return false
+    pointer.length.is_string() or pointer.filled is :through_terminator
+  })
+
+  Signature { id, parameters, has_strings }
 }
 
 // Returns the width in bytes of an integer that some parameter names with `:stored_at`.

@@ -1,5 +1,5 @@
 // Times whole calls to a function that does nothing, so all of the time is the package's.
-import marshal { Signature, Space, both, input, output }
+import marshal { ItemSize, Signature, Space, both, input, output }
 
 // Makes calls for about half a second, and prints the mean time of one.
 fn time_calls(name: Str, function: Signature, edit caller: Space, arguments: [Int], returned: Int) {
@@ -45,4 +45,21 @@ fn main() {
     arguments = List.filled_by(count, index => block + index * 7919 % count * 48)
     time_calls("{count} buffers that overlap", function, edit caller, arguments, 0)
   }
+
+  // The outputs above left zeros. Now each string's terminator is the only one in the block.
+  caller.write(block, List.filled(1 << 30, u8(1)))
+  for (size, item_size) in [(64, 1), (1 << 16, 1), (1 << 16, 2), (1 << 29, 1), (1 << 29, 2)] {
+    function = Signature.new(5, [both(:terminated, :through_terminator, ItemSize(item_size))])
+    caller.write(block + size - item_size, List.filled(item_size, u8(0)))
+    time_calls("string of {size} by {item_size}", function, edit caller, [block], 0)
+    caller.write(block + size - item_size, List.filled(item_size, u8(1)))
+  }
+
+  strnlen = Signature.new(6, [input(:terminated_within(:argument(1))), :value])
+  time_calls("string with a limit of 64", strnlen, edit caller, [block, 64], 0)
+
+  strings = List.filled_by(100_000, index => block + index * 7919 % 100_000 * 48)
+  for string in strings { caller.write(string + 31, [0]) }
+  function = Signature.new(7, List.filled(strings.size, both(:terminated)))
+  time_calls("100000 strings", function, edit caller, strings, 0)
 }
