@@ -2,6 +2,8 @@
 
 part proofs/space
 
+import ./terminator
+
 // Every block starts at a multiple of this, which is enough for any vector instruction.
 pub const alignment = 64
 

@@ -6,6 +6,7 @@ part proofs/wire
 
 import ./signature { Signature }
 import ./space { Fault, Space }
+import ./terminator
 import ./terms { Call }
 
 pub const word_size = 8
@@ -145,6 +146,18 @@ pub spec fn integer_of(data: [u8], buffers: [Buffer], integer: Buffer) -> Int {
   at = layout.offset_of(buffers, integer.start)
   if 0 <= at and at + integer.size <= data.size {
     little_endian(data[at..at + integer.size])
+  } else {
+    0
+  }
+}
+
+// How many items the data has for one of the buffers through their first terminator, or one more
+// than it has if there's none.
+pub spec fn string_in(data: [u8], buffers: [Buffer], buffer: Buffer) -> Int {
+  opaque
+  at = layout.offset_of(buffers, buffer.start)
+  if 0 <= at and at + buffer.wanted <= data.size {
+    terminator.items_through(data[at..at + buffer.wanted], buffer.pointer.item_size)
   } else {
     0
   }

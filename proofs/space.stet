@@ -12,3 +12,30 @@ internal proof fn integer_is_its_bytes(memory: Space, address: Int, bytes: [u8])
 
   if bytes.size > 0 { integer_is_its_bytes(memory, address + 1, bytes[1..]) }
 }
+
+// Some of a string's bytes tell its length, or else that it's longer than they are.
+internal proof fn string_is_its_bytes(
+  memory: Space,
+  address: Int,
+  bytes: [u8],
+  width: Int,
+  limit: Int,
+) {
+  require width >= 1 and limit >= 0
+  require every i, byte in bytes { memory.byte_at(address + i) == byte }
+  decreases limit
+  claim min(memory.string_length(address, width, limit), bytes.size / width + 1)
+    == min(terminator.items_through(bytes, width), limit)
+
+  if limit > 0 and bytes.size >= width {
+    string_is_its_bytes(memory, address + width, bytes[width..], width, limit - 1)
+    prove (bytes.size - width) / width == bytes.size / width - 1
+    prove if memory.has_terminator_at(address, width) {
+      every i in 0..width { bytes[i] == 0 }
+    }
+
+    prove if every i in 0..width { bytes[i] == 0 } {
+      every at in address..address + width { memory.byte_at(at) == bytes[at - address] }
+    }
+  }
+}
