@@ -133,6 +133,12 @@ pub fn serve<E>(
     call.is_valid() and request.is_for(message, call) and call.has_zeros_outside_input()
   }
 
+  // The function can't run off the end of a string by looking for its terminator.
+  claim before run(found, arguments, _) {
+    call = terms.Call { signature: function, arguments, memory: found }
+    every parameter in 0..arguments.size { call.sends_just_its_string(parameter) }
+  }
+
   // No request can write over what the callee already had in memory.
   claim before run(found, _, _) { found.keeps_bytes_of(old memory) }
 
@@ -173,6 +179,12 @@ pub fn serve<E>(
     terms.Call { signature: function, arguments: frame.arguments, memory },
     frame.buffers,
   )
+  proof terms.measured_strings_end(terms.Call {
+    signature: function,
+    arguments: frame.arguments,
+    memory,
+  })
+
   since = memory.allocations
   {
     returned = run(edit memory, frame.arguments, body)
@@ -241,6 +253,14 @@ pub fn Pending.finish(take self, edit memory: Space, answer: [u8]) -> Int
     }
   }
 
+  // So does one that reads up to a string's terminator. No byte beyond the terminator that a buffer
+  // is filled through counts as filled.
+  claim if succeeds {
+    every parameter in 0..call.arguments.size {
+      call.returns_just_its_string(parameter, memory, result)
+    }
+  }
+
   // The filled bytes are the reply's, and no others change.
   claim if succeeds {
     reply.is_for(answer, call, memory, result) and every address: Int {
@@ -258,5 +278,7 @@ pub fn Pending.finish(take self, edit memory: Space, answer: [u8]) -> Int
   claim if reply.is_honest(answer, call) and call.is_mapped_in(old memory) { succeeds }
 
   var buffers = take @buffers
-  reply.apply(@call, @has_strings, @since, edit buffers, answer, edit memory)
+  returned = reply.apply(@call, @has_strings, @since, edit buffers, answer, edit memory)
+  proof terms.returned_strings_end(call, memory, returned)
+  returned
 }

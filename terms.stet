@@ -187,6 +187,57 @@ pub spec fn Call.has_room(self, after: Space, returned: Int) -> Bool {
   }
 }
 
+// These two say where a string ends without measuring it, so that they can judge the terms above.
+
+// One of the buffer's items is a terminator.
+pub spec fn Call.has_terminator(self, parameter: Int, memory: Space) -> Bool {
+  opaque
+  width = @signature.item_size(parameter)
+  any item in 0..@size(parameter) {
+    (item + 1) * width <= @size(parameter)
+      and memory.has_terminator_at(@argument(parameter) + item * width, width)
+  }
+}
+
+// None of the buffer's first `size` bytes lies beyond a terminator.
+pub spec fn Call.stops_at_terminator(self, parameter: Int, size: Int, memory: Space) -> Bool {
+  opaque
+  width = @signature.item_size(parameter)
+  every item in 0..size {
+    size <= (item + 1) * width
+      or not memory.has_terminator_at(@argument(parameter) + item * width, width)
+  }
+}
+
+// A measured string has a terminator or reaches its limit, and has no byte beyond either.
+pub spec fn Call.sends_just_its_string(self, parameter: Int) -> Bool {
+  opaque
+  pointer = @pointer(parameter) else return true
+  if not is_string(pointer) { return true }
+  most = pointer.item_size * limit_of(pointer, @arguments)
+  (@has_terminator(parameter, @memory) or @size(parameter) == most)
+    and @size(parameter) <= most
+    and @stops_at_terminator(parameter, @size(parameter), @memory)
+}
+
+// A string that comes back has a terminator if it has any room. If it's filled through that, no
+// byte beyond it is filled.
+pub spec fn Call.returns_just_its_string(
+  self,
+  parameter: Int,
+  after: Space,
+  returned: Int,
+) -> Bool {
+  opaque
+  pointer = @pointer(parameter) else return true
+  if pointer.filled == :through_terminator {
+    (@has_terminator(parameter, after) or @size(parameter) == 0)
+      and @stops_at_terminator(parameter, @filled(parameter, after, returned), after)
+  } else {
+    pointer.direction == :input or not is_string(pointer) or @has_terminator(parameter, after)
+  }
+}
+
 // Every buffer is still in memory, in the block that it was in when the call began.
 pub spec fn Call.is_mapped_in(self, after: Space) -> Bool {
   every parameter in 0..@arguments.size {

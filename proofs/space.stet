@@ -39,3 +39,21 @@ internal proof fn string_is_its_bytes(
     }
   }
 }
+
+internal proof fn string_ends(memory: Space, address: Int, width: Int, limit: Int) {
+  require limit >= 0
+  decreases limit
+
+  spec length = memory.string_length(address, width, limit)
+  claim length == limit or memory.has_terminator_at(address + (length - 1) * width, width)
+  claim every item in 0..length - 1 { not memory.has_terminator_at(address + item * width, width) }
+
+  if limit > 0 and not memory.has_terminator_at(address, width) {
+    string_ends(memory, address + width, width, limit - 1)
+    prove every item in 1..length - 1 {
+      not memory.has_terminator_at(address + item * width, width)
+    } by {
+      prove not memory.has_terminator_at(address + width + (item - 1) * width, width)
+    }
+  }
+}
