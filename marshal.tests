@@ -599,6 +599,28 @@ test "a thousand buffers over one megabyte travel as one megabyte each way" {
   expect caller.read(block, 3) == "END".bytes
 }
 
+// This would run out of time if each string took time for the rest of its block, or for the
+// other strings.
+test "many short strings in a large block take time for their own bytes" {
+  size = 1 << 26
+  count = 200_000
+  var caller = Space.new(size), callee = Space.new(size), sent = List<u8>(), answer = List<u8>()
+  block = caller.place(List.filled(size, u8('x')))
+
+  // The first half have terminators, and no zero follows the rest, which end at their limits.
+  limited = input(:terminated_within(:fixed(4)))
+  parameters =
+    List.filled_by(count, index => if index < count / 2 { both(:terminated) } else { limited })
+  arguments = List.filled_by(count, index => block + index * 8)
+  for string in arguments[..count / 2] { caller.write(string + 3, [0]) }
+
+  function = Signature.new(1, parameters)
+  pending = pack(function, caller, arguments, edit sent)
+  serve(function, edit callee, sent, edit answer, (edit _, _) => 0)
+  expect sent.size == 4 + (8 + 8 + 4) * count and answer.size == 8 + 4 * count / 2
+  expect pending.finish(edit caller, answer) == 0
+}
+
 test "calls that are under way together can finish in any order" {
   var caller = new_caller(), sent = List<u8>()
   text = caller.place("....")
