@@ -50,6 +50,8 @@ demo/main.stet is a longer example, with several functions, an overlap and a for
 | `:fixed(n)` | n |
 | `:argument(i)` | The value of argument i |
 | `:stored_at(i)` | The integer that argument i points to |
+| `:terminated` | Those that it holds through its first terminator when the call is packed. Not for an `output` |
+| `:terminated_within(limit)` | The same, or the limit if that's fewer. The limit is `:fixed(n)` or `:argument(i)`. Only for an `input` |
 
 | Filled | How many items are copied back |
 |-|-|
@@ -57,12 +59,27 @@ demo/main.stet is a longer example, with several functions, an overlap and a for
 | `:all_unless_negative` | All of them, or none if the function's result is negative. So a `stat` that fails leaves your bytes as they were, except any that another argument fills |
 | `:by_result` | The function's result, or none if that's negative |
 | `:stored_at(i)` | The integer that argument i points to afterward |
+| `:through_terminator` | Those through its first terminator, whatever the result is |
 
 An item is a byte unless you give an `item_size`. So zlib's `uncompress(to, &to_size, from, from_size)` is `[output(:stored_at(1), :stored_at(1)), integer(:both, 8), input(:argument(3)), :value]`.
 
-If a buffer comes back whole, and its length is stored in an `integer(:both, …)`, the number that's left there is a claim about the buffer. If that's more items than there was room for at `pack`, the call fails with `Overrun`. So `getsockopt`'s last two are `[output(:stored_at(1)), integer(:both, 4)]`. With `:all_unless_negative`, the number isn't checked after a negative result, since a function often fails in order to say how much room it needs.
+If a buffer comes back whole or through its terminator, and its length is stored in an `integer(:both, …)`, the number that's left there is a claim about the buffer. If that's more items than there was room for at `pack`, the call fails with `Overrun`. So `getsockopt`'s last two are `[output(:stored_at(1)), integer(:both, 4)]`. With `:all_unless_negative`, the number isn't checked after a negative result, since a function often fails in order to say how much room it needs.
 
 Some functions store the size that they would have needed, as `getsockname` does when it cuts an address short. Declare such a buffer as `stores_needed_size(output(:stored_at(1)))`, and it and the number come back unchecked. **That number isn't safe to read up to.** Use the smaller of it and the length that you passed.
+
+### Strings
+A terminator is an item whose bytes are all zero. Items count from the buffer's start, so a wide string just needs its `item_size`.
+
+| Function | Its parameters |
+|-|-|
+| `puts(text)` | `[input(:terminated)]` |
+| `strnlen(text, limit)` | `[input(:terminated_within(:argument(1))), :value]` |
+| `gethostname(buffer, size)` | `[output(:argument(1), :through_terminator), :value]` |
+| `strtok(text, separators)` | `[both(:terminated), input(:terminated)]` |
+
+A string that you send includes its terminator, and once it's measured it's a buffer like any other. `pack` fails with `BadArgument` and the problem `:unterminated` if its block ends first. **One that reaches its limit arrives with no terminator.** An argument that's a limit counts as unsigned, so -1 is no limit.
+
+A `both(:terminated)` string comes back whole, so the function can cut it into words, or else `:through_terminator`. If a function leaves no terminator in a string that comes back, the call fails with `Overrun`, which claims one item more than the room. Nothing comes back to a buffer that's null or has no room.
 
 ## Making a call
 | Call | What it does | It fails with |
@@ -76,25 +93,27 @@ Your transport has to mark where each message ends, bring each reply to its own 
 
 A `Space` has `allocate`, `place`, `free`, `read`, `write` and `has`. A call needs its buffers' bytes in the callee's space, and up to 64 more for each buffer. That space's `capacity` is the only limit on a request. The reply isn't counted in it, and can be as large again, so keep the capacity under half of what the machine has.
 
-bench/main.stet times whole calls. On one core of a small server, a `memmove` of 64 bytes took about 180 ns, one of 64 KiB took 10 µs, and one of 512 MiB took 0.4 s.
+bench/main.stet times whole calls. On one core of a small server, a `memmove` of 64 bytes took about 180 ns, one of 64 KiB took 10 µs, and one of 512 MiB took 0.4 s. A string of 64 KiB that goes both ways took 15 µs, or 140 µs with items of 2 bytes.
 
 ## What's proved
 **Of a whole call,** for any signature, arguments and function, if the messages arrive as they were sent:
 - **The callee finds your input.** Values and nulls are as you passed them, and each buffer has its declared length and its alignment up to 64. It holds your input bytes, and zeros in place of bytes that are only output.
 - **Overlapping buffers keep their exact distance,** and so do those that touch. Others stay apart and in order.
 - **You get the function's result, and each byte that it filled.** No other byte of yours changes.
-- **A valid call goes through.** `pack` accepts a call exactly when each pointer is null or an address, each buffer that isn't empty lies within one block, each integer that a buffer names isn't null, and no exclusive buffer shares a byte. The function then runs once, if the callee can allocate the buffers' bytes and 64 more for each. If it returns, and has freed no block that it found, the call only fails if it claims more than there's room for.
+- **A valid call goes through.** `pack` accepts a call exactly when each pointer is null or an address, each buffer that isn't empty lies within one block, as a string has to through its terminator or its limit, each integer that a buffer names isn't null, and no exclusive buffer shares a byte. The function then runs once, if the callee can allocate the buffers' bytes and 64 more for each. If it returns, and has freed no block that it found, the call only fails if it claims more than there's room for, which it does by leaving no terminator in a string that comes back.
 
 **Of the messages that are written:**
-- **Bytes that are only output are never sent.** A request has the id, the values, the buffers' positions, the stored lengths and each input byte once, and nothing else.
-- **Bytes that are only input are never in a reply.** It has the result, the stored counts and each filled byte once, and nothing else. None of them comes from a block that the function allocated.
+- **Bytes that are only output are never sent.** A request has the id, the values, the buffers' positions, the lengths that are stored or a string's, and each input byte once, and nothing else.
+- **Bytes that are only input are never in a reply.** It has the result, the counts that are stored or a string's, and each filled byte once, and nothing else. None of them comes from a block that the function allocated.
+- **No byte beyond a measured string is sent,** and none beyond the terminator that a buffer is filled through is copied back, unless another argument calls for it.
 - A `pack` or a `serve` that fails appends nothing.
 
 **Of any message that's read,** however it was damaged or forged:
 - **No request gives the function a buffer that's shorter than its length says,** whether that's fixed, an argument or stored, or an exclusive buffer that shares a byte. Nor does it change a byte that the callee already had.
+- **Each string that a message delivers has a terminator inside its buffer,** unless it reaches its limit or has no room. That's each buffer that's measured by its terminator, as the function finds it, and each that's filled through one or is a `both` string, as you find it afterward.
 - **No request takes more of the callee's space than its buffers need,** which is their declared lengths and 64 bytes for each.
 - **No reply changes a byte outside your output buffers,** nor in a block that you allocated after `pack`, even at a freed buffer's address.
-- **A reply that claims more than there's room for is refused,** whether it claims by its result, by a stored count, or by the length that it leaves in an `integer(:both, …)` for a buffer that comes back whole and isn't declared `stores_needed_size`. **A refused reply changes nothing.**
+- **A reply that claims more than there's room for is refused,** whether it claims by its result, by a stored count, by a string's end, or by the length that it leaves in an `integer(:both, …)` for a buffer that comes back whole or through its terminator and isn't declared `stores_needed_size`. **A refused reply changes nothing.**
 - **After a negative result, an `:all_unless_negative` buffer has the bytes that it had,** except those that another argument fills.
 - **No message makes `function_id`, `serve` or `finish` panic.** Nor does `pack`, given the right number of arguments.
 
@@ -106,15 +125,17 @@ The claims are on those functions in marshal.stet and space.stet, and on a whole
 - **Running out of real memory isn't covered.** If an output's length isn't fixed, a request of 20 bytes can ask for all of the callee's `capacity`, and the process stops if the machine can't supply that.
 - Your function may still panic. And it's given one block for all of its buffers, so nothing stops it from writing past one of them into another.
 - A null pointer arrives as null whatever its length says, so your function has to test for it.
+- A buffer that's filled `:through_terminator` but has another kind of length may reach the function with no terminator. And an output that overlaps an `input` string may write over that string's terminator, on either side.
 - No count or length is checked for a buffer that's null.
 - A stored length comes back unchecked if its buffer is only input, is declared `stores_needed_size`, or is filled `:by_result` or by a count in another integer. So does one in an `integer(:input, …)` that an output overlaps.
-- A negative result always passes, and so does the length that it leaves for an `:all_unless_negative` buffer. Test for one before you use either as a size.
+- A negative result is never too large, and so does the length that it leaves for an `:all_unless_negative` buffer. Test for one before you use either as a size.
 - They go by the `Signature`, and both sides need the same one. Only the id is checked.
 - A reply isn't tied to its request. A forged one that fits can put any bytes in your outputs. Nor does `finish` check that it's given the same space as `pack`.
 
 ## What's only tested
-These are tested on examples, on damaged messages, and on generated calls against a plain version that follows each byte. The generated calls have null and exclusive pointers and each way of being filled, lie in three blocks, and store counts and lengths in integers of each width that may overlap.
+These are tested on examples, on damaged messages, and on generated calls against a plain version that follows each byte. The generated calls have null and exclusive pointers, strings with and without limits, and each way of being filled, lie in three blocks, and store counts and lengths in integers of each width that may overlap.
 - That `input`, `output`, `both`, `integer`, `exclusive` and `stores_needed_size` make the declarations that they should.
 - That a request doesn't give away your addresses. It does show your buffers' order, their overlaps and their alignment up to 64.
 - Which failure a refusal has, and which parameter and numbers it names.
 - That `serve` frees its own block, and no other.
+- That finding a string's end takes no time for the rest of its block.
