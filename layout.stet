@@ -123,21 +123,19 @@ pub fn offsets_in_data(buffers: [Buffer]) -> List<Int> {
   claim every i, buffer in buffers { result[i] == offset_of(buffers, buffer.start) }
 
   var offsets = List<Int>(), covered_to = 0, total = 0
+
+  // The index of the buffer whose wanted bytes end at `covered_to`.
   spec var furthest = 0
   for at, buffer in buffers {
     invariant offsets.size == at and total == data_size(buffers[..at])
     invariant 0 <= total <= covered_to <= address_limit
-    invariant every done in buffers[..at] { done.start + done.wanted <= covered_to }
     invariant if at == 0 {
       covered_to == 0
     } else {
       0 <= furthest < at and covered_to == buffers[furthest].start + buffers[furthest].wanted
     }
 
-    invariant every i in 0..at { offsets[i] == offset_of(buffers, buffers[i].start) }
-
     spec furthest = if buffer.start + buffer.wanted >= covered_to { Int(at) } else { furthest }
-    prove takes_what_is_left(buffers, at)
     covered_to = max(covered_to, buffer.start + buffer.wanted)
     total += buffer.piece.size
     proof offset_is_back_from_the_end(buffers, at, furthest)

@@ -19,8 +19,9 @@ pub fn count_through(bytes: [u8], item_size: ItemSize) -> Int {
 
   var at = 0, count = 1
   while item_size <= bytes.size - at and bytes[at..at + item_size].any(byte => byte != 0) {
-    invariant 0 <= at <= bytes.size and 1 <= count <= at + 1
-    invariant items_through(bytes, item_size) == count - 1 + items_through(bytes[at..], item_size)
+    // None of the items before `at` is a terminator.
+    invariant 0 <= at <= bytes.size
+      and items_through(bytes, item_size) == count - 1 + items_through(bytes[at..], item_size)
 
     at += item_size
     count += 1

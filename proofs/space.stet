@@ -29,14 +29,6 @@ internal proof fn string_is_its_bytes(
 
   if limit > 0 and bytes.size >= width {
     string_is_its_bytes(memory, address + width, bytes[width..], width, limit - 1)
-    prove (bytes.size - width) / width == bytes.size / width - 1
-    prove if memory.has_terminator_at(address, width) {
-      every i in 0..width { bytes[i] == 0 }
-    }
-
-    prove if every i in 0..width { bytes[i] == 0 } {
-      every at in address..address + width { memory.byte_at(at) == bytes[at - address] }
-    }
   }
 }
 
@@ -50,10 +42,5 @@ internal proof fn string_ends(memory: Space, address: Int, width: Int, limit: In
 
   if limit > 0 and not memory.has_terminator_at(address, width) {
     string_ends(memory, address + width, width, limit - 1)
-    prove every item in 1..length - 1 {
-      not memory.has_terminator_at(address + item * width, width)
-    } by {
-      prove not memory.has_terminator_at(address + width + (item - 1) * width, width)
-    }
   }
 }

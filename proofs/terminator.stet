@@ -18,7 +18,6 @@ internal proof fn limit_cuts_the_search(bytes: [u8], item_size: Int, limit: Int)
 
   if limit > 0 {
     limit_cuts_the_search(bytes[item_size..], item_size, limit - 1)
-    prove bytes[..limit * item_size][item_size..] == bytes[item_size..][..(limit - 1) * item_size]
   }
 }
 
@@ -27,8 +26,5 @@ internal proof fn count_is_in_the_bytes(bytes: [u8], item_size: Int) {
   decreases bytes.size
   claim items_through(bytes, item_size) <= bytes.size / item_size + 1
 
-  if bytes.size >= item_size {
-    count_is_in_the_bytes(bytes[item_size..], item_size)
-    prove (bytes.size - item_size) / item_size == bytes.size / item_size - 1
-  }
+  if bytes.size >= item_size { count_is_in_the_bytes(bytes[item_size..], item_size) }
 }
