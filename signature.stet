@@ -59,8 +59,7 @@ pub type Parameter = value | pointer(Pointer)
 pub type Signature {
   pub readonly id: u32,
   pub readonly parameters: List<Parameter>,
-  // Whether any buffer is measured or filled by its terminator. Other calls skip those checks,
-  // which are also kept out of line, so that they don't slow the code around them.
+  // Whether any buffer is measured or filled by its terminator. Other calls skip those checks.
   internal readonly has_strings: Bool,
 }
   claim are_well_declared(@parameters)
