@@ -1,19 +1,22 @@
 # Notes
 
 ## Open questions about the spec
-1. A buffer that's filled through its terminator has no room, and the function leaves a larger number in its `:both` length. Does that fail? The ticket says that nothing fails if there's no room, and also that the number is checked as it is for a whole buffer. It fails with `Overrun`, as it does for a whole buffer that's empty, since rule 4 must hold. To ask a function what size it needs, declare `stores_needed_size` or pass null.
+1. Text that gets a terminator added fills its whole buffer, or the buffer has no room at all. Where does the terminator go? The ticket puts it just after the text, which is outside the buffer, against rule 2. Writing it over the last item would break rule 5, and leaving it out would break rule 8. So `finish` fails with `Overrun`, which claims one item more than the room, and the text is lost. To avoid that, declare a length that's one item more than the function may fill.
+2. An overlapping argument fills the place of an added terminator. Which of them wins? The terminator would break rule 5, and the other's bytes would break rule 8. So unless the bytes that it fills there are zeros, `finish` fails with `Overrun`, as if the buffer's room ended with its text.
 
 ## Rules that must always hold
 1. Bytes that are only output are never sent to the callee, and nor is any byte outside my buffers.
 2. Bytes that are only input are never copied back, and no reply changes a byte outside my output buffers.
 3. Overlapping arguments keep their exact relative positions, and the bytes that they share travel once.
-4. A reply that claims more data than I have room for changes nothing, and nor does any other reply that's refused. It claims by its result, a stored count or a string's end, as the signature declares, or by the length that it leaves in a `:both` integer for a buffer that comes back whole or through its terminator.
+4. A reply that claims more data than I have room for changes nothing, and nor does any other reply that's refused. It claims by its result, a stored count, a string's end or a terminator that's added, as the signature declares, or by the length that it leaves in a `:both` integer for a buffer that comes back whole or through its terminator.
 5. The callee sees the input that I passed, and I get the output that it wrote, in the bytes that count as filled.
 6. No message can crash the side that reads it, give the callee a buffer that's shorter than its length says, or take more of its space than the buffers need.
 7. After a negative result, a buffer that's filled `:all_unless_negative` has the bytes that it had before, except those that another argument fills.
 8. Whatever a message says, a string that it delivers has a terminator inside its buffer, unless it reaches its limit or has no room.
 9. No byte beyond a measured string is sent, and none beyond the terminator that a buffer is filled through is copied back, unless another argument calls for it.
 10. Finding a string's end takes time for the string, and not for the rest of its block. A string adds at most 8 bytes to each message besides its own, and a signature with no strings keeps its messages and its speed.
+11. If a call finishes with a result that isn't negative, each buffer that's declared `gets_terminator` and isn't null has a whole item of zeros just after its filled items. It isn't counted, and no other byte changes on its account.
+12. An added terminator doesn't travel. A request or a reply is the same, byte for byte, as without that declaration, and a signature that doesn't ask for one keeps its behavior and its speed.
 
 ## Other rules
 - Overlaps are found from the addresses in each call. Only their absence is declared, with `exclusive`.
@@ -29,7 +32,9 @@
 - A string whose first byte is in no block is refused as `unmapped`, unless its limit is 0. One that runs to its block's end, even in the middle of an item, is refused as `unterminated`.
 - A reply whose string doesn't end at its first terminator is refused with `BadMessage`, and one whose string doesn't fit with `Overrun`.
 - A buffer that's filled through its terminator but has another kind of length is sent like any other, so the function may find no terminator in it.
+- A buffer that's filled through its terminator and has no room still fails with `Overrun` if the function leaves a larger number in its `:both` length. To ask a function what size it needs, declare `stores_needed_size` or pass null.
+- Adding a terminator is a write to its buffer, so the reply is refused if that buffer was freed, even with a count of 0.
 - An `input` string isn't checked on the way back, so an output that overlaps it may write over its terminator.
 - Pointers inside buffers, and a result that's a pointer, are passed as plain numbers, and mean nothing on the other side.
 - Addresses run from 1 to 2^56. A pointer outside that range is refused, even to an empty buffer.
-- Passing the wrong number of arguments to `pack`, or `:value` to `exclusive` or `stores_needed_size`, is a bug in the caller, and panics.
+- Passing the wrong number of arguments to `pack`, or `:value` to `exclusive`, `stores_needed_size` or `gets_terminator`, is a bug in the caller, and panics.
