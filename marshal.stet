@@ -70,6 +70,15 @@ pub fn stores_needed_size(parameter: Parameter) -> Parameter {
   :pointer(Pointer { ..pointer, stores_needed_size: true })
 }
 
+// Declares that a buffer that's filled by the result or a stored count gets a terminator after its
+// filled items, unless the result is negative. `finish` adds it, and fails if it has no room.
+pub fn gets_terminator(parameter: Parameter) -> Parameter {
+  require parameter is :pointer(_)
+
+  :pointer(pointer) = parameter else panic("only a pointer can get a terminator")
+  :pointer(Pointer { ..pointer, gets_terminator: true })
+}
+
 // What the caller remembers about a call until its reply comes.
 pub unique type Pending {
   call: ProofOnly<terms.Call>,

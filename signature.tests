@@ -1,4 +1,4 @@
-import ./marshal { both, input, integer, output }
+import ./marshal { both, gets_terminator, input, integer, output }
 
 fn mistake_in(parameters: [Parameter]) -> Mistake? {
   _ = Signature.new(1, parameters) catch e { return e.mistake }
@@ -64,4 +64,31 @@ test "a string that goes both ways has no limit, and comes back whole or through
     == :limit_not_input
   filled = each(Filled.by_result, :all_unless_negative, :stored_at(1))
   expect mistake_in([both(:terminated, filled), integer(:output, 8)]) == :filled_string
+}
+
+test "a buffer with any length can get a terminator, if it's filled by a count" {
+  length = each(Length.fixed(8), :argument(1), :stored_at(2))
+  filled = each(Filled.by_result, :stored_at(2))
+  buffer = each(output(length, filled), both(length, filled))
+  expect mistake_in([gets_terminator(buffer), :value, integer(:both, 4)]) is none
+}
+
+test "no other buffer can get a terminator" {
+  filled = each(Filled.all, :all_unless_negative, :through_terminator)
+  buffer = each(
+    input(:argument(1)),
+    input(:terminated),
+    output(:argument(1), filled),
+    both(:argument(1), filled),
+    both(:terminated),
+  )
+  expect Signature.new(1, [gets_terminator(buffer), :value]) fails BadSignature {
+    parameter: 0,
+    mistake: :filled_not_counted,
+  }
+}
+
+test "an input can't get a terminator by saying that it's filled by a count" {
+  pointer = Pointer { direction: :input, length: :fixed(4), filled: :by_result }
+  expect mistake_in([gets_terminator(:pointer(pointer))]) == :filled_input
 }
