@@ -1,5 +1,5 @@
 import ./helpers { new_caller, request_for, words }
-import ./marshal { both, input, integer, output, stores_needed_size }
+import ./marshal { both, gets_terminator, input, integer, output, stores_needed_size }
 
 // Returns the reply that the callee writes when `body` is its function.
 fn reply_from<E>(
@@ -504,6 +504,17 @@ test "a string's stored length is checked as a whole buffer's is" {
   expect caller.read(text, 8) == "hi\0.....".bytes and caller.read(arguments[1], 4) == length_of(20)
 }
 
+test "a string with no room can't leave a larger length" {
+  var caller = new_caller()
+  arguments = [caller.place("........"), caller.place(length_of(0))]
+  function = Signature.new(5, [output(:stored_at(1), :through_terminator), integer(:both, 4)])
+  expect call_storing(function, edit caller, arguments, "", 5, returned: 0) fails Overrun {
+    parameter: 0,
+    claimed: 5,
+    room: 0,
+  }
+}
+
 test "the bytes after a terminator only come back if another argument fills them" {
   var caller = new_caller()
   text = caller.place("abcdefgh")
@@ -560,4 +571,149 @@ test "a string that's measured by its terminator may come back through a new one
 
   expect answered(function, edit caller, [text], reply_writing(function, request, "A\0BC", 0)) == 0
   expect caller.read(text, 5) == "A\0b\0Z".bytes
+}
+
+// Like `readlink(buffer, size)`.
+const read_link = Signature.new(7, [gets_terminator(output(:argument(1), :by_result)), :value])
+
+// Makes a whole call to a function that writes through its first argument.
+fn call_writing(
+  function: Signature,
+  edit caller: Space,
+  arguments: [Int],
+  contents: [u8],
+  returned: Int,
+) -> Int {
+  answer = reply_writing(function, request_for(function, caller, arguments), contents, returned)
+  answered(function, edit caller, arguments, answer)
+}
+
+test "a terminator is added after the filled items, and doesn't travel" {
+  var caller = new_caller()
+  text = caller.place("........")
+  request = request_for(read_link, caller, [text, 8])
+  answer = reply_writing(read_link, request, "/etcJUNK", 4)
+  expect request.size == 20 and answer.size == 12
+
+  plain = Signature.new(7, [output(:argument(1), :by_result), :value])
+  expect request_for(plain, caller, [text, 8]) == request
+  expect reply_writing(plain, request, "/etcJUNK", 4) == answer
+  expect answered(plain, edit caller, [text, 8], answer) == 4
+  expect caller.read(text, 8) == "/etc....".bytes
+
+  expect answered(read_link, edit caller, [text, 8], answer) == 4
+  expect caller.read(text, 8) == "/etc\0...".bytes
+}
+
+test "only the count decides where a terminator is added" {
+  var caller = new_caller()
+  text = caller.place("........")
+  (written, left) = each(("abcdefg", "abcdefg\0"), ("a\0b", "a\0b\0...."), ("", "\0......."))
+  expect call_writing(read_link, edit caller, [text, 8], written, written.size) == written.size
+  expect caller.read(text, 8) == left.bytes
+}
+
+test "no terminator is added after a negative result, or for a null buffer" {
+  var caller = new_caller()
+  text = caller.place("........")
+  expect call_writing(read_link, edit caller, [text, each(8, 0)], "", -1) == -1
+  expect call_writing(read_link, edit caller, [text, 8], "oops", -1) == -1
+  expect call_writing(read_link, edit caller, [0, 8], "", 3) == 3
+  expect caller.read(text, 8) == "........".bytes
+}
+
+test "an added terminator is a whole item" {
+  var caller = new_caller()
+  text = caller.place("........")
+  wide = Signature.new(7, [gets_terminator(output(:argument(1), :by_result, 2)), :value])
+  expect call_writing(wide, edit caller, [text, 4], [0x41, 0, 0x42, 0], 2) == 2
+  expect caller.read(text, 8) == [0x41, 0, 0x42, 0, 0, 0, 0x2e, 0x2e]
+}
+
+// Like `receive_line(buffer, &size)`.
+const read_line =
+  Signature.new(8, [gets_terminator(output(:stored_at(1), :stored_at(1))), integer(:both, 4)])
+
+test "a terminator is added after a stored count, unless the result is negative" {
+  var caller = new_caller()
+  arguments = [caller.place("........"), caller.place(length_of(8))]
+  (returned, left) = each((0, "hey\0...."), (-2, "hey....."))
+  expect call_storing(read_line, edit caller, arguments, "hey", 3, returned) == returned
+  expect caller.read(arguments[0], 8) == left.bytes and caller.read(arguments[1], 4) == length_of(3)
+}
+
+test "a buffer that goes both ways keeps its bytes after an added terminator" {
+  var caller = new_caller()
+  text = caller.place("a  b  c!")
+  function = Signature.new(7, [gets_terminator(both(:argument(1), :by_result)), :value])
+  answer = reply_from(function, request_for(function, caller, [text, 8]), (edit memory, moved) => {
+    expect memory.read(moved[0], 8) == "a  b  c!".bytes
+    memory.write(moved[0], "a b c")
+    5
+  })
+
+  expect answered(function, edit caller, [text, 8], answer) == 5
+  expect caller.read(text, 8) == "a b c\0c!".bytes
+}
+
+test "text that leaves no room for its terminator is sent as usual, but changes nothing" {
+  var caller = new_caller()
+  text = caller.place("........Z")
+  written = each("12345678", "1234567\0")
+  answer = reply_writing(read_link, request_for(read_link, caller, [text, 8]), written, 8)
+  expect answer == concat([words([8]), written])
+  expect answered(read_link, edit caller, [text, 8], answer) fails Overrun {
+    parameter: 0,
+    claimed: 9,
+    room: 8,
+  }
+
+  expect call_writing(read_link, edit caller, [text, 0], "", 0) fails Overrun {
+    parameter: 0,
+    claimed: 1,
+    room: 0,
+  }
+
+  expect caller.read(text, 9) == "........Z".bytes
+}
+
+test "a stored count can only fill the whole buffer if no terminator is due" {
+  var caller = new_caller()
+  arguments = [caller.place("....Z"), caller.place(length_of(4))]
+  expect call_storing(read_line, edit caller, arguments, "full", 4, returned: 0) fails Overrun {
+    parameter: 0,
+    claimed: 5,
+    room: 4,
+  }
+
+  expect caller.read(arguments[0], 5) == "....Z".bytes
+  expect call_storing(read_line, edit caller, arguments, "full", 4, returned: -2) == -2
+  expect caller.read(arguments[0], 5) == "fullZ".bytes
+}
+
+test "no terminator is added if another has no room" {
+  var caller = new_caller()
+  arguments = [caller.place("...."), caller.place("..")]
+  function = Signature.new(7, [
+    gets_terminator(output(:fixed(4), :by_result)),
+    gets_terminator(output(:fixed(2), :by_result)),
+  ])
+  expect answered(function, edit caller, arguments, concat([words([2]), "abcd"])) fails Overrun {
+    parameter: 1,
+    claimed: 3,
+    room: 2,
+  }
+
+  expect caller.read(arguments[0], 4) == "....".bytes
+}
+
+test "an empty string isn't written to a freed buffer, or to a new block at its address" {
+  var caller = new_caller(), request = List<u8>()
+  buffer = caller.place("........")
+  pending = marshal.pack(read_link, caller, [buffer, 8], edit request)
+  caller.free(buffer)
+  is_reused = each(false, true)
+  if is_reused { expect caller.place("balance=100") == buffer }
+  expect pending.finish(edit caller, words([0])) fails Fault { .. }
+  if is_reused { expect caller.read(buffer, 11) == "balance=100".bytes }
 }
