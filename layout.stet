@@ -147,6 +147,16 @@ pub fn offsets_in_data(buffers: [Buffer]) -> List<Int> {
   offsets
 }
 
+// Does the job of `offset_in_data` by a binary search, given `offsets_in_data` and the data's size.
+pub fn look_up_offset(buffers: [Buffer], offsets: [Int], total: Size, address: Address) -> Int {
+  after = buffers.partition_point(buffer => buffer.start <= address)
+  if after == 0 { return 0 }
+
+  // From one buffer's start to the next, the wanted bytes come first, and then any others.
+  next = if after < buffers.size { offsets[after] } else { total }
+  min(offsets[after - 1] + (address - buffers[after - 1].start), next)
+}
+
 // Packs the buffers into a frame. Only the gaps between them shrink. Each loses a multiple of the
 // alignment and keeps at least one byte.
 pub fn assign_positions(edit buffers: [Buffer]) {

@@ -35,8 +35,11 @@ test "the pieces have each wanted byte once, in order" (ranges: List<(u8, u8)>) 
     buffers.flat_map(buffer => List.filled_by(buffer.piece.size, i => buffer.piece.start + i))
   expect carried == wanted and total == wanted.size
   for offset, address in wanted { expect offset_in_data(buffers, address) == offset }
-  expect offsets_in_data(buffers)
-    == buffers.map(buffer => wanted.count(address => address < buffer.start))
+  offsets = offsets_in_data(buffers)
+  expect offsets == buffers.map(buffer => wanted.count(address => address < buffer.start))
+  for end in 0..300 {
+    expect look_up_offset(buffers, offsets, total, end) == wanted.count(address => address < end)
+  }
 }
 
 test "buffers that touch keep their distance, and others stay apart" (ranges: List<(u8, u8)>) {

@@ -134,6 +134,7 @@ fn Call.random_pointer(self, edit rng: random.Rng, is_value: [Bool]) -> Pointer 
     item_size: 1 + rng.below(3),
     is_exclusive: rng.below(8) == 0,
     stores_needed_size: rng.below(4) == 0,
+    gets_terminator: filled is :by_result | :stored_at(_) and rng.below(2) == 0,
   }
 }
 
@@ -275,6 +276,27 @@ fn Call.returned_bytes(self, seen: [u8], returned: Int) -> List<Bool>? {
   is_returned
 }
 
+// Returns the caller's image once it has the returned bytes and its added terminators, or none if
+// one of those would be outside its buffer, or would change a returned byte.
+fn Call.image_after(self, seen: [u8], is_returned: [Bool], returned: Int) -> List<u8>? {
+  var image = List.filled_by(image_size, at => if is_returned[at] { seen[at] } else { @image[at] })
+  for region in @regions {
+    if not region.pointer.gets_terminator or returned < 0 { continue }
+    count = match region.pointer.filled {
+      :stored_at(holder) => @stored(holder, seen) else panic("the call is valid")
+      else => returned
+    }
+
+    for i in 0..region.pointer.item_size {
+      at = region.offset + count * region.pointer.item_size + i
+      if not region.holds(at) or (is_returned[at] and seen[at] != 0) { return none }
+      image[at] = 0
+    }
+  }
+
+  image
+}
+
 // Returns the size of a request without its data, and then of a reply.
 fn Call.header_sizes(self) -> (Int, Int) {
   lengths =
@@ -366,7 +388,7 @@ fn Call.check_arrival(self, memory: Space, moved: [Int], seen: [u8]) {
   }
 }
 
-type Outcome = refused(Problem) | overran | finished
+type Outcome = refused(Problem) | overran | left_no_room | finished
 
 fn check_call(call: Call, edit rng: random.Rng) -> Outcome {
   function = Signature.new(1, call.parameters)
@@ -398,9 +420,14 @@ fn check_call(call: Call, edit rng: random.Rng) -> Outcome {
   }
 
   expect answer[reply_header..] == offsets.filter(at => is_returned[at]).map(at => seen[at])
+  image = call.image_after(seen, is_returned, returned) else {
+    expect pending.finish(edit caller, answer) fails Overrun { .. }
+    expect call.image_in(caller, base) == call.image
+    return :left_no_room
+  }
+
   expect pending.finish(edit caller, answer) == returned
-  expect call.image_in(caller, base)
-    == offsets.map(at => if is_returned[at] { seen[at] } else { call.image[at] })
+  expect call.image_in(caller, base) == image
   :finished
 }
 
@@ -420,13 +447,13 @@ fn Call.is_a_count(self, integer: Region) -> Bool {
 // A change to the generator could otherwise stop a kind of call from being tried, unnoticed.
 test "the generated calls end in every way, and every kind of call gets to finish" {
   var rng = random.new(1), outcomes = List<Outcome>(), finished = List<Call>()
-  for _ in 0..1000 {
+  for _ in 0..3000 {
     call = random_call(edit rng)
     outcomes.push(check_call(call, edit rng))
     if outcomes.last() == :finished { finished.push(call) }
   }
 
-  expect finished.size > 400 and outcomes.has(:overran)
+  expect finished.size > 1200 and outcomes.has(:overran) and outcomes.has(:left_no_room)
   for problem in Problem.all { expect outcomes.has(:refused(problem)) }
   expect finished.any(call => call.parameters.count(it => it is :pointer(_)) > call.regions.size)
   expect finished.any(call => call.regions.any(it => it.pointer.is_exclusive and it.size > 0))
@@ -453,6 +480,13 @@ test "the generated calls end in every way, and every kind of call gets to finis
 
   for filled in [Filled.all, :through_terminator] {
     expect strings.any(it => it.pointer.direction == :both and it.pointer.filled == filled)
+  }
+
+  added = finished.flat_map(call => call.regions.filter(it => it.pointer.gets_terminator))
+  for item_size in 1..=3 {
+    sized = added.filter(it => it.pointer.item_size == item_size and it.size > item_size)
+    expect sized.any(it => it.pointer.filled is :by_result)
+    expect sized.any(it => it.pointer.filled is :stored_at(_))
   }
 
   limited = finished.flat_map(call => {
@@ -485,6 +519,35 @@ test "a request is the same wherever the blocks are, and whatever isn't input ho
   (_, other_arguments) = other.place_in(edit there)
   expect helpers.request_for(function, here, arguments)
     == helpers.request_for(function, there, other_arguments)
+}
+
+fn without_terminator(parameter: Parameter) -> Parameter {
+  :pointer(pointer) = parameter else return parameter
+  :pointer(Pointer { ..pointer, gets_terminator: false })
+}
+
+// Returns the request and the reply, which is empty if the function overran.
+fn Call.messages(self, parameters: [Parameter], seed: u32) -> (List<u8>, List<u8>) {
+  function = Signature.new(1, parameters)
+  var caller = new_caller(), callee = Space.new(1 << 20), answer = List<u8>()
+  var rng = random.new(seed), seen = copy @image
+  (_, arguments) = @place_in(edit caller)
+  sent = helpers.request_for(function, caller, arguments)
+  serve(function, edit callee, sent, edit answer, (edit memory, moved) => {
+    @scribble(edit memory, moved, edit seen, edit rng)
+    rng.below(6) - 1
+  }) catch Overrun(_) {}
+
+  (sent, answer)
+}
+
+test "both messages are the same without the added terminators" (seed: u32) {
+  var rng = random.new(seed)
+  for _ in 0..20 {
+    call = random_valid_call(edit rng)
+    plain = call.parameters.map(parameter => without_terminator(parameter))
+    expect call.messages(call.parameters, seed) == call.messages(plain, seed)
+  }
 }
 
 // Changes a byte of a message, or its size, or one of the numbers in its header.
@@ -524,7 +587,7 @@ test "a damaged reply changes nothing, or only outputs, and its counts fit" (see
 
     after = call.image_in(caller, base)
     is_returned = call.returned_bytes(after, returned) else panic("an overrun was accepted")
-    expect every at in 0..image_size { is_returned[at] or after[at] == call.image[at] }
+    expect call.image_after(after, is_returned, returned) == after
   }
 }
 
@@ -619,6 +682,25 @@ test "many short strings in a large block take time for their own bytes" {
   serve(function, edit callee, sent, edit answer, (edit _, _) => 0)
   expect sent.size == 4 + (8 + 8 + 4) * count and answer.size == 8 + 4 * count / 2
   expect pending.finish(edit caller, answer) == 0
+}
+
+// This would run out of time if each terminator took a pass over the buffers that overlap it.
+test "many buffers that overlap each get their terminator" {
+  count = 200_000
+  var caller = Space.new(8 * count), callee = Space.new(80 * count)
+  var sent = List<u8>(), answer = List<u8>()
+  block = caller.place(List.filled(8 * count, u8('.')))
+
+  buffer = gets_terminator(output(:fixed(4 * count), :by_result))
+  function = Signature.new(1, List.filled(count, buffer))
+  pending = pack(function, caller, List.filled_by(count, index => block + 4 * index), edit sent)
+  serve(function, edit callee, sent, edit answer, (edit memory, moved) => {
+    for address in moved { memory.write(address, "abc") }
+    2
+  })
+
+  expect pending.finish(edit caller, answer) == 2
+  expect caller.read(block, 8 * count) == concat(["ab\0.".repeat(count), "....".repeat(count)])
 }
 
 test "calls that are under way together can finish in any order" {

@@ -717,3 +717,46 @@ test "an empty string isn't written to a freed buffer, or to a new block at its 
   expect pending.finish(edit caller, words([0])) fails Fault { .. }
   if is_reused { expect caller.read(buffer, 11) == "balance=100".bytes }
 }
+
+test "a terminator is only added where any other argument fills zeros" {
+  var caller = new_caller()
+  text = caller.place("........")
+  wide = gets_terminator(output(:fixed(4), :by_result, item_size: 2))
+  function = Signature.new(7, [wide, output(:fixed(1))])
+  at = each(2, 3)
+  expect call_writing(function, edit caller, [text, text + at], "abcdefgh", 1) fails Overrun {
+    parameter: 0,
+    claimed: 2,
+    room: 1,
+  }
+
+  expect caller.read(text, 8) == "........".bytes
+
+  written = if at == 2 { "ab\0defgh" } else { "abc\0efgh" }
+  expect call_writing(function, edit caller, [text, text + at], written, 1) == 1
+  expect caller.read(text, 8) == "ab\0\0....".bytes
+
+  expect call_writing(function, edit caller, [text, text + 4], "abcdefgh", 1) == 1
+  expect caller.read(text, 8) == "ab\0\0e...".bytes
+}
+
+test "a terminator isn't written over the count that it goes by, or over another's text" {
+  var caller = new_caller()
+  block = caller.place(concat(["....", length_of(8)]))
+  expect call_storing(read_line, edit caller, [block, block + 4], "text", 4, 0) fails Overrun {
+    parameter: 0,
+    claimed: 5,
+    room: 4,
+  }
+
+  two = Signature.new(7, List.filled(2, gets_terminator(output(:fixed(4), :by_result))))
+  expect call_writing(two, edit caller, [block, block + 1], "abc", 2) fails Overrun {
+    parameter: 0,
+    claimed: 3,
+    room: 2,
+  }
+
+  expect caller.read(block, 8) == concat(["....", length_of(8)])
+  expect call_writing(two, edit caller, [block, block], "abc", 2) == 2
+  expect caller.read(block, 4) == "ab\0.".bytes
+}
