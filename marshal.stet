@@ -83,13 +83,11 @@ pub fn gets_terminator(parameter: Parameter) -> Parameter {
 pub unique type Pending {
   call: ProofOnly<terms.Call>,
   has_strings: Bool,
-  adds_terminators: Bool,
   buffers: List<Buffer>,
   since: Int,
 }
   claim @call.is_valid() and @call.has_buffers(@buffers)
   claim @has_strings == @call.signature.has_strings and @since == @call.memory.allocations
-  claim @adds_terminators == @call.signature.adds_terminators
 
 // Begins a call on the caller's side, by appending its request to the message. Each argument is a
 // 64-bit word, and a pointer is an address in `memory`, or 0 for null. A failure appends nothing.
@@ -113,7 +111,6 @@ pub fn pack(function: Signature, memory: Space, arguments: [Int], edit message: 
   Pending {
     call: proof_only(call),
     has_strings: function.has_strings,
-    adds_terminators: function.adds_terminators,
     buffers,
     since: memory.allocations,
   }
@@ -291,8 +288,7 @@ pub fn Pending.finish(take self, edit memory: Space, answer: [u8]) -> Int
   claim if reply.is_honest(answer, call) and call.is_mapped_in(old memory) { succeeds }
 
   var buffers = take @buffers
-  returned =
-    reply.apply(@call, @has_strings, @adds_terminators, @since, edit buffers, answer, edit memory)
+  returned = reply.apply(@call, @has_strings, @since, edit buffers, answer, edit memory)
   proof terms.returned_strings_end(call, memory, returned)
   returned
 }

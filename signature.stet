@@ -63,17 +63,12 @@ pub type Signature {
   pub readonly parameters: List<Parameter>,
   // Whether any buffer is measured or filled by its terminator. Other calls skip those checks.
   internal readonly has_strings: Bool,
-  // Whether any buffer gets a terminator added. Other calls skip that step.
-  internal readonly adds_terminators: Bool,
 }
   claim are_well_declared(@parameters)
   claim @has_strings or every parameter in @parameters {
     if parameter is :pointer(pointer) {
       not is_string(pointer) and pointer.filled != :through_terminator
     }
-  }
-  claim @adds_terminators or every parameter in @parameters {
-    if parameter is :pointer(pointer) { not pointer.gets_terminator }
   }
 
 pub table Mistake     | text: Str {
@@ -113,8 +108,7 @@ pub fn Signature.new(id: u32, parameters: [Parameter]) -> Signature fails BadSig
     pointer.length.is_string() or pointer.filled is :through_terminator
   })
 
-  adds_terminators = parameters.any(it => it is :pointer(pointer) and pointer.gets_terminator)
-  Signature { id, parameters, has_strings, adds_terminators }
+  Signature { id, parameters, has_strings }
 }
 
 // Returns the width in bytes of an integer that some parameter names with `:stored_at`.

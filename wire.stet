@@ -74,8 +74,9 @@ pub fn gather(buffers: [Buffer], memory: Space, edit message: List<u8>) {
   }
 }
 
-// Writes a message's data to the buffers' pieces, which have to be mapped.
-pub fn scatter(buffers: [Buffer], data: [u8], edit memory: Space) {
+// Writes a message's data to the buffers' pieces, which have to be mapped. Without `inline`, a
+// small call takes 1 to 2% more instructions.
+pub inline fn scatter(buffers: [Buffer], data: [u8], edit memory: Space) {
   proved require are_mapped(buffers, memory)
   proved require layout.pieces_are_in_order(buffers) and data.size == layout.data_size(buffers)
   claim never panics

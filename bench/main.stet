@@ -1,5 +1,5 @@
 // Times whole calls to a function that does nothing, so all of the time is the package's.
-import marshal { ItemSize, Signature, Space, both, input, output }
+import marshal { ItemSize, Signature, Space, both, gets_terminator, input, output }
 
 // Makes calls for about half a second, and prints the mean time of one.
 fn time_calls(name: Str, function: Signature, edit caller: Space, arguments: [Int], returned: Int) {
@@ -39,6 +39,15 @@ fn main() {
 
   read = Signature.new(3, [output(:argument(1), :by_result), :value])
   time_calls("read of 100 into 65536", read, edit caller, [block, 1 << 16], 100)
+
+  read_link = Signature.new(8, [gets_terminator(output(:argument(1), :by_result)), :value])
+  for size in [64, 1 << 29] {
+    time_calls("terminator after {size - 1}", read_link, edit caller, [block, size], size - 1)
+  }
+
+  links = Signature.new(9, List.filled(100_000, gets_terminator(output(:fixed(64), :by_result))))
+  places = List.filled_by(100_000, index => block + index * 7919 % 100_000 * 48)
+  time_calls("100000 terminators", links, edit caller, places, 31)
 
   for count in [8, 100_000] {
     function = Signature.new(4, List.filled(count, both(:fixed(64))))
