@@ -149,10 +149,18 @@ pub fn offsets_in_data(buffers: [Buffer]) -> List<Int> {
 
 // Does the job of `offset_in_data` by a binary search, given `offsets_in_data` and the data's size.
 pub fn look_up_offset(buffers: [Buffer], offsets: [Int], total: Size, address: Address) -> Int {
+  proved require is_sorted(buffers) and pieces_are_exact(buffers) and total == data_size(buffers)
+  proved require offsets.size == buffers.size
+  proved require every i, buffer in buffers { offsets[i] == offset_of(buffers, buffer.start) }
+  claim never panics
+  claim result == offset_of(buffers, address)
+
   after = buffers.partition_point(buffer => buffer.start <= address)
   if after == 0 { return 0 }
 
   // From one buffer's start to the next, the wanted bytes come first, and then any others.
+  proof offset_is_between_starts(buffers, after - 1, address)
+  proof offset_is_in_data(buffers, buffers[after - 1].start)
   next = if after < buffers.size { offsets[after] } else { total }
   min(offsets[after - 1] + (address - buffers[after - 1].start), next)
 }

@@ -271,10 +271,27 @@ pub fn Pending.finish(take self, edit memory: Space, answer: [u8]) -> Int
     }
   }
 
-  // The filled bytes are the reply's, and no others change.
+  // The filled bytes are the reply's, and no others change but those of the added terminators.
   claim if succeeds {
     reply.is_for(answer, call, memory, result) and every address: Int {
-      call.is_filled(address, memory, result) or memory.agrees_at(old memory, address)
+      call.is_filled(address, memory, result)
+        or call.is_added(address, memory, result)
+        or memory.agrees_at(old memory, address)
+    }
+  }
+
+  claim if succeeds {
+    call.terminators_fit(memory, result) and every address: Int {
+      if call.is_added(address, memory, result) { memory.byte_at(address) == 0 }
+    }
+  }
+
+  // So text that gets a terminator never runs on past its buffer's end.
+  claim if succeeds and result >= 0 {
+    every parameter in 0..call.arguments.size {
+      if call.pointer(parameter) is some(pointer) and pointer.gets_terminator {
+        call.has_terminator(parameter, memory)
+      }
     }
   }
 
@@ -290,5 +307,6 @@ pub fn Pending.finish(take self, edit memory: Space, answer: [u8]) -> Int
   var buffers = take @buffers
   returned = reply.apply(@call, @has_strings, @since, edit buffers, answer, edit memory)
   proof terms.returned_strings_end(call, memory, returned)
+  proof terms.added_terminators_end(call, memory, returned)
   returned
 }

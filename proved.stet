@@ -63,15 +63,19 @@ pub fn call_library(
     near.has_shape_of(far) and near.has_input_in(far)
   }
 
-  // If the library returns, and has freed nothing that it found, only an overrun fails the call.
+  // If the library returns, and has freed nothing that it found, only an overrun fails the call, or
+  // a terminator that has no room to be added.
   claim every Library.run(found, moved) returned effect {
     far = Call { signature: function, arguments: moved, memory: found }
     if not effect.has_failed and effect.left.keeps_blocks_of(found) {
-      succeeds == far.has_room(effect.left, effect.returned)
+      succeeds
+        == (far.has_room(effect.left, effect.returned)
+          and far.terminators_fit(effect.left, effect.returned))
     }
   }
 
-  // The caller gets the result, and each byte that was filled, and nothing else of its changes.
+  // The caller gets the result, each byte that was filled, and zeros for each added terminator.
+  // Nothing else of its changes.
   claim if succeeds {
     any Library.run(found, moved) returned effect {
       far = Call { signature: function, arguments: moved, memory: found }
@@ -80,7 +84,12 @@ pub fn call_library(
   }
 
   claim every address: Int {
-    (succeeds and near.is_filled(address, caller, result)) or caller.agrees_at(old caller, address)
+    if succeeds and near.is_added(address, caller, result) {
+      caller.byte_at(address) == 0 and caller.has_blocks_of(old caller)
+    } else {
+      (succeeds and near.is_filled(address, caller, result))
+        or caller.agrees_at(old caller, address)
+    }
   }
 
   var sent = List<u8>(), answer = List<u8>()
@@ -99,9 +108,9 @@ pub fn call_library(
     outcome
   })
 
-  // What `serve` wrote is a reply that `finish` has to accept.
+  // What `serve` wrote is a reply that `finish` has to accept, if the terminators fit.
   prove reply.is_for(answer, far, left, returned)
-  prove reply.is_honest(answer, near)
+  prove if far.terminators_fit(left, returned) { reply.is_honest(answer, near) }
   got = pending.finish(edit caller, answer)
   proof reply.output_returns(answer, near, caller, got, far, left, returned)
   got

@@ -187,6 +187,37 @@ pub spec fn Call.has_room(self, after: Space, returned: Int) -> Bool {
   }
 }
 
+// How many bytes the terminator has that's added after an argument's filled ones, or 0 for none.
+pub spec fn Call.added(self, parameter: Int, returned: Int) -> Int {
+  pointer = @pointer(parameter) else return 0
+  if pointer.gets_terminator and returned >= 0 { pointer.item_size } else { 0 }
+}
+
+pub spec fn Call.filled_end(self, parameter: Int, after: Space, returned: Int) -> Int {
+  @argument(parameter) + @filled(parameter, after, returned)
+}
+
+// The byte is part of a terminator that's added.
+pub spec fn Call.is_added(self, address: Int, after: Space, returned: Int) -> Bool {
+  any parameter in 0..@arguments.size {
+    0 <= address - @filled_end(parameter, after, returned) < @added(parameter, returned)
+  }
+}
+
+// An added terminator would lie within its buffer, and wouldn't change any byte that's filled.
+pub spec fn Call.terminator_fits(self, parameter: Int, after: Space, returned: Int) -> Bool {
+  start = @filled_end(parameter, after, returned)
+  end = start + @added(parameter, returned)
+  end <= @end(parameter) and every address in start..end {
+    not @is_filled(address, after, returned) or after.byte_at(address) == 0
+  }
+}
+
+pub spec fn Call.terminators_fit(self, after: Space, returned: Int) -> Bool {
+  opaque
+  every parameter in 0..@arguments.size { @terminator_fits(parameter, after, returned) }
+}
+
 // These two say where a string ends without measuring it, so that they can judge the terms above.
 
 // One of the buffer's items is a terminator.

@@ -164,6 +164,14 @@ pub spec fn string_in(data: [u8], buffers: [Buffer], buffer: Buffer) -> Int {
   }
 }
 
+// Whatever bytes the data has for those addresses are zeros.
+pub spec fn has_zeros_for(data: [u8], buffers: [Buffer], low: Int, high: Int) -> Bool {
+  opaque
+  every at in layout.offset_of(buffers, low)..layout.offset_of(buffers, high) {
+    (data.get(at) else 0) == 0
+  }
+}
+
 // Any buffer of the parameter `holder` is a whole integer in the data, and there's at most one.
 pub spec fn can_hold(buffers: [Buffer], holder: Int) -> Bool {
   layout.is_in_order(buffers) and every buffer in buffers {

@@ -72,6 +72,70 @@ proof fn offset_is_back_from_the_end(buffers: [Buffer], index: Int, furthest: In
   prove offset_of(buffers[..index + 1], end) == data_size(buffers[..index + 1])
 }
 
+// An offset only grows past a byte that's wanted.
+internal proof fn offset_grows_by_wanted_bytes(buffers: [Buffer], address: Int) {
+  require pieces_are_exact(buffers)
+  claim offset_of(buffers, address + 1)
+    == offset_of(buffers, address) + if is_wanted(buffers, address) { 1 } else { 0 }
+
+  if buffers.find_where(buffer => buffer.piece.has(address)) is some(owner) {
+    offset_in_piece(buffers, owner, address)
+    offset_in_piece(buffers, owner, address + 1)
+  } else {
+    prove every buffer in buffers {
+      buffer.piece.bytes_below(address + 1) == buffer.piece.bytes_below(address)
+    }
+  }
+}
+
+internal spec fn is_wanted(buffers: [Buffer], address: Int) -> Bool {
+  any buffer in buffers { buffer.wants(address) }
+}
+
+internal proof fn offsets_are_in_order(buffers: [Buffer], low: Int, high: Int) {
+  require pieces_are_exact(buffers) and low <= high
+  decreases high - low
+  claim 0 <= offset_of(buffers, high) - offset_of(buffers, low) <= high - low
+
+  if low < high {
+    offsets_are_in_order(buffers, low, high - 1)
+    offset_grows_by_wanted_bytes(buffers, high - 1)
+  }
+}
+
+proof fn offset_is_between_starts(buffers: [Buffer], index: Int, address: Int) {
+  require is_sorted(buffers) and pieces_are_exact(buffers) and 0 <= index < buffers.size
+
+  spec start = buffers[index].start
+  spec is_last = index + 1 == buffers.size
+  spec next = if is_last {
+    data_size(buffers)
+  } else {
+    offset_of(buffers, buffers[index + 1].start)
+  }
+
+  require start <= address and (is_last or address < buffers[index + 1].start)
+
+  claim offset_of(buffers, address) == min(offset_of(buffers, start) + address - start, next)
+
+  offsets_are_in_order(buffers, start, address)
+  offset_is_in_data(buffers, address)
+  if not is_last {
+    offsets_are_in_order(buffers, address, buffers[index + 1].start)
+  }
+
+  if buffers[..index + 1].find_where(it => address <= it.start + it.wanted) is some(reaching) {
+    wanted_bytes_are_consecutive(buffers, reaching, address - buffers[reaching].start)
+    wanted_bytes_are_consecutive(buffers, reaching, start - buffers[reaching].start)
+  } else if is_last {
+    prove every buffer in buffers { buffer.piece.bytes_below(address) == buffer.piece.size }
+  } else {
+    prove every buffer in buffers {
+      buffer.piece.bytes_below(address) == buffer.piece.bytes_below(buffers[index + 1].start)
+    }
+  }
+}
+
 // They're one call's buffers, as its two sides have them.
 internal spec fn have_one_shape(a: [Buffer], b: [Buffer]) -> Bool {
   a.size == b.size
@@ -111,6 +175,16 @@ internal proof fn same_offsets(a: [Buffer], b: [Buffer], index: Int) {
 
   prove every i in 0..a.size {
     a[i].piece.bytes_below(a[index].start) == b[i].piece.bytes_below(b[index].start)
+  }
+}
+
+internal proof fn same_offsets_inside(a: [Buffer], b: [Buffer], index: Int, offset: Int) {
+  require have_one_layout(a, b) and 0 <= index < a.size and 0 <= offset <= a[index].size
+  claim offset_of(a, a[index].start + offset) == offset_of(b, b[index].start + offset)
+
+  prove every i in 0..a.size {
+    a[i].piece.bytes_below(a[index].start + offset)
+      == b[i].piece.bytes_below(b[index].start + offset)
   }
 }
 

@@ -101,6 +101,32 @@ internal proof fn string_is_carried(
   terminator.count_is_in_the_bytes(bytes, buffer.pointer.item_size)
 }
 
+internal proof fn zeros_are_carried(
+  data: [u8],
+  buffers: [Buffer],
+  memory: Space,
+  low: Int,
+  high: Int,
+) {
+  require carries(data, buffers, memory) and layout.pieces_are_exact(buffers) and low <= high
+  decreases high - low
+  claim has_zeros_for(data, buffers, low, high) == every address in low..high {
+    not layout.is_wanted(buffers, address) or memory.byte_at(address) == 0
+  }
+
+  if low < high {
+    last = high - 1
+    zeros_are_carried(data, buffers, memory, low, last)
+    layout.offsets_are_in_order(buffers, low, last)
+    layout.offset_grows_by_wanted_bytes(buffers, last)
+    if buffers.find_where(buffer => buffer.wants(last)) is some(index) {
+      layout.wanted_bytes_are_consecutive(buffers, index, last - buffers[index].start)
+      byte_is_carried(data, buffers, memory, index, last - buffers[index].start)
+      prove data.get(layout.offset_of(buffers, last)) == memory.byte_at(last)
+    }
+  }
+}
+
 internal proof fn same_strings(data: [u8], a: [Buffer], b: [Buffer], index: Int) {
   require layout.have_one_layout(a, b) and 0 <= index < a.size
   claim string_in(data, a, a[index]) == string_in(data, b, b[index])
