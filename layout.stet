@@ -160,7 +160,6 @@ pub fn look_up_offset(buffers: [Buffer], offsets: [Int], total: Size, address: A
 
   // From one buffer's start to the next, the wanted bytes come first, and then any others.
   proof offset_is_between_starts(buffers, after - 1, address)
-  proof offset_is_in_data(buffers, buffers[after - 1].start)
   next = if after < buffers.size { offsets[after] } else { total }
   min(offsets[after - 1] + (address - buffers[after - 1].start), next)
 }

@@ -80,11 +80,6 @@ internal proof fn offset_grows_by_wanted_bytes(buffers: [Buffer], address: Int) 
 
   if buffers.find_where(buffer => buffer.piece.has(address)) is some(owner) {
     offset_in_piece(buffers, owner, address)
-    offset_in_piece(buffers, owner, address + 1)
-  } else {
-    prove every buffer in buffers {
-      buffer.piece.bytes_below(address + 1) == buffer.piece.bytes_below(address)
-    }
   }
 }
 
@@ -119,7 +114,6 @@ proof fn offset_is_between_starts(buffers: [Buffer], index: Int, address: Int) {
   claim offset_of(buffers, address) == min(offset_of(buffers, start) + address - start, next)
 
   offsets_are_in_order(buffers, start, address)
-  offset_is_in_data(buffers, address)
   if not is_last {
     offsets_are_in_order(buffers, address, buffers[index + 1].start)
   }

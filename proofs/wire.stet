@@ -122,7 +122,6 @@ internal proof fn zeros_are_carried(
     if buffers.find_where(buffer => buffer.wants(last)) is some(index) {
       layout.wanted_bytes_are_consecutive(buffers, index, last - buffers[index].start)
       byte_is_carried(data, buffers, memory, index, last - buffers[index].start)
-      prove data.get(layout.offset_of(buffers, last)) == memory.byte_at(last)
     }
   }
 }
