@@ -44,6 +44,7 @@ demo/main.stet is a longer example, with several functions, an overlap and a for
 | `integer(direction, width)` | A pointer to one unsigned little-endian integer, such as a `size_t *` |
 | `exclusive(pointer)` | That pointer, with any call refused in which it shares a byte with another |
 | `stores_needed_size(pointer)` | That pointer, with its stored length free to come back larger than the buffer |
+| `gets_terminator(pointer)` | That pointer, with a terminator added after its filled items |
 
 | Length | How many items there's room for |
 |-|-|
@@ -81,6 +82,13 @@ A string that you send includes its terminator, and once it's measured it's a bu
 
 A `both(:terminated)` string comes back whole, so the function can cut it into words, or else `:through_terminator`. If a function leaves no terminator in a string that comes back, the call fails with `Overrun`, which claims one item more than the room. Nothing comes back to a buffer that's null or has no room.
 
+### Text that comes back with only a count
+`readlink(path, buffer, size)` says how much it wrote, but writes no terminator. To get a string, declare it as `[input(:terminated), gets_terminator(output(:argument(2), :by_result)), :value]`. That's for an `output` or `both` buffer that's filled `:by_result` or `:stored_at(i)`. Any other is refused, with the mistake `:filled_not_counted`.
+
+`finish` then puts one item of zeros just after the filled items, whatever those hold, so a count of 0 gives you an empty string. It isn't counted, it doesn't travel, and the bytes after it stay as they were. None is added after a negative result, or for a null buffer.
+
+**The text has to leave room for it.** If the text fills the whole buffer, or the buffer has no room at all, `finish` fails with `Overrun`, which claims one item more than the room, and changes nothing. With a function that may use all the room that it's told of, such as `recv`, declare a longer buffer than that: `:fixed(256)`, say, and pass it 255. `finish` also fails with `Overrun` if an overlapping argument fills the terminator's place with anything but zeros. The room that it reports is then the count.
+
 ## Making a call
 | Call | What it does | It fails with |
 |-|-|-|
@@ -99,18 +107,19 @@ bench/main.stet times whole calls. On one core of a small server, a `memmove` of
 **Of a whole call,** for any signature, arguments and function, if the messages arrive as they were sent:
 - **The callee finds your input.** Values and nulls are as you passed them, and each buffer has its declared length and its alignment up to 64. It holds your input bytes, and zeros in place of bytes that are only output.
 - **Overlapping buffers keep their exact distance,** and so do those that touch. Others stay apart and in order.
-- **You get the function's result, and each byte that it filled.** No other byte of yours changes.
-- **A valid call goes through.** `pack` accepts a call exactly when each pointer is null or an address, each buffer that isn't empty lies within one block, as a string has to through its terminator or its limit, each integer that a buffer names isn't null, and no exclusive buffer shares a byte. The function then runs once, if the callee can allocate the buffers' bytes and 64 more for each. If it returns, and has freed no block that it found, the call only fails if it claims more than there's room for, which it does by leaving no terminator in a string that comes back.
+- **You get the function's result, and each byte that it filled.** No other byte of yours changes, except that each added terminator's are zeros.
+- **A valid call goes through.** `pack` accepts a call exactly when each pointer is null or an address, each buffer that isn't empty lies within one block, as a string has to through its terminator or its limit, each integer that a buffer names isn't null, and no exclusive buffer shares a byte. The function then runs once, if the callee can allocate the buffers' bytes and 64 more for each. If it returns, and has freed no block that it found, the call only fails if it claims more than there's room for, which it does by leaving no terminator in a string that comes back, or if a terminator that's to be added would be outside its buffer or would change a filled byte.
 
 **Of the messages that are written:**
 - **Bytes that are only output are never sent.** A request has the id, the values, the buffers' positions, the lengths that are stored or a string's, and each input byte once, and nothing else.
-- **Bytes that are only input are never in a reply.** It has the result, the counts that are stored or a string's, and each filled byte once, and nothing else. None of them comes from a block that the function allocated.
+- **Bytes that are only input are never in a reply.** It has the result, the counts that are stored or a string's, and each filled byte once, and nothing else. So it has no added terminator. None of its bytes comes from a block that the function allocated.
 - **No byte beyond a measured string is sent,** and none beyond the terminator that a buffer is filled through is copied back, unless another argument calls for it.
 - A `pack` or a `serve` that fails appends nothing.
 
 **Of any message that's read,** however it was damaged or forged:
 - **No request gives the function a buffer that's shorter than its length says,** whether that's fixed, an argument or stored, or an exclusive buffer that shares a byte. Nor does it change a byte that the callee already had.
 - **Each string that a message delivers has a terminator inside its buffer,** unless it reaches its limit or has no room. That's each buffer that's measured by its terminator, as the function finds it, and each that's filled through one or is a `both` string, as you find it afterward.
+- **Unless the result is negative, each `gets_terminator` buffer that isn't null has a whole item of zeros just after its filled items,** and inside the buffer, when `finish` succeeds. The filled bytes, the result and the stored counts are still the reply's.
 - **No request takes more of the callee's space than its buffers need,** which is their declared lengths and 64 bytes for each.
 - **No reply changes a byte outside your output buffers,** nor in a block that you allocated after `pack`, even at a freed buffer's address.
 - **A reply that claims more than there's room for is refused,** whether it claims by its result, by a stored count, by a string's end, or by the length that it leaves in an `integer(:both, …)` for a buffer that comes back whole or through its terminator and isn't declared `stores_needed_size`. **A refused reply changes nothing.**
@@ -126,6 +135,7 @@ The claims are on those functions in marshal.stet and space.stet, and on a whole
 - Your function may still panic. And it's given one block for all of its buffers, so nothing stops it from writing past one of them into another.
 - A null pointer arrives as null whatever its length says, so your function has to test for it.
 - A buffer that's filled `:through_terminator` but has another kind of length may reach the function with no terminator. And an output that overlaps an `input` string may write over that string's terminator, on either side.
+- After a negative result, a `gets_terminator` buffer may hold no terminator, even if a stored count brought text back.
 - No count or length is checked for a buffer that's null.
 - A stored length comes back unchecked if its buffer is only input, is declared `stores_needed_size`, or is filled `:by_result` or by a count in another integer. So does one in an `integer(:input, …)` that an output overlaps.
 - A negative result is never too large, and so does the length that it leaves for an `:all_unless_negative` buffer. Test for one before you use either as a size.
@@ -133,9 +143,10 @@ The claims are on those functions in marshal.stet and space.stet, and on a whole
 - A reply isn't tied to its request. A forged one that fits can put any bytes in your outputs. Nor does `finish` check that it's given the same space as `pack`.
 
 ## What's only tested
-These are tested on examples, on damaged messages, and on generated calls against a plain version that follows each byte. The generated calls have null and exclusive pointers, strings with and without limits, and each way of being filled, lie in three blocks, and store counts and lengths in integers of each width that may overlap.
-- That `input`, `output`, `both`, `integer`, `exclusive` and `stores_needed_size` make the declarations that they should.
+These are tested on examples, on damaged messages, and on generated calls against a plain version that follows each byte. The generated calls have null and exclusive pointers, strings with and without limits, added terminators, and each way of being filled, lie in three blocks, and store counts and lengths in integers of each width that may overlap.
+- That `input`, `output`, `both`, `integer`, `exclusive`, `stores_needed_size` and `gets_terminator` make the declarations that they should.
 - That a request doesn't give away your addresses. It does show your buffers' order, their overlaps and their alignment up to 64.
 - Which failure a refusal has, and which parameter and numbers it names.
+- That both messages are the same, byte for byte, with `gets_terminator` as without it.
 - That `serve` frees its own block, and no other.
-- That finding a string's end takes no time for the rest of its block.
+- That finding a string's end takes no time for the rest of its block, and that adding a terminator takes no pass over the other buffers.
