@@ -80,14 +80,14 @@ A terminator is an item whose bytes are all zero. Items count from the buffer's 
 
 A string that you send includes its terminator, and once it's measured it's a buffer like any other. `pack` fails with `BadArgument` and the problem `:unterminated` if its block ends first. **One that reaches its limit arrives with no terminator.** An argument that's a limit counts as unsigned, so -1 is no limit.
 
-A `both(:terminated)` string comes back whole, so the function can cut it into words, or else `:through_terminator`. If a function leaves no terminator in a string that comes back, the call fails with `Overrun`, which claims one item more than the room. Nothing comes back to a buffer that's null or has no room.
+A `both(:terminated)` string comes back whole, so the function can cut it into words, or else `:through_terminator`. **The function can't keep a pointer to it,** so `strtok` can't be called again with null to get the next word. If a function leaves no terminator in a string that comes back, the call fails with `Overrun`, which claims one item more than the room. Nothing comes back to a buffer that's null or has no room.
 
 ### Text that comes back with only a count
 `readlink(path, buffer, size)` says how much it wrote, but writes no terminator. To get a string, declare it as `[input(:terminated), gets_terminator(output(:argument(2), :by_result)), :value]`. That's for an `output` or `both` buffer that's filled `:by_result` or `:stored_at(i)`. Any other is refused, with the mistake `:filled_not_counted`.
 
 `finish` then puts one item of zeros just after the filled items, whatever those hold, so a count of 0 gives you an empty string. It isn't counted, it doesn't travel, and the bytes after it stay as they were. None is added after a negative result, or for a null buffer.
 
-**The text has to leave room for it.** If the text fills the whole buffer, or the buffer has no room at all, `finish` fails with `Overrun`, which claims one item more than the room, and changes nothing. With a function that may use all the room that it's told of, such as `recv`, declare a longer buffer than that: `:fixed(256)`, say, and pass it 255. `finish` also fails with `Overrun` if an overlapping argument fills the terminator's place with anything but zeros. The room that it reports is then the count.
+**The text has to leave room for it.** If the text fills the whole buffer, or the buffer has no room at all, `finish` fails with `Overrun`, which claims one item more than the room, and changes nothing. With a function that may use all the room that it's told of, such as `recv`, declare a longer buffer than that: `:fixed(256)`, say, and pass it 255. Nothing checks that number against the buffer, so a callee that doesn't trust its caller has to. `finish` also fails with `Overrun` if an overlapping argument fills the terminator's place with anything but zeros. The room that it reports is then the count.
 
 ## Making a call
 | Call | What it does | It fails with |
@@ -104,11 +104,21 @@ A `Space` has `allocate`, `place`, `free`, `read`, `write` and `has`. A call nee
 bench/main.stet times whole calls. On one core of a small server, a `memmove` of 64 bytes took about 180 ns, one of 64 KiB took 10 µs, and one of 512 MiB took 0.4 s. A string of 64 KiB that goes both ways took 15 µs, or 140 µs with items of 2 bytes.
 
 ## What's proved
-**Of a whole call,** for any signature, arguments and function, if the messages arrive as they were sent:
+A byte is *filled* if its buffer's declaration says that it's copied back, whether or not the function wrote it.
+
+**Of a whole call,** for any signature, arguments and function, if the messages arrive as they were sent and you free no buffer before `finish`:
 - **The callee finds your input.** Values and nulls are as you passed them, and each buffer has its declared length and its alignment up to 64. It holds your input bytes, and zeros in place of bytes that are only output.
 - **Overlapping buffers keep their exact distance,** and so do those that touch. Others stay apart and in order.
-- **You get the function's result, and each byte that it filled.** No other byte of yours changes, except that each added terminator's are zeros.
-- **A valid call goes through.** `pack` accepts a call exactly when each pointer is null or an address, each buffer that isn't empty lies within one block, as a string has to through its terminator or its limit, each integer that a buffer names isn't null, and no exclusive buffer shares a byte. The function then runs once, if the callee can allocate the buffers' bytes and 64 more for each. If it returns, and has freed no block that it found, the call only fails if it claims more than there's room for, which it does by leaving no terminator in a string that comes back, or if a terminator that's to be added would be outside its buffer or would change a filled byte.
+- **You get the function's result, each filled byte, and zeros for each added terminator.** No other byte of yours changes.
+- **`pack` accepts exactly the valid calls.** In those, each pointer is null or an address. For each that isn't null:
+  - its length isn't negative, and it's empty or lies within one block, as a string has to through its terminator or its limit
+  - the pointers to its stored length and count aren't null
+  - if it's exclusive, it shares no byte with another.
+- **A valid call runs the function once,** if the callee can allocate the buffers' bytes and 64 more for each.
+- **Once the function returns, the call succeeds,** unless one of these happens:
+  - it has freed a block that was there when it began
+  - it claims more than there's room for, by its result, a stored count or length, or a string with no terminator
+  - an added terminator would be outside its buffer, or would change a filled byte.
 
 **Of the messages that are written:**
 - **Bytes that are only output are never sent.** A request has the id, the values, the buffers' positions, the lengths that are stored or a string's, and each input byte once, and nothing else.
@@ -117,12 +127,14 @@ bench/main.stet times whole calls. On one core of a small server, a `memmove` of
 - A `pack` or a `serve` that fails appends nothing.
 
 **Of any message that's read,** however it was damaged or forged:
-- **No request gives the function a buffer that's shorter than its length says,** whether that's fixed, an argument or stored, or an exclusive buffer that shares a byte. Nor does it change a byte that the callee already had.
-- **Each string that a message delivers has a terminator inside its buffer,** unless it reaches its limit or has no room. That's each buffer that's measured by its terminator, as the function finds it, and each that's filled through one or is a `both` string, as you find it afterward.
-- **Unless the result is negative, each `gets_terminator` buffer that isn't null has a whole item of zeros just after its filled items,** and inside the buffer, when `finish` succeeds. The filled bytes, the result and the stored counts are still the reply's.
+- **When the function begins, each buffer is as long as its declared length,** whether that's fixed, an argument or stored. No exclusive buffer shares a byte, and no byte that the callee already had has changed.
+- **Each string that's sent has a terminator inside its buffer when the function begins,** unless it reaches its limit. That's each buffer whose length is `:terminated` or `:terminated_within`.
+- **Each string that comes back has one too,** unless it has no room. That's each `both` string, and each buffer that's filled `:through_terminator`.
+- **Each `gets_terminator` buffer has a whole item of zeros just after its filled items,** and inside the buffer, when `finish` returns a result that isn't negative. The filled bytes, the result and the stored counts are still the reply's.
 - **No request takes more of the callee's space than its buffers need,** which is their declared lengths and 64 bytes for each.
 - **No reply changes a byte outside your output buffers,** nor in a block that you allocated after `pack`, even at a freed buffer's address.
-- **A reply that claims more than there's room for is refused,** whether it claims by its result, by a stored count, by a string's end, or by the length that it leaves in an `integer(:both, …)` for a buffer that comes back whole or through its terminator and isn't declared `stores_needed_size`. **A refused reply changes nothing.**
+- **A reply that claims more than there's room for is refused,** whether it claims by its result, a stored count, a string's end or the length that it leaves in an `integer(:both, …)`. The lengths that aren't checked are listed below.
+- **A refused reply changes nothing.**
 - **After a negative result, an `:all_unless_negative` buffer has the bytes that it had,** except those that another argument fills.
 - **No message makes `function_id`, `serve` or `finish` panic.** Nor does `pack`, given the right number of arguments.
 
@@ -133,19 +145,27 @@ The claims are on those functions in marshal.stet and space.stet, and on a whole
 ### Where the proofs stop
 - **Running out of real memory isn't covered.** If an output's length isn't fixed, a request of 20 bytes can ask for all of the callee's `capacity`, and the process stops if the machine can't supply that.
 - Your function may still panic. And it's given one block for all of its buffers, so nothing stops it from writing past one of them into another.
-- A null pointer arrives as null whatever its length says, so your function has to test for it.
-- A buffer that's filled `:through_terminator` but has another kind of length may reach the function with no terminator. And an output that overlaps an `input` string may write over that string's terminator, on either side.
+- That block is freed when `serve` returns. A pointer that the function keeps may point into a later call's buffers, and one that it returns means nothing to you.
+- **A function that returns an error can still overwrite your outputs.** A filled byte that's only output comes back as zero if the function didn't write it. So a function that gives up early, leaving your length as its stored count, wipes the whole buffer.
+- **A null pointer is never checked against a length or a count,** and gets no terminator. It arrives as null whatever its length says, so your function has to test for it.
+- A size that you pass as a `:value` is only checked if a buffer declares it as its length or its limit.
+- **A request can make any buffers overlap, unless they're `exclusive`.** Writing an output may then change a stored length or remove an `input` string's terminator, while the function runs and in your memory afterward.
+- A buffer that's filled `:through_terminator` but has another kind of length may reach the function with no terminator.
 - After a negative result, a `gets_terminator` buffer may hold no terminator, even if a stored count brought text back.
-- No count or length is checked for a buffer that's null.
-- A stored length comes back unchecked if its buffer is only input, is declared `stores_needed_size`, or is filled `:by_result` or by a count in another integer. So does one in an `integer(:input, …)` that an output overlaps.
-- A negative result is never too large, and so does the length that it leaves for an `:all_unless_negative` buffer. Test for one before you use either as a size.
-- They go by the `Signature`, and both sides need the same one. Only the id is checked.
+- A negative result is never refused as too large, so test for one before you use the result as a size.
+- **A stored length may come back larger than its buffer** if:
+  - the buffer is only input, or is declared `stores_needed_size`
+  - the buffer is filled `:by_result`, or by a count in another integer
+  - the buffer is filled `:all_unless_negative`, and the result is negative
+  - the length is in an `integer(:input, …)` that an output overlaps.
+- The proofs go by the `Signature`, and both sides need the same one. Only the id is checked.
 - A reply isn't tied to its request. A forged one that fits can put any bytes in your outputs. Nor does `finish` check that it's given the same space as `pack`.
 
 ## What's only tested
 These are tested on examples, on damaged messages, and on generated calls against a plain version that follows each byte. The generated calls have null and exclusive pointers, strings with and without limits, added terminators, and each way of being filled, lie in three blocks, and store counts and lengths in integers of each width that may overlap.
 - That `input`, `output`, `both`, `integer`, `exclusive`, `stores_needed_size` and `gets_terminator` make the declarations that they should.
 - That a request doesn't give away your addresses. It does show your buffers' order, their overlaps and their alignment up to 64.
+- That `function_id` returns the request's id.
 - Which failure a refusal has, and which parameter and numbers it names.
 - That both messages are the same, byte for byte, with `gets_terminator` as without it.
 - That `serve` frees its own block, and no other.
