@@ -25,3 +25,45 @@ I saw each of these. They follow from what's declared or written down, but could
 12. **A function can write past one buffer into the next,** with no fault. Seven bytes that it wrote to the first of two outputs of 4, which touch, all came back.
 
 Stored counts take quadratic time: one call with 1,000 of them took 9 ms, and one with 50,000 took 51 s. No real function has that many parameters, so I don't count it as a bug.
+
+## 2027-01-07, of b809534
+**One bug found, which takes a long run or an unusual space to reach.** I used the package from another project, and looked where the review above didn't:
+- A callee that lives long and keeps state, and 200 nested calls in which each side calls back into the other.
+- 100,000 generated calls of up to 5,000 buffers, with many at the same address, against a model of my own. Their spaces were at the lowest addresses, near 2^32 and near 2^56. Nothing disagreed or leaked a frame.
+- A million requests appended to one list, and their replies to another (0.6 s in all). Small calls in spaces of 256 MiB and of a million blocks, and 5 bytes read into buffers of up to 4 GiB. None took over 3 ms a call.
+- One space as both sides, two calls on one buffer, and requests served by tasks, of which one panicked.
+- `stet release` of the package, `stet prove deps` in the importer, and `stet test --for 3m`, which all passed.
+
+### Bug: a callee with nearly all of its capacity free ends up refusing calls
+**Input.** Declare README.md's `read`. The callee holds one record of 16 bytes, and the function replaces it on each call:
+
+```stet
+next = memory.allocate(16)
+memory.free(kept)
+kept = next
+0
+```
+
+Then make the same call over and over:
+
+| The callee | The buffer's length | The first call that fails |
+|-|-|-|
+| `Space.new(capacity: 8192, lowest: (1 << 56) - (1 << 20))` | 4096 | The 245th, at once |
+| `Space.new(capacity: 1 << 31)` | `1 << 30` | The 67,108,852nd, after 18 minutes |
+
+**The right answer.** Every call returns 0, as the first does. Between calls the callee only ever holds 16 bytes. README.md says that a call needs its buffers' bytes and up to 64 more for each, and that the `capacity` "is the only limit on a request".
+
+**What it did.** `serve` failed with `OutOfMemory`: "can't allocate 1073741888 bytes in a space with 2147483632 bytes of its capacity left". I halved the length after each failure, and within 50 more calls a buffer of one byte was refused too. Calls worked again once I freed the record from outside any call. The caller picks the length, so one that isn't trusted can bring this about with requests of 28 bytes. The proofs allow it, since they go by `largest_allocation` and not by the capacity.
+
+### For the owner to decide
+I saw each of these. They're numbered on from the list above, and the worst come first.
+
+13. **A pointer inside a buffer can reach the other side's private data.** NOTES.md says that it means nothing there, but by default both spaces hand out the same addresses. A `writev` of the caller's "hello!" wrote the callee's "SECRET". The end pointer that `strtol` stored for "12ab" pointed into another of the caller's blocks, which held "password". Neither faulted.
+14. **README.md's example panics on a request that `pack` accepts.** With the arguments `[3, 0, -1]`, the length isn't checked, since the buffer is null, and `first_items(-1)` ends the callee. README.md says further down to test for null, but the example, which people will copy, doesn't.
+15. **A write that's made while a call is under way is undone, with no warning.** With `[both(:fixed(8))]` and "aaaaaaaa", the function changed the first byte to "F", while the caller wrote "mine" over the last four. It ended as "Faaaaaaa". Two calls under way together each added 1 to a byte, which went from 0 to 1, even though it was `exclusive`. README.md only warns of freeing a buffer.
+16. **Only a negative result spares an output.** An `:all_unless_negative` buffer that the function didn't touch went from "precious" to zeros when it returned 34, as `getpwnam_r` does for an error. So it did for 0, as a failed `getcwd` returns, and for an `int` of -1 that was passed on as 0xffffffff.
+17. **A pointer to a buffer's end isn't checked.** NOTES.md suggests declaring it as an empty buffer. With `[input(:fixed(8)), input(:fixed(0))]`, forged requests made `end - begin` 72 and -63. And an honest end that was 1000 bytes on from a buffer declared as 4 arrived 40 bytes on.
+18. **A failure doesn't say whether the function ran.** `serve` fails with `OutOfMemory` both when there's no room for the buffers and when the function's own `allocate` fails. A caller that tries again may do the work twice.
+19. **A request that's echoed back can pass as its reply.** With `[output(:fixed(4))]` and the id 7, `finish` returned 274877906951, and "precious" became "\0\0\0\0ious".
+20. **An importer can't carry the proof of no panics into its own code.** Under `must not panic`, `stet prove` refused its calls of `place`, `write`, `pack`, `serve` and `finish`. Nor could it prove `claim never panics` on a function that only calls `finish`, even with `--thorough`. That may be the toolchain's doing.
+21. **A bad `free` has a puzzling message.** Freeing a block twice, or by an address inside it, says "no block has 0 bytes at address 4160", or whatever the address is.
