@@ -1,8 +1,7 @@
 # Notes
 
 ## Open questions about the spec
-1. Text that gets a terminator added fills its whole buffer, or the buffer has no room at all. Where does the terminator go? The ticket puts it just after the text, which is outside the buffer, against rule 2. Writing it over the last item would break rule 5, and leaving it out would break rule 8. So `finish` fails with `Overrun`, which claims one item more than the room, and the text is lost. To avoid that, declare a length that's one item more than the function may fill.
-2. An overlapping argument fills the place of an added terminator. Which of them wins? The terminator would break rule 5, and the other's bytes would break rule 8. So unless the bytes that it fills there are zeros, `finish` fails with `Overrun`, as if the buffer's room ended with its text.
+None.
 
 ## Rules that must always hold
 1. Bytes that are only output are never sent to the callee, and nor is any byte outside my buffers.
@@ -17,6 +16,8 @@
 10. Finding a string's end takes time for the string, and not for the rest of its block. A string adds at most 8 bytes to each message besides its own, and a signature with no strings keeps its messages and its speed.
 11. If a call finishes with a result that isn't negative, each buffer that's declared `gets_terminator` and isn't null has a whole item of zeros just after its filled items. It isn't counted, and no other byte changes on its account.
 12. An added terminator doesn't travel. A request or a reply is the same, byte for byte, as without that declaration, and a signature that doesn't ask for one keeps its behavior and its speed.
+13. An added terminator that has no room in its buffer fails the call with `Overrun`, which claims one item more than the room.
+14. So does one whose place another argument fills with anything but zeros, as if the buffer's room ended with its text.
 
 ## Other rules
 - Overlaps are found from the addresses in each call. Only their absence is declared, with `exclusive`.
