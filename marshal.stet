@@ -79,6 +79,16 @@ pub fn gets_terminator(parameter: Parameter) -> Parameter {
   :pointer(Pointer { ..pointer, gets_terminator: true })
 }
 
+// Declares that after a negative result, nothing is copied back for an output or a buffer that goes
+// both ways. Its count, its stored length and its terminator aren't checked then, so such a number
+// isn't safe to read up to.
+pub fn spared_by_failure(parameter: Parameter) -> Parameter {
+  require parameter is :pointer(_)
+
+  :pointer(pointer) = parameter else panic("only a pointer can be spared")
+  :pointer(Pointer { ..pointer, is_spared: true })
+}
+
 // What the caller remembers about a call until its reply comes.
 pub unique type Pending {
   call: ProofOnly<terms.Call>,

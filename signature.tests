@@ -1,4 +1,4 @@
-import ./marshal { both, gets_terminator, input, integer, output }
+import ./marshal { both, gets_terminator, input, integer, output, spared_by_failure }
 
 fn mistake_in(parameters: [Parameter]) -> Mistake? {
   _ = Signature.new(1, parameters) catch e { return e.mistake }
@@ -91,4 +91,32 @@ test "no other buffer can get a terminator" {
 test "an input can't get a terminator by saying that it's filled by a count" {
   pointer = Pointer { direction: :input, length: :fixed(4), filled: :by_result }
   expect mistake_in([gets_terminator(:pointer(pointer))]) == :filled_input
+}
+
+test "any buffer that comes back can be spared by a failure" {
+  length = each(Length.fixed(8), :argument(1), :stored_at(2))
+  filled = each(Filled.all, :all_unless_negative, :by_result, :stored_at(2), :through_terminator)
+  buffer = each(output(length, filled), both(length, filled), both(:terminated), integer(:both, 4))
+  expect mistake_in([spared_by_failure(buffer), :value, integer(:both, 4)]) is none
+}
+
+test "an input can't be spared" {
+  buffer = each(input(:fixed(8)), input(:terminated), integer(:input, 4))
+  expect Signature.new(1, [:value, spared_by_failure(buffer)]) fails BadSignature {
+    parameter: 1,
+    mistake: :spared_input,
+  }
+}
+
+test "an integer that holds a length or a count can't be spared" {
+  (buffer, direction) = each(
+    (input(:stored_at(1)), Direction.both),
+    (output(:stored_at(1)), Direction.both),
+    (output(:fixed(8), :stored_at(1)), Direction.both),
+    (output(:fixed(8), :stored_at(1)), Direction.output),
+  )
+  expect Signature.new(1, [buffer, spared_by_failure(integer(direction, 4))]) fails BadSignature {
+    parameter: 0,
+    mistake: :spared_integer,
+  }
 }
