@@ -1,5 +1,7 @@
 import ./helpers { new_caller, request_for, words }
-import ./marshal { both, gets_terminator, input, integer, output, stores_needed_size }
+import ./marshal {
+  both, gets_terminator, input, integer, output, spared_by_failure, stores_needed_size,
+}
 
 // Returns the reply that the callee writes when `body` is its function.
 fn reply_from<E>(
@@ -759,4 +761,77 @@ test "a terminator isn't written over the count that it goes by, or over another
   expect caller.read(block, 8) == concat(["....", length_of(8)])
   expect call_writing(two, edit caller, [block, block], "abc", 2) == 2
   expect caller.read(block, 4) == "ab\0.".bytes
+}
+
+// A buffer whose length and count share the integer after it, as `uncompress`'s do.
+const counted = output(:stored_at(1), :stored_at(1))
+const spared_count = Signature.new(9, [spared_by_failure(counted), integer(:both, 4)])
+
+test "a function that fails and touches nothing leaves a spared buffer as it was" {
+  var caller = new_caller()
+  arguments = [caller.place("precious"), caller.place(length_of(8))]
+  request = request_for(spared_count, caller, arguments)
+  answer = reply_writing(spared_count, request, "", -1)
+  expect answered(spared_count, edit caller, arguments, answer) == -1
+  expect caller.read(arguments[0], 8) == "precious".bytes
+  expect caller.read(arguments[1], 4) == length_of(8)
+  expect answer == concat([words([-1]), length_of(8)])
+
+  plain = Signature.new(9, [counted, integer(:both, 4)])
+  expect request_for(plain, caller, arguments) == request
+  expect call_writing(plain, edit caller, arguments, "", -1) == -1
+  expect caller.read(arguments[0], 8) == List.filled(8, u8(0))
+}
+
+test "a spared buffer comes back as usual after any other result" {
+  var caller = new_caller()
+  arguments = [caller.place("precious"), caller.place(length_of(8))]
+  function = each(spared_count, Signature.new(9, [counted, integer(:both, 4)]))
+  answer = reply_from(function, request_for(function, caller, arguments), (edit memory, moved) => {
+    memory.write(moved[0], "hey")
+    memory.write(moved[1], length_of(3))
+    0
+  })
+
+  expect answer == concat([words([0, 3]), "hey", length_of(3)])
+  expect answered(function, edit caller, arguments, answer) == 0
+  expect caller.read(arguments[0], 8) == "heycious".bytes
+}
+
+test "a failure adds neither text nor a terminator to a spared buffer" {
+  var caller = new_caller()
+  arguments = [caller.place("precious"), caller.place(length_of(8))]
+  function = Signature.new(9, [spared_by_failure(gets_terminator(counted)), integer(:both, 4)])
+  (returned, left) = each((0, "hey\0ious"), (-2, "precious"))
+  expect call_storing(function, edit caller, arguments, "hey", 3, returned) == returned
+  expect caller.read(arguments[0], 8) == left.bytes and caller.read(arguments[1], 4) == length_of(3)
+}
+
+test "a failure only changes the bytes of a spared buffer that another argument fills" {
+  var caller = new_caller()
+  text = caller.place("precious")
+  arguments = [text, caller.place(length_of(8)), text]
+  buffer = spared_by_failure(gets_terminator(counted))
+  function = Signature.new(9, [buffer, integer(:both, 4), output(:fixed(2))])
+  expect call_storing(function, edit caller, arguments, "hey", 3, returned: -2) == -2
+  expect caller.read(text, 8) == "heecious".bytes
+}
+
+// Like `gethostname(buffer, 8)`.
+const spared_name = Signature.new(9, [spared_by_failure(output(:fixed(8), :through_terminator))])
+
+test "a failure leaves a spared string its first letter" {
+  var caller = new_caller()
+  text = caller.place("precious")
+  expect call_writing(spared_name, edit caller, [text], "", -1) == -1
+  expect caller.read(text, 8) == "precious".bytes
+}
+
+test "a failure's reply that brings bytes for a spared buffer changes nothing" {
+  var caller = new_caller()
+  arguments = [caller.place("precious"), caller.place(length_of(8))]
+  forged = concat([words([-1, 3]), "hey", length_of(3)])
+  expect answered(spared_count, edit caller, arguments, forged) fails BadMessage.wrong_size
+  expect caller.read(arguments[0], 8) == "precious".bytes
+  expect caller.read(arguments[1], 4) == length_of(8)
 }
