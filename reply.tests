@@ -835,3 +835,59 @@ test "a failure's reply that brings bytes for a spared buffer changes nothing" {
   expect caller.read(arguments[0], 8) == "precious".bytes
   expect caller.read(arguments[1], 4) == length_of(8)
 }
+
+test "a failure's count isn't held against a spared buffer, but a success's is" {
+  var caller = new_caller()
+  arguments = [caller.place("precious"), caller.place(length_of(8))]
+  expect call_storing(spared_count, edit caller, arguments, "", 20, returned: 0) fails Overrun {
+    parameter: 0,
+    claimed: 20,
+    room: 8,
+  }
+
+  expect call_storing(spared_count, edit caller, arguments, "", 20, returned: -34) == -34
+  expect caller.read(arguments[0], 8) == "precious".bytes
+  expect caller.read(arguments[1], 4) == length_of(20)
+}
+
+test "a failure's stored length isn't held against a spared buffer" {
+  var caller = new_caller()
+  arguments = [caller.place("precious"), caller.place(length_of(8))]
+  buffer = spared_by_failure(output(:stored_at(1), each(:all, :through_terminator)))
+  function = Signature.new(9, [buffer, integer(:both, 4)])
+  expect call_storing(function, edit caller, arguments, "", 20, returned: -34) == -34
+  expect caller.read(arguments[0], 8) == "precious".bytes
+  expect caller.read(arguments[1], 4) == length_of(20)
+}
+
+test "a failure's count is still held against another buffer that uses its integer" {
+  var caller = new_caller()
+  arguments = [caller.place("precious"), caller.place(length_of(8)), caller.place("........")]
+  function = Signature.new(9, [spared_by_failure(counted), integer(:both, 4), counted])
+  expect call_storing(function, edit caller, arguments, "", 20, returned: -34) fails Overrun {
+    parameter: 2,
+    claimed: 20,
+    room: 8,
+  }
+}
+
+test "a spared string needs no terminator after a failure, but does after a success" {
+  var caller = new_caller()
+  text = caller.place("precious")
+  expect call_writing(spared_name, edit caller, [text], "longname", 0) fails Overrun {
+    parameter: 0,
+    claimed: 9,
+    room: 8,
+  }
+
+  expect call_writing(spared_name, edit caller, [text], "longname", -1) == -1
+  expect caller.read(text, 8) == "precious".bytes
+}
+
+test "a spared string that goes both ways keeps its terminator after a failure" {
+  var caller = new_caller()
+  text = caller.place("ab\0")
+  buffer = spared_by_failure(both(:terminated, each(:all, :through_terminator)))
+  expect call_writing(Signature.new(9, [buffer]), edit caller, [text], "xyz", -1) == -1
+  expect caller.read(text, 3) == "ab\0".bytes
+}
