@@ -305,7 +305,8 @@ pub fn Pending.finish(take self, edit memory: Space, answer: [u8]) -> Int
     }
   }
 
-  // After a negative result, no byte changes on account of an `:all_unless_negative` buffer.
+  // After a negative result, no byte changes on account of a buffer that's spared or
+  // `:all_unless_negative`.
   claim if succeeds and result < 0 {
     every address: Int {
       call.is_filled_by_another(address, memory, result) or memory.agrees_at(old memory, address)

@@ -135,6 +135,7 @@ fn Call.random_pointer(self, edit rng: random.Rng, is_value: [Bool]) -> Pointer 
     is_exclusive: rng.below(8) == 0,
     stores_needed_size: rng.below(4) == 0,
     gets_terminator: filled is :by_result | :stored_at(_) and rng.below(2) == 0,
+    is_spared: direction != :input and rng.below(3) == 0,
   }
 }
 
@@ -252,6 +253,7 @@ fn Region.string_size_in(self, image: [u8]) -> Int? {
 fn Call.returned_bytes(self, seen: [u8], returned: Int) -> List<Bool>? {
   var is_returned = List.filled(image_size, false)
   for region in @regions {
+    if region.pointer.is_spared and returned < 0 { continue }
     size = match region.pointer.filled {
       :all => if region.pointer.direction == :input { 0 } else { region.size }
       :all_unless_negative => if returned < 0 { 0 } else { region.size }
@@ -297,12 +299,17 @@ fn Call.image_after(self, seen: [u8], is_returned: [Bool], returned: Int) -> Lis
   image
 }
 
-// Returns the size of a request without its data, and then of a reply.
-fn Call.header_sizes(self) -> (Int, Int) {
+// Returns the size of a request without its data.
+fn Call.request_header(self) -> Int {
   lengths =
     @regions.count(region => region.pointer.length is :stored_at(_) or is_string(region.pointer))
-  counts = @regions.count(region => region.pointer.filled is :stored_at(_) | :through_terminator)
-  (4 + 8 * (@values.size + lengths), 8 * (1 + counts))
+  4 + 8 * (@values.size + lengths)
+}
+
+// Returns the size of a reply without its data.
+fn Call.reply_header(self, returned: Int) -> Int {
+  claiming = @regions.filter(region => not region.pointer.is_spared or returned >= 0)
+  8 + 8 * claiming.count(region => region.pointer.filled is :stored_at(_) | :through_terminator)
 }
 
 // Makes the call's blocks in a space, and returns the first one's address and the arguments.
@@ -388,13 +395,12 @@ fn Call.check_arrival(self, memory: Space, moved: [Int], seen: [u8]) {
   }
 }
 
-type Outcome = refused(Problem) | overran | left_no_room | finished
+type Outcome = refused(Problem) | overran | left_no_room | finished | finished_negative
 
 fn check_call(call: Call, edit rng: random.Rng) -> Outcome {
   function = Signature.new(1, call.parameters)
   var caller = new_caller(), callee = Space.new(1 << 20), sent = List<u8>(), answer = List<u8>()
   (base, arguments) = call.place_in(edit caller)
-  (request_header, reply_header) = call.header_sizes()
   offsets = List.filled_by(image_size, offset => offset)
 
   pending = pack(function, caller, arguments, edit sent) catch e {
@@ -403,7 +409,8 @@ fn check_call(call: Call, edit rng: random.Rng) -> Outcome {
   }
 
   expect call.refusals().is_empty()
-  expect sent[request_header..] == offsets.filter(at => call.is_input(at)).map(at => call.image[at])
+  expect sent[call.request_header()..]
+    == offsets.filter(at => call.is_input(at)).map(at => call.image[at])
 
   var seen = offsets.map(at => if call.is_input(at) { call.image[at] } else { u8(0) })
   returned = rng.below(6) - 1
@@ -419,7 +426,8 @@ fn check_call(call: Call, edit rng: random.Rng) -> Outcome {
     return :overran
   }
 
-  expect answer[reply_header..] == offsets.filter(at => is_returned[at]).map(at => seen[at])
+  expect answer[call.reply_header(returned)..]
+    == offsets.filter(at => is_returned[at]).map(at => seen[at])
   image = call.image_after(seen, is_returned, returned) else {
     expect pending.finish(edit caller, answer) fails Overrun { .. }
     expect call.image_in(caller, base) == call.image
@@ -428,7 +436,7 @@ fn check_call(call: Call, edit rng: random.Rng) -> Outcome {
 
   expect pending.finish(edit caller, answer) == returned
   expect call.image_in(caller, base) == image
-  :finished
+  if returned < 0 { :finished_negative } else { :finished }
 }
 
 test "a call agrees with the plain version, byte for byte" (seed: u32) {
@@ -447,10 +455,12 @@ fn Call.is_a_count(self, integer: Region) -> Bool {
 // A change to the generator could otherwise stop a kind of call from being tried, unnoticed.
 test "the generated calls end in every way, and every kind of call gets to finish" {
   var rng = random.new(1), outcomes = List<Outcome>(), finished = List<Call>()
+  var failed = List<Call>()
   for _ in 0..3000 {
     call = random_call(edit rng)
     outcomes.push(check_call(call, edit rng))
-    if outcomes.last() == :finished { finished.push(call) }
+    if outcomes.last() is some(:finished | :finished_negative) { finished.push(call) }
+    if outcomes.last() == :finished_negative { failed.push(call) }
   }
 
   expect finished.size > 1200 and outcomes.has(:overran) and outcomes.has(:left_no_room)
@@ -488,6 +498,15 @@ test "the generated calls end in every way, and every kind of call gets to finis
     expect sized.any(it => it.pointer.filled is :by_result)
     expect sized.any(it => it.pointer.filled is :stored_at(_))
   }
+
+  spared = failed.flat_map(call => call.regions.filter(it => it.pointer.is_spared and it.size > 0))
+  for filled in [Filled.all, :all_unless_negative, :by_result, :through_terminator] {
+    expect spared.any(it => it.pointer.filled == filled)
+  }
+
+  expect spared.any(it => it.pointer.filled is :stored_at(_) and it.pointer.gets_terminator)
+  expect spared.any(it => it.pointer.length is :stored_at(_))
+  expect spared.any(it => is_string(it.pointer))
 
   limited = finished.flat_map(call => {
     call.regions.filter_map(it => {
@@ -527,7 +546,7 @@ fn without_terminator(parameter: Parameter) -> Parameter {
 }
 
 // Returns the request and the reply, which is empty if the function overran.
-fn Call.messages(self, parameters: [Parameter], seed: u32) -> (List<u8>, List<u8>) {
+fn Call.messages(self, parameters: [Parameter], returned: Int, seed: u32) -> (List<u8>, List<u8>) {
   function = Signature.new(1, parameters)
   var caller = new_caller(), callee = Space.new(1 << 20), answer = List<u8>()
   var rng = random.new(seed), seen = copy @image
@@ -535,7 +554,7 @@ fn Call.messages(self, parameters: [Parameter], seed: u32) -> (List<u8>, List<u8
   sent = helpers.request_for(function, caller, arguments)
   serve(function, edit callee, sent, edit answer, (edit memory, moved) => {
     @scribble(edit memory, moved, edit seen, edit rng)
-    rng.below(6) - 1
+    returned
   }) catch Overrun(_) {}
 
   (sent, answer)
@@ -546,7 +565,25 @@ test "both messages are the same without the added terminators" (seed: u32) {
   for _ in 0..20 {
     call = random_valid_call(edit rng)
     plain = call.parameters.map(parameter => without_terminator(parameter))
-    expect call.messages(call.parameters, seed) == call.messages(plain, seed)
+    returned = rng.below(6) - 1
+    expect call.messages(call.parameters, returned, seed) == call.messages(plain, returned, seed)
+  }
+}
+
+fn unspared(parameter: Parameter) -> Parameter {
+  :pointer(pointer) = parameter else return parameter
+  :pointer(Pointer { ..pointer, is_spared: false })
+}
+
+test "sparing a buffer changes no request, and no reply but a failure's" (seed: u32) {
+  var rng = random.new(seed)
+  for _ in 0..20 {
+    call = random_valid_call(edit rng)
+    plain = call.parameters.map(parameter => unspared(parameter))
+    returned = rng.below(6) - 1
+    (sent, answer) = call.messages(call.parameters, returned, seed)
+    (plain_sent, plain_answer) = call.messages(plain, returned, seed)
+    expect sent == plain_sent and (returned < 0 or answer == plain_answer)
   }
 }
 
@@ -572,14 +609,15 @@ test "a damaged reply changes nothing, or only outputs, and its counts fit" (see
     (base, arguments) = call.place_in(edit caller)
     pending = pack(function, caller, arguments, edit sent)
     var seen = copy call.image
+    honest = [0, 0, -1][rng.below(3)]
     serve(function, edit callee, sent, edit answer, (edit memory, moved) => {
       call.scribble(edit memory, moved, edit seen, edit rng)
-      [0, 0, -1][rng.below(3)]
+      honest
     }) catch Overrun(_) {
       continue
     }
 
-    damage(edit answer, 0, call.header_sizes().1, edit rng)
+    damage(edit answer, 0, call.reply_header(honest), edit rng)
     returned = pending.finish(edit caller, answer) catch _ {
       expect call.image_in(caller, base) == call.image
       continue
@@ -611,7 +649,7 @@ test "a damaged request is refused, or its buffers are as long as their lengths 
     var caller = new_caller(), callee = Space.new(1 << 20), answer = List<u8>()
     (_, arguments) = call.place_in(edit caller)
     var sent = helpers.request_for(function, caller, arguments)
-    damage(edit sent, 4, call.header_sizes().0, edit rng)
+    damage(edit sent, 4, call.request_header(), edit rng)
     serve(function, edit callee, sent, edit answer, (edit memory, moved) => {
       // The damage may have made a pointer null, or a null one point somewhere.
       for parameter, declared in call.parameters {

@@ -74,6 +74,14 @@ pub fn call_library(
     }
   }
 
+  // So the library's own error is never lost on account of a spared buffer, whatever it leaves in
+  // that buffer or in its integers.
+  claim every Library.run(found, _) returned effect {
+    if not effect.has_failed and effect.left.keeps_blocks_of(found) and effect.returned < 0 {
+      if near.spares_all_that_can_overrun() { succeeds and result == effect.returned }
+    }
+  }
+
   // The caller gets the result, each byte that was filled, and zeros for each added terminator.
   // Nothing else of its changes.
   claim if succeeds {

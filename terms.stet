@@ -109,10 +109,15 @@ pub spec fn Call.has_zeros_outside_input(self) -> Bool {
   }
 }
 
+// The function has failed, and the argument is declared as spared by that.
+pub spec fn Call.spares(self, parameter: Int, returned: Int) -> Bool {
+  returned < 0 and @pointer(parameter) is some(pointer) and pointer.is_spared
+}
+
 // How many of an argument's bytes go back, given the function's result and the memory after it.
 pub spec fn Call.filled(self, parameter: Int, after: Space, returned: Int) -> Int {
   pointer = @pointer(parameter) else return 0
-  if pointer.direction == :input { return 0 }
+  if pointer.direction == :input or @spares(parameter, returned) { return 0 }
   match pointer.filled {
     :all => @size(parameter)
     :all_unless_negative => if returned >= 0 { @size(parameter) } else { 0 }
@@ -139,12 +144,24 @@ pub spec fn Call.is_filled(self, address: Int, after: Space, returned: Int) -> B
   }
 }
 
-// The byte is filled by an argument that isn't declared `:all_unless_negative`.
+// The byte is filled by an argument that isn't declared as spared, or `:all_unless_negative`.
 pub spec fn Call.is_filled_by_another(self, address: Int, after: Space, returned: Int) -> Bool {
   any parameter in 0..@arguments.size {
     @pointer(parameter) is some(pointer)
+      and not pointer.is_spared
       and pointer.filled != :all_unless_negative
       and 0 <= address - @argument(parameter) < @filled(parameter, after, returned)
+  }
+}
+
+// Each buffer that comes back and has a stored count, a stored length or a terminator is spared.
+pub spec fn Call.spares_all_that_can_overrun(self) -> Bool {
+  every parameter in 0..@arguments.size {
+    if @pointer(parameter) is some(pointer) and pointer.direction != :input {
+      pointer.is_spared
+        or (pointer.length is :fixed(_) | :argument(_)
+          and pointer.filled is :all | :all_unless_negative | :by_result)
+    }
   }
 }
 
@@ -154,7 +171,7 @@ pub spec fn Call.is_filled_by_another(self, address: Int, after: Space, returned
 pub spec fn Call.claimed_length_at(self, parameter: Int, returned: Int) -> Size? {
   pointer = @pointer(parameter) else return none
   :stored_at(holder) = pointer.length else return none
-  if pointer.stores_needed_size { return none }
+  if pointer.stores_needed_size or @spares(parameter, returned) { return none }
   is_claim = pointer.direction != :input
     and (pointer.filled is :all | :through_terminator
       or (pointer.filled == :all_unless_negative and returned >= 0))
@@ -168,8 +185,9 @@ pub spec fn Call.length_fits(self, parameter: Int, after: Space, returned: Int) 
 }
 
 // A string that comes back whole still has a terminator somewhere.
-pub spec fn Call.string_fits(self, parameter: Int, after: Space) -> Bool {
+pub spec fn Call.string_fits(self, parameter: Int, after: Space, returned: Int) -> Bool {
   pointer = @pointer(parameter) else return true
+  if @spares(parameter, returned) { return true }
   if is_string(pointer) and pointer.direction == :both and pointer.filled == :all {
     pointer.item_size * @string_left(parameter, after) <= @size(parameter)
   } else {
@@ -183,7 +201,7 @@ pub spec fn Call.has_room(self, after: Space, returned: Int) -> Bool {
   every parameter in 0..@arguments.size {
     @filled(parameter, after, returned) <= @size(parameter)
       and @length_fits(parameter, after, returned)
-      and @string_fits(parameter, after)
+      and @string_fits(parameter, after, returned)
   }
 }
 
@@ -261,6 +279,7 @@ pub spec fn Call.returns_just_its_string(
 ) -> Bool {
   opaque
   pointer = @pointer(parameter) else return true
+  if @spares(parameter, returned) { return true }
   if pointer.filled == :through_terminator {
     (@has_terminator(parameter, after) or @size(parameter) == 0)
       and @stops_at_terminator(parameter, @filled(parameter, after, returned), after)
