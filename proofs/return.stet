@@ -19,11 +19,14 @@ proof fn header_counts_the_buffers(
 }
 
 proof fn sides_have_one_layout(message: [u8], a: [Buffer], b: [Buffer]) {
+  spec returned = wire.signed_word(message, 0)
+
   require layout.have_one_shape(a, b) and are_counted(message, a) and are_counted(message, b)
   require layout.pieces_are_exact(a) and layout.pieces_are_exact(b)
-  claim layout.have_one_layout(a, b) and header_size(a) == header_size(b)
 
-  same_headers(a, b)
+  claim layout.have_one_layout(a, b) and header_size(a, returned) == header_size(b, returned)
+
+  same_headers(a, b, returned)
 }
 
 proof fn bytes_return(
@@ -61,7 +64,7 @@ proof fn bytes_return(
     }
   } by {
     index = terms.index_of(a, parameter)
-    wire.same_bytes(message[header_size(a)..], a, after, b, left, index, offset)
+    wire.same_bytes(message[header_size(a, returned)..], a, after, b, left, index, offset)
   }
 }
 
