@@ -1,6 +1,6 @@
 import ./helpers { new_caller, request_for, words }
 import ./marshal {
-  both, gets_terminator, input, integer, output, spared_by_failure, stores_needed_size,
+  ItemSize, both, gets_terminator, input, integer, output, spared_by_failure, stores_needed_size,
 }
 
 // Returns the reply that the callee writes when `body` is its function.
@@ -890,4 +890,42 @@ test "a spared string that goes both ways keeps its terminator after a failure" 
   buffer = spared_by_failure(both(:terminated, each(:all, :through_terminator)))
   expect call_writing(Signature.new(9, [buffer]), edit caller, [text], "xyz", -1) == -1
   expect caller.read(text, 3) == "ab\0".bytes
+}
+
+// Like `recv(buffer, size)`, with an item kept free for a terminator.
+fn receive(item_size: ItemSize = 1) -> Signature {
+  Signature.new(10, [gets_terminator(output(:argument(1), :by_result, item_size)), :value])
+}
+
+test "text that has all of the size that the function was told gets its terminator" {
+  var caller = new_caller()
+  text = caller.place(".........")
+  answer = reply_from(
+    receive(),
+    request_for(receive(), caller, [text, 8]),
+    (edit memory, moved) => {
+      expect moved[1] == 8
+      memory.write(moved[0], "abcdefgh")
+      8
+    },
+  )
+
+  expect answered(receive(), edit caller, [text, 8], answer) == 8
+  expect caller.read(text, 9) == "abcdefgh\0".bytes
+  expect call_writing(receive(), edit caller, [text, 8], "ABCDEFGHI", 9) fails Overrun {
+    parameter: 0,
+    claimed: 10,
+    room: 9,
+  }
+
+  expect caller.read(text, 9) == "abcdefgh\0".bytes
+}
+
+test "the item that's kept for a terminator is a whole one, and is there for a size of 0" {
+  var caller = new_caller()
+  text = caller.place(".........")
+  expect call_writing(receive(), edit caller, [text, 0], "", 0) == 0
+  expect caller.read(text, 9) == "\0........".bytes
+  expect call_writing(receive(2), edit caller, [text, 3], "abcdef", 3) == 3
+  expect caller.read(text, 9) == "abcdef\0\0.".bytes
 }
