@@ -929,3 +929,41 @@ test "the item that's kept for a terminator is a whole one, and is there for a s
   expect call_writing(receive(2), edit caller, [text, 3], "abcdef", 3) == 3
   expect caller.read(text, 9) == "abcdef\0\0.".bytes
 }
+
+type Width = Int where 1 <= it <= 3
+
+test "text that keeps to the size that the function was told always arrives" (
+  text: List<u8>,
+  unused: u8,
+  width: Width,
+) {
+  var caller = new_caller(), callee = Space.new(1 << 20), sent = List<u8>(), answer = List<u8>()
+  count = text.size / width
+  size = count + unused % 3
+  block = caller.place(".".repeat((size + 1) * width))
+  pending = marshal.pack(receive(width), caller, [block, size], edit sent)
+  marshal.serve(receive(width), edit callee, sent, edit answer, (edit memory, moved) => {
+    expect moved[1] == size
+    memory.write(moved[0], text[..count * width])
+    count
+  })
+
+  expect pending.finish(edit caller, answer) == count
+  expect caller.read(block, (size + 1) * width)
+    == concat([text[..count * width], "\0".repeat(width), ".".repeat((size - count) * width)])
+}
+
+test "no request tells the function a size that its buffer can't hold with a terminator" (
+  size: Int,
+  width: Width,
+) {
+  var callee = Space.new(8192), answer = List<u8>(), has_run = false
+  forged = concat([[10, 0, 0, 0], words([64, size])])
+  marshal.serve(receive(width), edit callee, forged, edit answer, (edit memory, moved) => {
+    has_run = true
+    expect moved[1] == size and memory.has(moved[0], (size + 1) * width)
+    0
+  }) catch _ {}
+
+  expect has_run == (0 <= size < (8192 - 64) / width)
+}
