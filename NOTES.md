@@ -20,6 +20,7 @@ None.
 14. So does one whose place another argument fills with anything but zeros, as if the buffer's room ended with its text.
 15. A negative result claims nothing about a `spared_by_failure` buffer, so its count, its stored length and its terminator aren't checked. Other buffers still are, even those that use the same integer.
 16. `spared_by_failure` never changes a request, and makes no difference after a result that isn't negative.
+17. A buffer whose length is `:argument_plus_one` has room for one item more than the function is told. Unless the buffer is null, both sides refuse a negative argument, even -1.
 
 ## Other rules
 - Overlaps are found from the addresses in each call. Only their absence is declared, with `exclusive`.

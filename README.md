@@ -50,6 +50,7 @@ demo/main.stet is a longer example, with several functions, an overlap and a for
 |-|-|
 | `:fixed(n)` | n |
 | `:argument(i)` | The value of argument i |
+| `:argument_plus_one(i)` | That value and one more. The function gets the argument as you passed it, and a negative one is refused, even -1 |
 | `:stored_at(i)` | The integer that argument i points to |
 | `:terminated` | Those that it holds through its first terminator when the call is packed. Not for an `output` |
 | `:terminated_within(limit)` | The same, or the limit if that's fewer. The limit is `:fixed(n)` or `:argument(i)`. Only for an `input` |
@@ -83,11 +84,11 @@ A string that you send includes its terminator, and once it's measured it's a bu
 A `both(:terminated)` string comes back whole, so the function can cut it into words, or else `:through_terminator`. **The function can't keep a pointer to it,** so `strtok` can't be called again with null to get the next word. If a function leaves no terminator in a string that comes back, the call fails with `Overrun`, which claims one item more than the room. Nothing comes back to a buffer that's null or has no room.
 
 ### Text that comes back with only a count
-`readlink(path, buffer, size)` says how much it wrote, but writes no terminator. To get a string, declare it as `[input(:terminated), gets_terminator(output(:argument(2), :by_result)), :value]`. That's for an `output` or `both` buffer that's filled `:by_result` or `:stored_at(i)`. Any other is refused, with the mistake `:filled_not_counted`.
+`readlink(path, buffer, size)` says how much it wrote, but writes no terminator. To get a string, declare it as `[input(:terminated), gets_terminator(output(:argument_plus_one(2), :by_result)), :value]`, and pass a size that's one item less than your buffer's. That's for an `output` or `both` buffer that's filled `:by_result` or `:stored_at(i)`. Any other is refused, with the mistake `:filled_not_counted`.
 
 `finish` then puts one item of zeros just after the filled items, whatever those hold, so a count of 0 gives you an empty string. It isn't counted, it doesn't travel, and the bytes after it stay as they were. None is added after a negative result, or for a null buffer.
 
-**The text has to leave room for it.** If the text fills the whole buffer, or the buffer has no room at all, `finish` fails with `Overrun`, which claims one item more than the room, and changes nothing. With a function that may use all the room that it's told of, such as `recv`, declare a longer buffer than that: `:fixed(256)`, say, and pass it 255. Nothing checks that number against the buffer, so a callee that doesn't trust its caller has to. `finish` also fails with `Overrun` if an overlapping argument fills the terminator's place with anything but zeros. The room that it reports is then the count.
+**The text has to leave room for it.** If the text fills the whole buffer, or the buffer has no room at all, `finish` fails with `Overrun`, which claims one item more than the room, and changes nothing. So if a function may use all the room that it's told of, as `readlink` and `recv` may, declare the length as `:argument_plus_one(i)`. Told 255, it then has a buffer of 256, which both sides check. `finish` also fails with `Overrun` if an overlapping argument fills the terminator's place with anything but zeros. The room that it reports is then the count.
 
 ## Making a call
 | Call | What it does | It fails with |

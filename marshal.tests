@@ -102,7 +102,7 @@ fn Call.random_pointer(self, edit rng: random.Rng, is_value: [Bool]) -> Pointer 
   var length = Length.fixed([0, 2, 3, 5, 11][rng.below(5)])
   index = rng.below(is_value.size)
   if is_value[index] {
-    length = :argument(index)
+    length = if rng.below(3) == 0 { :argument_plus_one(index) } else { :argument(index) }
   } else if rng.below(3) > 0
       and @pick(edit rng, it => is_integer(it, unless: :output)) is some(at) {
     length = :stored_at(at)
@@ -146,6 +146,7 @@ fn Call.add_buffer(edit self, parameter: Size, pointer: Pointer, edit rng: rando
   size = pointer.item_size * match pointer.length {
     :fixed(count) => count
     :argument(index) => @values[index]
+    :argument_plus_one(index) => @values[index] + 1
     :stored_at(holder) => @stored(holder, @image) else 0
     :terminated | :terminated_within(_) => return @add_string(parameter, pointer, edit rng)
   }
@@ -456,14 +457,14 @@ fn Call.is_a_count(self, integer: Region) -> Bool {
 test "the generated calls end in every way, and every kind of call gets to finish" {
   var rng = random.new(1), outcomes = List<Outcome>(), finished = List<Call>()
   var failed = List<Call>()
-  for _ in 0..3000 {
+  for _ in 0..6000 {
     call = random_call(edit rng)
     outcomes.push(check_call(call, edit rng))
     if outcomes.last() is some(:finished | :finished_negative) { finished.push(call) }
     if outcomes.last() == :finished_negative { failed.push(call) }
   }
 
-  expect finished.size > 1200 and outcomes.has(:overran) and outcomes.has(:left_no_room)
+  expect finished.size > 2400 and outcomes.has(:overran) and outcomes.has(:left_no_room)
   for problem in Problem.all { expect outcomes.has(:refused(problem)) }
   expect finished.any(call => call.parameters.count(it => it is :pointer(_)) > call.regions.size)
   expect finished.any(call => call.regions.any(it => it.pointer.is_exclusive and it.size > 0))
@@ -497,6 +498,7 @@ test "the generated calls end in every way, and every kind of call gets to finis
     sized = added.filter(it => it.pointer.item_size == item_size and it.size > item_size)
     expect sized.any(it => it.pointer.filled is :by_result)
     expect sized.any(it => it.pointer.filled is :stored_at(_))
+    expect sized.any(it => it.pointer.length is :argument_plus_one(_))
   }
 
   spared = failed.flat_map(call => call.regions.filter(it => it.pointer.is_spared and it.size > 0))
@@ -658,6 +660,10 @@ test "a damaged request is refused, or its buffers are as long as their lengths 
         count = match pointer.length {
           :fixed(fixed) => fixed
           :argument(index) => moved[index]
+          :argument_plus_one(index) => {
+            expect moved[index] >= 0
+            moved[index] + 1
+          }
           :stored_at(holder) => {
             :pointer(integer) = call.parameters[holder] else panic("a holder is a pointer")
             count_in(memory.read(moved[holder], integer.item_size))

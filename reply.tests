@@ -894,7 +894,7 @@ test "a spared string that goes both ways keeps its terminator after a failure" 
 
 // Like `recv(buffer, size)`, with an item kept free for a terminator.
 fn receive(item_size: ItemSize = 1) -> Signature {
-  Signature.new(10, [gets_terminator(output(:argument(1), :by_result, item_size)), :value])
+  Signature.new(10, [gets_terminator(output(:argument_plus_one(1), :by_result, item_size)), :value])
 }
 
 test "text that has all of the size that the function was told gets its terminator" {

@@ -506,6 +506,7 @@ inline fn measure<E>(edit buffer: Buffer, arguments: [Int], length_of: fn(Buffer
   length = match buffer.pointer.length {
     :fixed(count) => some(count)
     :argument(index) => Size.of(arguments[index])
+    :argument_plus_one(index) => Size.of(arguments[index]).map(count => count + 1)
     :stored_at(_) | :terminated | :terminated_within(_) => Size.of(length_of(buffer))
   }
 

@@ -12,6 +12,8 @@ pub type Length =
   | fixed(Size)
   // The value of another argument, as in `write(file, buffer, count)`.
   | argument(Size)
+  // That value, which can't be negative, and one more. It keeps an item free for a terminator.
+  | argument_plus_one(Size)
   // The number that another argument points to, as in `uncompress(buffer, &count, …)`.
   | stored_at(Size)
   // As many as it holds through its first terminator when the call is packed, as in `puts(text)`.
@@ -134,7 +136,8 @@ internal fn Signature.returns_length_of(self, pointer: Pointer) -> Bool {
 }
 
 fn Pointer.mistake(self, parameters: [Parameter]) -> Mistake? {
-  if @length is :argument(index) and parameters.get(index) is not some(:value) {
+  if @length is :argument(index) | :argument_plus_one(index)
+      and parameters.get(index) is not some(:value) {
     return :length_not_a_value
   }
 
@@ -217,7 +220,7 @@ pub spec fn is_string(pointer: Pointer) -> Bool {
 pub spec fn is_well_declared(pointer: Pointer, parameters: [Parameter]) -> Bool {
   has_length = match pointer.length {
     :fixed(_) => true
-    :argument(index) => parameters.get(index) is some(:value)
+    :argument(index) | :argument_plus_one(index) => parameters.get(index) is some(:value)
     :stored_at(holder) => is_integer_unless(parameters, holder, :output)
     :terminated => pointer.direction != :output and pointer.filled is :all | :through_terminator
     :terminated_within(:fixed(_)) => pointer.direction == :input

@@ -15,7 +15,9 @@ test "the usual shapes of C functions are accepted" {
 }
 
 test "a length can't come from a pointer, or from a parameter that isn't there" {
-  expect mistake_in([input(:argument(each(0, 1, 2))), input(:fixed(4))]) == :length_not_a_value
+  index = each(0, 1, 2)
+  length = each(Length.argument(index), :argument_plus_one(index))
+  expect mistake_in([input(length), input(:fixed(4))]) == :length_not_a_value
 }
 
 test "a stored length has to be one whole integer that's sent" {
@@ -67,7 +69,7 @@ test "a string that goes both ways has no limit, and comes back whole or through
 }
 
 test "a buffer with any length can get a terminator, if it's filled by a count" {
-  length = each(Length.fixed(8), :argument(1), :stored_at(2))
+  length = each(Length.fixed(8), :argument(1), :argument_plus_one(1), :stored_at(2))
   filled = each(Filled.by_result, :stored_at(2))
   buffer = each(output(length, filled), both(length, filled))
   expect mistake_in([gets_terminator(buffer), :value, integer(:both, 4)]) is none

@@ -28,6 +28,7 @@ pub spec fn Call.size(self, parameter: Int) -> Int {
   pointer.item_size * match pointer.length {
     :fixed(count) => Int(count)
     :argument(index) => @argument(index)
+    :argument_plus_one(index) => @argument(index) + 1
     :stored_at(holder) => @stored(holder, @memory)
     :terminated | :terminated_within(_) =>
       @memory.string_length(@argument(parameter), pointer.item_size, limit_of(pointer, @arguments))
@@ -70,6 +71,7 @@ pub spec fn Call.can_pass(self, parameter: Int) -> Bool {
   pointer = @pointer(parameter) else return true
   0 < @argument(parameter) <= @end(parameter) <= address_limit
     and @memory.is_mapped(@argument(parameter), @size(parameter))
+    and (if pointer.length is :argument_plus_one(index) { @argument(index) >= 0 } else { true })
     and (if pointer.length is :stored_at(holder) { @argument(holder) != 0 } else { true })
     and (if pointer.filled is :stored_at(holder) { @argument(holder) != 0 } else { true })
 }
@@ -159,7 +161,7 @@ pub spec fn Call.spares_all_that_can_overrun(self) -> Bool {
   every parameter in 0..@arguments.size {
     if @pointer(parameter) is some(pointer) and pointer.direction != :input {
       pointer.is_spared
-        or (pointer.length is :fixed(_) | :argument(_)
+        or (pointer.length is :fixed(_) | :argument(_) | :argument_plus_one(_)
           and pointer.filled is :all | :all_unless_negative | :by_result)
     }
   }

@@ -22,12 +22,16 @@ spec fn are_its_words(words: [Int], message: [u8], signature: Signature) -> Bool
     and every parameter, word in words { word == argument_in(message, parameter) }
 }
 
-// The size that the header gives a buffer.
+// The size that the header gives a buffer. It's negative if the argument that gives it is.
 spec fn size_in(message: [u8], signature: Signature, buffers: [Buffer], index: Int) -> Int {
   buffer = buffers.get(index) else return 0
   buffer.pointer.item_size * match buffer.pointer.length {
     :fixed(count) => Int(count)
     :argument(parameter) => argument_in(message, parameter)
+    :argument_plus_one(parameter) => {
+      value = argument_in(message, parameter)
+      if value < 0 { value } else { value + 1 }
+    }
     :stored_at(_) | :terminated | :terminated_within(_) =>
       Int(wire.word(message, header_size(signature, buffers[..index])))
   }
