@@ -97,3 +97,22 @@ test "serve sends and frees its own frame, and none of the function's blocks" (s
     model.check(callee)
   }
 }
+
+test "a callee that replaces its one record on each call never runs out of room" {
+  read = Signature.new(1, [:value, output(:argument(2), :by_result), :value])
+  var caller = Space.new(4096), callee = Space.new(8192, lowest: (1 << 56) - (1 << 20))
+  buffer = caller.allocate(4096)
+  var record = callee.allocate(16)
+  for _ in 0..100_000 {
+    var request = List<u8>(), answer = List<u8>()
+    pending = marshal.pack(read, caller, [3, buffer, 4096], edit request)
+    marshal.serve(read, edit callee, request, edit answer, (edit memory, _) => {
+      next = memory.allocate(16)
+      memory.free(record)
+      record = next
+      0
+    })
+
+    expect pending.finish(edit caller, answer) == 0 and callee.available == 8176
+  }
+}

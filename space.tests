@@ -40,6 +40,20 @@ test "a block can't pass the last address" {
   expect space.allocate(64) == address_limit - 64
 }
 
+test "a block can be replaced again and again in a space with few addresses" {
+  var space = Space.new(8192, lowest: address_limit - (1 << 20))
+  var held = space.allocate(4000)
+  zeros = List.filled(4000, u8(0))
+  ones = List.filled(4000, u8(1))
+  for _ in 0..100_000 {
+    next = space.allocate(4000)
+    expect space.read(next, 4000) == zeros
+    space.write(next, ones)
+    space.free(held)
+    held = next
+  }
+}
+
 type Step = allocate(u8) | free(u8) | write(u8, u8, List<u8>)
 
 test "a space behaves like a map from addresses to bytes" (steps: List<Step>) {
