@@ -40,13 +40,28 @@ fn Model.check(self, memory: Space) {
 
 const capacity = 1 << 20
 
+// Returns a new space, or one whose addresses have been used to the last. Empty blocks then cut
+// them into short stretches, so that a new block may lie below, between or above the older ones.
+fn new_space(is_worn: Bool) -> Space {
+  if not is_worn { return Space.new(capacity) }
+  var memory = Space.new(capacity, lowest: (1 << 56) - 200 * 448)
+  used = List.filled_by(200, _ => {
+    block = memory.allocate(320)
+    _ = memory.allocate(0)
+    block
+  })
+
+  for block in used { memory.free(block) }
+  memory
+}
+
 // Fills as many bytes as its result says.
 const fill = Signature.new(1, [output(:argument(1), :by_result), :value])
 
 type UnderWay { pending: Pending, block: Int }
 
 test "a reply is written to the block that was passed, or nowhere if that's gone" (seed: u32) {
-  var rng = random.new(seed), caller = Space.new(capacity), model = Model {}
+  var rng = random.new(seed), caller = new_space(is_worn: each(false, true)), model = Model {}
   var calls = List<UnderWay>(), request = List<u8>()
   for _ in 0..100 {
     match rng.below(4) {
@@ -75,7 +90,8 @@ test "a reply is written to the block that was passed, or nowhere if that's gone
 }
 
 test "serve sends and frees its own frame, and none of the function's blocks" (seed: u32) {
-  var rng = random.new(seed), caller = Space.new(8), callee = Space.new(capacity), model = Model {}
+  var rng = random.new(seed), caller = Space.new(8), model = Model {}
+  var callee = new_space(is_worn: each(false, true))
   buffer = caller.allocate(8)
   request = request_for(fill, caller, [buffer, 8])
   for _ in 0..20 {

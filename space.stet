@@ -35,7 +35,7 @@ pub type Space {
   claim every i in 0..@blocks.size {
     every j in 0..i { @blocks[j].start + @blocks[j].bytes.size < @blocks[i].start }
   }
-  claim every block in @blocks { 0 < block.start <= address_limit - block.bytes.size }
+  claim every block in @blocks { @lowest < block.start <= address_limit - block.bytes.size }
   claim every block in @blocks { block.serial < @allocations }
   claim every block in @blocks { not block.is_freed or block.bytes.is_empty() }
   claim @freed_count == @blocks.count(block => block.is_freed)
@@ -67,6 +67,7 @@ pub fn Space.allocate(edit self, size: Size) -> Address fails OutOfMemory {
   claim succeeds == (size <= (old self).largest_allocation())
   claim if fails { identical(self, old self) }
   claim if succeeds { @has_block(result, size) and result % alignment == 0 }
+  claim if succeeds { (old self).is_unused(result, size) }
   claim if succeeds { @available == old @available - size }
   claim @keeps_bytes_of(old self)
   claim if succeeds {
@@ -257,18 +258,32 @@ pub spec fn Space.is_mapped_since(self, address: Int, size: Int, since: Int) -> 
   size == 0 or any block in @blocks { block.covers(address, size) and block.serial < since }
 }
 
-// It's limited by the capacity that's left, and by the addresses above the last block. Serials run
-// out too, though that would take centuries.
+// A block could lie there: within the space's addresses, aligned and touching no other.
+spec fn Space.is_unused(self, start: Int, size: Int) -> Bool {
+  @lowest < start <= address_limit - size and start % alignment == 0 and every block in @blocks {
+    block.is_freed or block.start + block.bytes.size < start or start + size < block.start
+  }
+}
+
+pub spec fn Space.has_stretch_for(self, size: Int) -> Bool {
+  opaque
+  any start: Int { @is_unused(start, size) }
+}
+
+// It's limited by the capacity that's left, and by the widest unused stretch of addresses. Serials
+// run out too, though that would take centuries.
 pub spec fn Space.largest_allocation(self) -> Int {
   opaque
-  if @allocations == Int.max_value() { return -1 }
-  used_up_to = if @blocks.last() is some(last) {
-    last.start + last.bytes.size
-  } else {
-    Int(@lowest)
+  if @allocations == Int.max_value() { -1 } else { @largest_up_to(@available) }
+}
+
+spec fn Space.largest_up_to(self, limit: Int) -> Int {
+  decreases limit + 1
+  claim every size: Size {
+    (size <= result) == (size <= limit and @has_stretch_for(size))
   }
 
-  min(@available, address_limit - (used_up_to / alignment + 1) * alignment)
+  if limit < 0 or @has_stretch_for(limit) { limit } else { @largest_up_to(limit - 1) }
 }
 
 // This is 0 where nothing is mapped.

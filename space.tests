@@ -92,6 +92,44 @@ test "a space behaves like a map from addresses to bytes" (steps: List<Step>) {
   for address, byte in model { expect space.read(address, 1) == [byte] }
 }
 
+// Whether a block could start there, by the sizes of the blocks that are in use.
+fn touches_none(sizes: Map<Int, Int>, start: Int, size: Int) -> Bool {
+  sizes.all((other, other_size) => other + other_size < start or start + size < other)
+}
+
+test "a block is only refused if the capacity or every unused stretch is too small" (seed: u32) {
+  var rng = random.new(seed), sizes = Map<Int, Int>(), filled_with = Map<Int, u8>()
+  lowest = address_limit - rng.below(2048)
+  var space = Space.new(1 + rng.below(4096), lowest)
+  starts = List.filled_by(33, i => address_limit - i * alignment).filter(start => start > lowest)
+  for _ in 0..200 {
+    if rng.below(5) < 2 and rng.choice(sizes.keys()) is some(start) {
+      space.free(start)
+      expect space.free(start) fails Fault { .. } and not space.has(start, 1)
+      _ = sizes.swap_remove(start)
+      continue
+    }
+
+    // Most sizes are at the edge of what a stretch can hold.
+    size = rng.below(1 + rng.below(12)) * alignment + [0, 0, 1, 63][rng.below(4)]
+    places = starts.filter(at => at + size <= address_limit and touches_none(sizes, at, size))
+    if size > space.available or places.is_empty() {
+      expect space.allocate(size) fails OutOfMemory { .. }
+    } else {
+      start = space.allocate(size)
+      expect places.has(start) and space.read(start, size) == List.filled(size, u8(0))
+      sizes[start] = size
+      filled_with[start] = u8(1 + rng.below(255))
+      space.write(start, List.filled(size, filled_with[start]))
+    }
+
+    for start, held in sizes {
+      expect space.read(start, held) == List.filled(held, filled_with[start])
+      expect not space.has(start + held, 1) and not space.has(start - 1, 1)
+    }
+  }
+}
+
 // This takes a second or less, and minutes if each free moves the later blocks.
 test "half a million blocks can be freed in the order that they were allocated" {
   set_time_limit(30s)
