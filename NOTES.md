@@ -21,6 +21,8 @@ None.
 15. A negative result claims nothing about a `spared_by_failure` buffer, so its count, its stored length and its terminator aren't checked. Other buffers still are, even those that use the same integer.
 16. `spared_by_failure` never changes a request, and makes no difference after a result that isn't negative.
 17. A buffer whose length is `:argument_plus_one` has room for one item more than the function is told. Unless the buffer is null, both sides refuse a negative argument, even -1.
+18. However long a space has been in use, a block that fits the capacity that's left is only refused if no unused stretch of the space's addresses can hold it, aligned and touching no other.
+19. No reply writes into a block that I allocated after packing, wherever that lies.
 
 ## Other rules
 - Overlaps are found from the addresses in each call. Only their absence is declared, with `exclusive`.
@@ -41,5 +43,6 @@ None.
 - Adding a terminator is a write to its buffer, so the reply is refused if that buffer was freed, even with a count of 0.
 - An `input` string isn't checked on the way back, so an output that overlaps it may write over its terminator.
 - Pointers inside buffers, and a result that's a pointer, are passed as plain numbers, and mean nothing on the other side.
+- A new block goes above the highest one if there's room. If not, it goes in some unused stretch below, so its address says nothing of its age.
 - Addresses run from 1 to 2^56. A pointer outside that range is refused, even to an empty buffer.
 - Passing the wrong number of arguments to `pack`, or `:value` to `exclusive`, `stores_needed_size`, `gets_terminator` or `spared_by_failure`, is a bug in the caller, and panics.

@@ -100,7 +100,9 @@ A `both(:terminated)` string comes back whole, so the function can cut it into w
 
 Your transport has to mark where each message ends, bring each reply to its own `Pending`, and tell the caller when `serve` fails, since there's no reply then. The formats are at the top of request.stet and reply.stet.
 
-A `Space` has `allocate`, `place`, `free`, `read`, `write` and `has`. A call needs its buffers' bytes in the callee's space, and up to 64 more for each buffer. That space's `capacity` is the only limit on a request. The reply isn't counted in it, and can be as large again, so keep the capacity under half of what the machine has.
+A `Space` has `allocate`, `place`, `free`, `read`, `write` and `has`. A call needs its buffers' bytes in the callee's space, and up to 64 more for each buffer. They're one block, which has to fit in what's left of that space's `capacity`. The reply isn't counted in it, and can be as large again, so keep the capacity under half of what the machine has.
+
+A space's addresses are the only other limit on a request, however long it has been in use. They run from just above `lowest` to 2^56. **A block that fits the capacity is only refused if no unused stretch of them can hold it,** starting at a multiple of 64 and touching no other block. Blocks never move, so that can happen if `lowest` leaves few addresses, or a great many blocks are scattered over them. When the stretches that are left are few or short, each new block may take a pass over the others.
 
 bench/main.stet times whole calls. On one core of a small server, a `memmove` of 64 bytes took about 180 ns, one of 64 KiB took 10 µs, and one of 512 MiB took 0.4 s. A string of 64 KiB that goes both ways took 15 µs, or 140 µs with items of 2 bytes.
 
@@ -139,7 +141,9 @@ A byte is *filled* if its buffer's declaration says that it's copied back, wheth
 - **After a negative result, an `:all_unless_negative` buffer has the bytes that it had,** except those that another argument fills.
 - **No message makes `function_id`, `serve` or `finish` panic.** Nor does `pack`, given the right number of arguments.
 
-**Of a space:** `free` unmaps its block, gives back its capacity, and leaves every other byte alone.
+**Of a space:**
+- **`allocate` succeeds exactly if the block fits the capacity that's left and some unused stretch of addresses,** in any space that has made fewer than 2^63 - 1 blocks. The block holds zeros, touches no other, and changes no other byte.
+- `free` unmaps its block, gives back its capacity, and leaves every other byte alone.
 
 The claims are on those functions in marshal.stet and space.stet, and on a whole call in proved.stet. terms.stet defines their words, and proofs/ has the lemmas.
 
@@ -170,4 +174,5 @@ These are tested on examples, on damaged messages, and on generated calls agains
 - Which failure a refusal has, and which parameter and numbers it names.
 - That both messages are the same, byte for byte, with `gets_terminator` as without it.
 - That `serve` frees its own block, and no other.
+- That a large space stays fast as its blocks come and go, even once its last address has been used.
 - That finding a string's end takes no time for the rest of its block, and that adding a terminator takes no pass over the other buffers.

@@ -22,6 +22,10 @@ type Block {
   is_freed: Bool = false,
 }
 
+// The unused addresses just below the block whose index is `end`. Those in `first..end` lie there,
+// and have all been freed. It can hold a block that's smaller than its width.
+data Stretch { first: Size, end: Size, width: Int }
+
 pub type Space {
   lowest: Address,
   // How many more bytes may be allocated.
@@ -31,6 +35,8 @@ pub type Space {
   internal readonly allocations: Int,
   blocks: List<Block>,
   freed_count: Int,
+  // Where in the list to start looking for a freed block's place. It's only a hint.
+  next_place: Size = 0,
 }
   claim every i in 0..@blocks.size {
     every j in 0..i { @blocks[j].start + @blocks[j].bytes.size < @blocks[i].start }
@@ -38,6 +44,8 @@ pub type Space {
   claim every block in @blocks { @lowest < block.start <= address_limit - block.bytes.size }
   claim every block in @blocks { block.serial < @allocations }
   claim every block in @blocks { not block.is_freed or block.bytes.is_empty() }
+  claim if @blocks.last() is some(last) { not last.is_freed }
+  claim @allocations >= 0
   claim @freed_count == @blocks.count(block => block.is_freed)
   claim 0 <= @available <= address_limit - @blocks.sum(block => block.bytes.size)
 
@@ -85,18 +93,112 @@ pub fn Space.allocate(edit self, size: Size) -> Address fails OutOfMemory {
     every address in result..result + size { @byte_at(address) == 0 }
   }
 
-  used_up_to = if @blocks.last() is some(last) { last.start + last.bytes.size } else { @lowest }
-
-  // Blocks never touch, so that running off the end of one is a fault.
-  start = (used_up_to / alignment + 1) * alignment
-  if size > @available or start + size > address_limit or @allocations == Int.max_value() {
+  if size > @available or @allocations == Int.max_value() {
     fail OutOfMemory { size, available: @available }
   }
 
-  @blocks.push(Block { start, bytes: List.filled(size, u8(0)), serial: @allocations })
+  var start = @start_at(@blocks.size)
+  if start + size <= address_limit {
+    @blocks.push(Block { start, bytes: List.filled(size, u8(0)), serial: @allocations })
+  } else {
+    // It takes a freed block's place in the list, since inserting it would move the others.
+    index = @find_place(size) else @make_places(size)
+    start = @start_at(index)
+    @blocks[index] = Block { start, bytes: List.filled(size, u8(0)), serial: @allocations }
+    @freed_count -= 1
+    @next_place = index
+  }
+
+  prove (old self).is_unused(start, size)
+  prove (old self).has_stretch_for(size)
   @allocations += 1
   @available -= size
   start
+}
+
+// Returns the lowest address for a block that has that place in the list.
+fn Space.start_at(self, index: Size) -> Int {
+  proved require index <= @blocks.size
+
+  used_up_to = if @blocks.get(index - 1) is some(below) {
+    below.start + below.bytes.size
+  } else {
+    @lowest
+  }
+
+  // Blocks never touch, so that running off the end of one is a fault.
+  (used_up_to / alignment + 1) * alignment
+}
+
+// Returns the index of a freed block whose place a new block can take. It never looks back, so the
+// blocks that it passes over aren't looked at again until `make_places` has run.
+fn Space.find_place(self, size: Size) -> Size? {
+  claim never panics
+  claim if result is some(index) { @has_place_for(size, index) }
+
+  for index in @next_place..@blocks.size - 1 {
+    if @blocks[index].is_freed and @start_at(index) + size < @blocks[index + 1].start {
+      return index
+    }
+  }
+
+  none
+}
+
+// Makes places in the widest stretch, and returns the first. That takes a pass over the blocks, so
+// it makes enough for many more. Each is an empty block that counts as freed. They have the
+// stretch's last addresses, which keeps the list in order and leaves the rest for the first.
+fn Space.make_places(edit self, size: Size) -> Size fails OutOfMemory {
+  claim never panics
+  claim succeeds == any start: Int { (old self).is_unused_below_last(start, size) }
+  claim if fails { identical(self, old self) }
+  claim if succeeds {
+    @has_place_for(size, result) and @has_used_blocks_of(old self)
+  }
+
+  stretch = @widest_stretch()
+  if size >= stretch.width { fail OutOfMemory { size, available: @available } }
+
+  count = 1 + min((@blocks.size - @freed_count) / 2, (stretch.width - size - 1) / alignment)
+  start = @blocks[stretch.end].start - count
+  places =
+    List.filled_by(count, i => Block { start: start + i, bytes: [], serial: -1, is_freed: true })
+  prove @is_unused_below_last(@start_at(stretch.first), size)
+  proof replacing_freed_blocks(@blocks, stretch.first, stretch.end, places)
+  @blocks.replace_range(stretch.first, stretch.end, places)
+  @freed_count += count - (stretch.end - stretch.first)
+  stretch.first
+}
+
+// Its width is 0 if there's no room below the last block.
+fn Space.widest_stretch(self) -> Stretch {
+  claim never panics
+  claim every start: Int {
+    every size: Size {
+      if @is_unused_below_last(start, size) { size < result.width }
+    }
+  }
+
+  claim result.width == 0 or @has_stretch(result)
+
+  var widest = Stretch { first: 0, end: 0, width: 0 }, first: Size = 0
+  for end, block in @blocks {
+    invariant first <= end and (first == 0 or not @blocks[first - 1].is_freed)
+    invariant every i in first..end { @blocks[i].is_freed }
+    invariant widest.width == 0 or @has_stretch(widest)
+    invariant every start: Int {
+      every size: Size {
+        if @is_unused(start, size) and start < @start_at(first) { size < widest.width }
+      }
+    }
+
+    if block.is_freed { continue }
+    width = block.start - @start_at(first)
+    if width > widest.width { widest = Stretch { first, end, width } }
+    first = end + 1
+  }
+
+  widest
 }
 
 // Maps a block that holds a copy of the bytes, and returns its address.
@@ -263,6 +365,36 @@ spec fn Space.is_unused(self, start: Int, size: Int) -> Bool {
   @lowest < start <= address_limit - size and start % alignment == 0 and every block in @blocks {
     block.is_freed or block.start + block.bytes.size < start or start + size < block.start
   }
+}
+
+spec fn Space.is_unused_below_last(self, start: Int, size: Int) -> Bool {
+  @is_unused(start, size) and start < @start_at(@blocks.size)
+}
+
+spec fn Space.has_stretch(self, stretch: Stretch) -> Bool {
+  stretch.first <= stretch.end < @blocks.size
+    and not @blocks[stretch.end].is_freed
+    and (every i in stretch.first..stretch.end { @blocks[i].is_freed })
+    and 0 < stretch.width == @blocks[stretch.end].start - @start_at(stretch.first)
+}
+
+// The two spaces only differ in their freed blocks.
+spec fn Space.has_used_blocks_of(self, other: Space) -> Bool {
+  @lowest == other.lowest
+    and @available == other.available
+    and @allocations == other.allocations
+    and (every block in @blocks {
+      block.is_freed or any was in other.blocks { identical(was, block) }
+    })
+    and (every was in other.blocks {
+      was.is_freed or any block in @blocks { identical(was, block) }
+    })
+}
+
+spec fn Space.has_place_for(self, size: Int, index: Int) -> Bool {
+  0 <= index < @blocks.size - 1
+    and @blocks[index].is_freed
+    and @start_at(index) + size < @blocks[index + 1].start
 }
 
 pub spec fn Space.has_stretch_for(self, size: Int) -> Bool {

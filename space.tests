@@ -161,3 +161,52 @@ test "no order of allocating, using and freeing makes a large space slow" {
 
   expect space.available == 1 << 30 and space.allocate(1) == 0x1000 + alignment
 }
+
+// This takes a second or so, and minutes if each new block takes a pass over the others.
+test "a large space is no slower once its last address has been used" {
+  set_time_limit(30s)
+  count = 200_000
+  var space = Space.new(1 << 30, lowest: address_limit - 3 * count / 2 * alignment)
+  var addresses = List.filled_by(count, index => space.place(u64(index).le_bytes()))
+
+  // The oldest block is replaced each time, so they go round the space's addresses twice.
+  for _ in 0..3 {
+    for index, edit address in addresses {
+      next = space.place(u64(index).le_bytes())
+      expect space.read(address, 8) == u64(index).le_bytes()
+      space.free(address)
+      address = next
+    }
+  }
+
+  expect space.available == (1 << 30) - 8 * count
+}
+
+// These take a second or so, and minutes if each new block takes a pass over the others.
+
+test "a large space stays fast as its blocks go round and round its addresses" {
+  set_time_limit(30s)
+  count = 200_000
+  var space = Space.new(1 << 30, lowest: address_limit - 3 * count / 2 * alignment)
+  var addresses = List.filled_by(count, index => space.place(u64(index).le_bytes()))
+  for _ in 0..3 {
+    for index, edit address in addresses {
+      next = space.place(u64(index).le_bytes())
+      expect space.read(address, 8) == u64(index).le_bytes()
+      space.free(address)
+      address = next
+    }
+  }
+
+  expect space.available == (1 << 30) - 8 * count
+}
+
+test "a large space that's full to its last address can refill every other block" {
+  set_time_limit(30s)
+  count = 400_000
+  var space = Space.new(1 << 30, lowest: address_limit - (count + 1) * alignment)
+  addresses = List.filled_by(count, _ => space.allocate(16))
+  for index in 0..count by 2 { space.free(addresses[index]) }
+  for _ in 0..count / 2 { _ = space.allocate(16) }
+  expect space.allocate(1) fails OutOfMemory { .. }
+}

@@ -44,3 +44,20 @@ internal proof fn string_ends(memory: Space, address: Int, width: Int, limit: In
     string_ends(memory, address + width, width, limit - 1)
   }
 }
+
+proof fn replacing_freed_blocks(blocks: [Block], first: Int, end: Int, places: [Block]) {
+  require 0 <= first <= end <= blocks.size
+  require every block in blocks[first..end] { block.is_freed and block.bytes.is_empty() }
+  require every block in places { block.is_freed and block.bytes.is_empty() }
+
+  spec after = blocks[..first] + places + blocks[end..]
+  claim after.count(block => block.is_freed)
+    == blocks.count(block => block.is_freed) + places.size - (end - first)
+  claim after.sum(block => block.bytes.size) == blocks.sum(block => block.bytes.size)
+
+  prove identical(blocks, blocks[..first] + blocks[first..end] + blocks[end..])
+  prove blocks[first..end].count(block => block.is_freed) == end - first
+  prove places.count(block => block.is_freed) == places.size
+  prove blocks[first..end].sum(block => block.bytes.size) == 0
+  prove places.sum(block => block.bytes.size) == 0
+}
