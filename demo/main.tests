@@ -21,3 +21,18 @@ test "the demo shows each rule at work" {
       HELLo34589
     """
 }
+
+test "each function returns -1 for a null buffer, whatever its length" (length: Int) {
+  var program = Space.new(capacity: 4096), library = Space.new(capacity: 4096)
+  text = program.place("0123456789")
+  (function, arguments) = each(
+    (memmove, copy [0, 0, length][..]),
+    (memmove, copy [text, 0, length.floor_mod(11)][..]),
+    (memmove, copy [0, text, length.floor_mod(11)][..]),
+    (read, copy [3, 0, length][..]),
+    (shout, copy [0, length][..]),
+  )
+  var stdout = FakeStdout.new()
+  returned = with Console = edit stdout { call(function, edit program, arguments, edit library) }
+  expect returned == -1
+}

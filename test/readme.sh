@@ -22,5 +22,10 @@ check() {
 }
 
 check "3, buffer, 8" "5 hello..."
-check "3, 0, -1" "-1 ........"
-check "3, 0, 8" "-1 ........"
+check "3, buffer, 2" "2 he......"
+check "3, buffer, 0" "0 ........"
+
+# The package passes a null buffer's length unchecked.
+for length in "Int.min_value()" -1 0 1 8 "Int.max_value()"; do
+  check "3, 0, $length" "-1 ........"
+done
