@@ -19,6 +19,7 @@ fn main() {
 
   // In the callee, where arguments[1] is an address in its own space:
   marshal.serve(read, edit callee, request, edit reply, (edit memory, arguments) => {
+    if arguments[1] == 0 { return -1 }  // A null buffer's length isn't checked.
     contents = "hello".bytes.first_items(arguments[2])
     memory.write(arguments[1], contents)
     contents.size
@@ -170,6 +171,7 @@ The claims are on those functions in marshal.stet and space.stet, and on a whole
 These are tested on examples, on damaged messages, and on generated calls against a plain version that follows each byte. The generated calls have null and exclusive pointers, strings with and without limits, added terminators, and each way of being filled, lie in three blocks, and store counts and lengths in integers of each width that may overlap.
 - That `input`, `output`, `both`, `integer`, `exclusive`, `stores_needed_size` and `gets_terminator` make the declarations that they should.
 - That a request doesn't give away your addresses. It does show your buffers' order, their overlaps and their alignment up to 64.
+- That the example above and the demo's functions return -1 for a null buffer, whatever its length.
 - That `function_id` returns the request's id.
 - Which failure a refusal has, and which parameter and numbers it names.
 - That both messages are the same, byte for byte, with `gets_terminator` as without it.

@@ -13,12 +13,14 @@ const shout = Signature.new(3, [both(:argument(1)), :value])
 
 data NoSuchFunction { id: u32 }
 
-// The callee's side: it takes a request, and returns the reply.
+// The callee's side: it takes a request, and returns the reply. A null buffer's length isn't
+// checked, so each function tests for one first.
 fn run_library(edit library: Space, request: [u8]) -> List<u8> {
   var reply = List<u8>()
   id = marshal.function_id(request)
   if id == memmove.id {
     marshal.serve(memmove, edit library, request, edit reply, (edit memory, arguments) => {
+      if arguments[0] == 0 or arguments[1] == 0 { return -1 }
       Console.print("  in the library, to - from = {arguments[0] - arguments[1]}")
       bytes = copy memory.read(arguments[1], arguments[2])
       memory.write(arguments[0], bytes)
@@ -26,6 +28,7 @@ fn run_library(edit library: Space, request: [u8]) -> List<u8> {
     })
   } else if id == read.id {
     marshal.serve(read, edit library, request, edit reply, (edit memory, arguments) => {
+      if arguments[1] == 0 { return -1 }
       found = memory.read(arguments[1], arguments[2]).map(byte => Int(byte))
       Console.print("  in the library, the buffer holds {found}")
       contents = "hello".bytes.first_items(arguments[2])
@@ -34,6 +37,7 @@ fn run_library(edit library: Space, request: [u8]) -> List<u8> {
     })
   } else if id == shout.id {
     marshal.serve(shout, edit library, request, edit reply, (edit memory, arguments) => {
+      if arguments[0] == 0 { return -1 }
       memory.write(arguments[0], memory.read(arguments[0], arguments[1]).upper_ascii())
       0
     })
