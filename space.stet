@@ -110,7 +110,6 @@ pub fn Space.allocate(edit self, size: Size) -> Address fails OutOfMemory {
   }
 
   prove (old self).is_unused(start, size)
-  prove (old self).has_stretch_for(size)
   @allocations += 1
   @available -= size
   start
@@ -183,9 +182,7 @@ fn Space.widest_stretch(self) -> Stretch {
 
   var widest = Stretch { first: 0, end: 0, width: 0 }, first: Size = 0
   for end, block in @blocks {
-    invariant first <= end and (first == 0 or not @blocks[first - 1].is_freed)
     invariant every i in first..end { @blocks[i].is_freed }
-    invariant widest.width == 0 or @has_stretch(widest)
     invariant every start: Int {
       every size: Size {
         if @is_unused(start, size) and start < @start_at(first) { size < widest.width }

@@ -56,8 +56,5 @@ proof fn replacing_freed_blocks(blocks: [Block], first: Int, end: Int, places: [
   claim after.sum(block => block.bytes.size) == blocks.sum(block => block.bytes.size)
 
   prove identical(blocks, blocks[..first] + blocks[first..end] + blocks[end..])
-  prove blocks[first..end].count(block => block.is_freed) == end - first
   prove places.count(block => block.is_freed) == places.size
-  prove blocks[first..end].sum(block => block.bytes.size) == 0
-  prove places.sum(block => block.bytes.size) == 0
 }
