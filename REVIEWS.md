@@ -1,4 +1,5 @@
 # Reviews
+Each describes the commit that it names. Since then, the second one's bug has been fixed, and so has gap 14. `:argument_plus_one` answers gaps 1 and 2, and `spared_by_failure` answers 3, 8 and 9. The owner has kept 10 as a rule.
 
 ## 2027-01-07, of 95459bc
 **No bug found.** I used the package from another project, by `stet add`, and tried:
