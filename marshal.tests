@@ -757,3 +757,85 @@ test "calls that are under way together can finish in any order" {
   expect first.finish(edit caller, concat([helpers.words([1]), "ab"])) == 1
   expect caller.read(text, 4) == "abcd".bytes
 }
+
+test "a length of an argument and one more sends that many items, and may bring them back" {
+  var caller = new_caller(), callee = Space.new(1000), sent = List<u8>(), answer = List<u8>()
+  text = caller.place("abcdef")
+  (buffer, reply_size, left) =
+    each((both(:argument_plus_one(1)), 12, "WXYZef"), (input(:argument_plus_one(1)), 8, "abcdef"))
+  function = Signature.new(1, [buffer, :value])
+  pending = pack(function, caller, [text, 3], edit sent)
+  expect sent == concat([[1, 0, 0, 0], helpers.words([64, 3]), "abcd"]) and sent.size == 24
+  serve(function, edit callee, sent, edit answer, (edit memory, moved) => {
+    expect moved[1] == 3 and memory.read(moved[0], 4) == "abcd".bytes
+    memory.write(moved[0], "WXYZ")
+    0
+  })
+
+  expect answer.size == reply_size and pending.finish(edit caller, answer) == 0
+  expect caller.read(text, 6) == left.bytes
+}
+
+// Its id is the largest that there can be.
+const shout = Signature.new(4294967295, [both(:fixed(3))])
+
+test "a function can call back into its caller, and its reply goes after what the list holds" {
+  var caller = Space.new(1000)
+  var callee = Space.new(1000)
+  var sent = List<u8>()
+  var answer = copy "head".bytes
+  text = caller.place("abc")
+  pending = pack(shout, caller, [text], edit sent)
+  serve(shout, edit callee, sent, edit answer, (edit memory, moved) => {
+    var inner_sent = List<u8>(), inner_answer = List<u8>()
+    inner = pack(shout, memory, moved, edit inner_sent)
+    serve(shout, edit caller, inner_sent, edit inner_answer, (edit home, back) => {
+      home.write(back[0], home.read(back[0], 3).upper_ascii())
+      7
+    })
+
+    inner.finish(edit memory, inner_answer) + 1
+  })
+
+  expect answer.size == 15 and answer.starts_with("head")
+  expect pending.finish(edit caller, answer[4..]) == 8
+  expect caller.read(text, 3) == "ABC".bytes
+  expect caller.available == 997 and callee.available == 1000
+}
+
+test "a request's first four bytes are enough to give its function's id" {
+  var caller = new_caller()
+  text = caller.place("abc")
+  sent = helpers.request_for(shout, caller, [text])
+  expect function_id(sent) == 4294967295 and function_id(sent[..4]) == 4294967295
+  expect function_id(sent[..3]) fails BadMessage.wrong_size
+}
+
+// Returns the text of the failure that an action ends with.
+fn text_of<E: Shown>(action: fn() fails E) -> Text {
+  action() catch e { return "{e}" }
+  panic("it didn't fail")
+}
+
+test "a failure's text says what went wrong, and where" {
+  var caller = Space.new(1000), callee = Space.new(1000), answer = List<u8>()
+  text = caller.place("abc")
+  expect text_of(() => { _ = caller.read(text, 4) }) == "no block has 4 bytes at address 4160"
+
+  puts = Signature.new(7, [input(:terminated)])
+  expect text_of(() => { _ = helpers.request_for(puts, caller, [text]) })
+    == "argument 0 can't be passed: its block ends before its terminator"
+
+  sent = helpers.request_for(puts, caller, [0])
+  other = Signature.new(8, puts.parameters)
+  expect text_of(() => serve(other, edit callee, sent, edit answer, (edit _, _) => 0))
+    == "the request is for another function, whose id is 7"
+
+  parameters = [
+    Parameter.value,
+    gets_terminator(output(:fixed(8))),
+    spared_by_failure(input(:fixed(8))),
+  ]
+  expect text_of(() => { _ = Signature.new(1, parameters) })
+    == "parameter 1 is declared wrongly: only a buffer that's filled by a count can get a terminator"
+}

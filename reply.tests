@@ -1,6 +1,7 @@
 import ./helpers { new_caller, request_for, words }
 import ./marshal {
-  ItemSize, both, gets_terminator, input, integer, output, spared_by_failure, stores_needed_size,
+  ItemSize, both, exclusive, gets_terminator, input, integer, output, spared_by_failure,
+  stores_needed_size,
 }
 
 // Returns the reply that the callee writes when `body` is its function.
@@ -890,6 +891,61 @@ test "a spared string that goes both ways keeps its terminator after a failure" 
   buffer = spared_by_failure(both(:terminated, each(:all, :through_terminator)))
   expect call_writing(Signature.new(9, [buffer]), edit caller, [text], "xyz", -1) == -1
   expect caller.read(text, 3) == "ab\0".bytes
+}
+
+test "a failure spares one string, and still brings back another" {
+  var caller = new_caller()
+  arguments = [caller.place("precious"), caller.place("........")]
+  name = output(:fixed(8), :through_terminator)
+  function = Signature.new(9, [spared_by_failure(name), name])
+  answer = reply_from(function, request_for(function, caller, arguments), (edit memory, moved) => {
+    memory.write(moved[0], "longname")
+    memory.write(moved[1], "no\0")
+    -1
+  })
+
+  expect answer == concat([words([-1, 3]), "no\0"]) and answer.size == 19
+  expect answered(function, edit caller, arguments, answer) == -1
+  expect caller.read(arguments[0], 8) == "precious".bytes
+  expect caller.read(arguments[1], 8) == "no\0.....".bytes
+}
+
+test "a failure is still returned if the buffer that it spares has been freed" {
+  var caller = new_caller(), request = List<u8>()
+  buffer = caller.place("........")
+  function = Signature.new(9, [spared_by_failure(output(:fixed(8)))])
+  pending = marshal.pack(function, caller, [buffer], edit request)
+  caller.free(buffer)
+  expect caller.place("balance=100") == buffer
+  if each(false, true) {
+    expect pending.finish(edit caller, reply_writing(function, request, "late", -1)) == -1
+  } else {
+    expect pending.finish(edit caller, reply_writing(function, request, "late", 0)) fails Fault {
+      ..,
+    }
+  }
+
+  expect caller.read(buffer, 11) == "balance=100".bytes
+}
+
+test "a buffer can have all four extra declarations, in any order" {
+  var buffer = output(:stored_at(1), :by_result), left_to_add: List<Int> = [0, 1, 2, 3]
+  for pick in [each(0..4), each(0..3), each(0..2), 0] {
+    buffer = match left_to_add.remove(pick) {
+      0 => exclusive(buffer)
+      1 => stores_needed_size(buffer)
+      2 => gets_terminator(buffer)
+      else => spared_by_failure(buffer)
+    }
+  }
+
+  var caller = new_caller()
+  arguments = [caller.place("precious"), caller.place(length_of(8))]
+  function = Signature.new(9, [buffer, integer(:both, 4)])
+  (returned, left) = each((3, "hey\0ious"), (-1, "precious"))
+  expect call_storing(function, edit caller, arguments, "hey", 20, returned) == returned
+  expect caller.read(arguments[0], 8) == left.bytes
+    and caller.read(arguments[1], 4) == length_of(20)
 }
 
 // Like `recv(buffer, size)`, with an item kept free for a terminator.

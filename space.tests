@@ -40,6 +40,20 @@ test "a block can't pass the last address" {
   expect space.allocate(64) == address_limit - 64
 }
 
+test "an empty block takes an address, but no capacity" {
+  var space = Space.new(0)
+  addresses = [space.allocate(0), space.allocate(0)]
+  expect addresses[0] != addresses[1]
+  expect space.allocate(1) fails OutOfMemory { .. }
+  for address in addresses {
+    space.free(address)
+    expect space.free(address) fails Fault { .. }
+  }
+
+  var no_addresses = Space.new(10, lowest: address_limit)
+  expect no_addresses.allocate(0) fails OutOfMemory { .. }
+}
+
 test "a block can be replaced again and again in a space with few addresses" {
   var space = Space.new(8192, lowest: address_limit - (1 << 20))
   var held = space.allocate(4000)
