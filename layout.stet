@@ -1,5 +1,5 @@
 // Works out which bytes of a call's buffers go in a message, and where the buffers go on the far
-// side. Each function takes the buffers in order of address, and makes one pass over them.
+// side. Apart from `sort`, which puts them so, each function takes the buffers in order of address.
 
 part proofs/layout
 
@@ -18,6 +18,8 @@ pub data Buffer {
   wanted: Size = 0,
   // The wanted bytes that no earlier buffer wants. A message's data is these pieces, end to end.
   piece: Piece = Piece { start: 0, size: 0 },
+  // Where its wanted bytes start in that data. They're side by side, whichever pieces they're in.
+  offset: Int = 0,
   // Where it goes in the callee's frame, which is the one block that holds all the buffers. It
   // starts as `start`, which is already right for a buffer that's read from a request.
   position: Address = 0,
@@ -28,7 +30,8 @@ pub fn Buffer.room(self) -> Size { @size / @pointer.item_size }
 
 pub fn Buffer.wanted_items(self) -> Size { @wanted / @pointer.item_size }
 
-pub data Piece { start: Address, size: Size }
+// Its start isn't an Address, since that would cost `assign_pieces` a test for each buffer.
+pub data Piece { start: Int, size: Size }
 
 // Buffers that start together stay in the order of their parameters, so both sides get one order.
 pub fn sort(edit buffers: [Buffer]) {
@@ -71,16 +74,17 @@ pub fn find_shared_exclusive(buffers: [Buffer]) -> Size? {
   none
 }
 
-// Gives each wanted byte to the first buffer that wants it, and returns how many there are.
+// Gives each wanted byte to the first buffer that wants it, which decides where each buffer's bytes
+// are in the data. Returns the data's size.
 pub fn assign_pieces(edit buffers: [Buffer]) -> Size {
   proved require is_sorted(buffers)
   proved require every buffer in buffers { buffer.start + buffer.wanted <= address_limit }
   claim never panics
   claim every i, buffer in buffers {
-    identical(buffer, Buffer { ..(old buffers)[i], piece: buffer.piece })
+    identical(buffer, Buffer { ..(old buffers)[i], piece: buffer.piece, offset: buffer.offset })
   }
 
-  claim pieces_are_exact(buffers)
+  claim pieces_are_exact(buffers) and offsets_are_exact(buffers)
   claim result == data_size(buffers)
 
   var covered_to = 0, total = 0
@@ -88,10 +92,13 @@ pub fn assign_pieces(edit buffers: [Buffer]) -> Size {
   for at, edit buffer in buffers {
     invariant every done in buffers[..at] { done.start + done.wanted <= covered_to }
     invariant every later in buffers[at..] { last_start <= later.start }
-    invariant 0 <= total <= covered_to <= address_limit
+    invariant 0 <= total <= covered_to <= address_limit and covered_to - last_start <= total
     invariant every address in last_start..covered_to {
       any done in buffers[..at] { done.piece.has(address) }
     }
+
+    invariant covered_to == wanted_end(buffers[..at]) and total == data_size(buffers[..at])
+    invariant every i in 0..at { buffers[i].offset == offset_from_the_end(buffers[..i + 1]) }
 
     spec last_start = buffer.start
     end = buffer.start + buffer.wanted
@@ -99,59 +106,19 @@ pub fn assign_pieces(edit buffers: [Buffer]) -> Size {
     buffer.piece = Piece { start, size: end - start }
     covered_to = max(covered_to, end)
     total += end - start
+
+    // The data so far ends with each byte from this buffer's start up to `covered_to`.
+    buffer.offset = total - (covered_to - buffer.start)
   }
 
+  proof offsets_are_found(buffers)
   total
 }
 
-// Returns where the byte at a wanted address is in a message's data.
-pub fn offset_in_data(buffers: [Buffer], address: Address) -> Int {
-  proved require data_size(buffers) <= address_limit
-  claim never panics
-  claim result == offset_of(buffers, address)
-
-  buffers.sum(buffer => (address - buffer.piece.start).clamp(0, buffer.piece.size))
-}
-
-// Returns where each buffer's wanted bytes start in a message's data. Asking `offset_in_data` about
-// each would take a pass for each.
-pub fn offsets_in_data(buffers: [Buffer]) -> List<Int> {
-  proved require is_sorted(buffers) and pieces_are_exact(buffers)
-  proved require every buffer in buffers { buffer.start + buffer.wanted <= address_limit }
-  claim never panics
-  claim result.size == buffers.size
-  claim every i, buffer in buffers { result[i] == offset_of(buffers, buffer.start) }
-
-  var offsets = List<Int>(), covered_to = 0, total = 0
-
-  // The index of the buffer whose wanted bytes end at `covered_to`.
-  spec var furthest = 0
-  for at, buffer in buffers {
-    invariant offsets.size == at and total == data_size(buffers[..at])
-    invariant 0 <= total <= covered_to <= address_limit
-    invariant if at == 0 {
-      covered_to == 0
-    } else {
-      0 <= furthest < at and covered_to == buffers[furthest].start + buffers[furthest].wanted
-    }
-
-    spec furthest = if buffer.start + buffer.wanted >= covered_to { Int(at) } else { furthest }
-    covered_to = max(covered_to, buffer.start + buffer.wanted)
-    total += buffer.piece.size
-    proof offset_is_back_from_the_end(buffers, at, furthest)
-
-    // The data so far ends with each byte from this buffer's start up to `covered_to`.
-    offsets.push(total - (covered_to - buffer.start))
-  }
-
-  offsets
-}
-
-// Does the job of `offset_in_data` by a binary search, given `offsets_in_data` and the data's size.
-pub fn look_up_offset(buffers: [Buffer], offsets: [Int], total: Size, address: Address) -> Int {
-  proved require is_sorted(buffers) and pieces_are_exact(buffers) and total == data_size(buffers)
-  proved require offsets.size == buffers.size
-  proved require every i, buffer in buffers { offsets[i] == offset_of(buffers, buffer.start) }
+// Returns how many of the data's bytes are for lower addresses. So if the address is wanted, that's
+// where its byte is. At a buffer's start it's just the buffer's `offset`, which needs no search.
+pub fn offset_in_data(buffers: [Buffer], data: [u8], address: Address) -> Int {
+  proved require is_sorted(buffers) and lays_out(buffers, data)
   claim never panics
   claim result == offset_of(buffers, address)
 
@@ -160,8 +127,8 @@ pub fn look_up_offset(buffers: [Buffer], offsets: [Int], total: Size, address: A
 
   // From one buffer's start to the next, the wanted bytes come first, and then any others.
   proof offset_is_between_starts(buffers, after - 1, address)
-  next = if after < buffers.size { offsets[after] } else { total }
-  min(offsets[after - 1] + (address - buffers[after - 1].start), next)
+  next = if after < buffers.size { buffers[after].offset } else { data.size }
+  min(buffers[after - 1].offset + (address - buffers[after - 1].start), next)
 }
 
 // Packs the buffers into a frame. Only the gaps between them shrink. Each loses a multiple of the
@@ -278,6 +245,15 @@ pub spec fn data_size(buffers: [Buffer]) -> Int { buffers.sum(buffer => buffer.p
 // How many of the pieces' bytes lie below the address.
 pub spec fn offset_of(buffers: [Buffer], address: Int) -> Int {
   buffers.sum(buffer => buffer.piece.bytes_below(address))
+}
+
+pub spec fn offsets_are_exact(buffers: [Buffer]) -> Bool {
+  every buffer in buffers { buffer.offset == offset_of(buffers, buffer.start) }
+}
+
+// The buffers are as `assign_pieces` left them, and the data has the size that it returned.
+pub spec fn lays_out(buffers: [Buffer], data: [u8]) -> Bool {
+  pieces_are_exact(buffers) and offsets_are_exact(buffers) and data.size == data_size(buffers)
 }
 
 spec fn Piece.bytes_below(self, address: Int) -> Int { max(0, min(address - @start, @size)) }

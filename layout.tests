@@ -20,8 +20,9 @@ test "overlapping, nested and separate buffers, worked by hand" {
   var buffers = buffers_at([(1005, 10), (1000, 10), (1002, 3), (5000, 4)])
   expect assign_pieces(edit buffers) == 19
   expect buffers.map(buffer => buffer.piece.size) == [10, 0, 5, 4]
-  expect offset_in_data(buffers, 1012) == 12 and offset_in_data(buffers, 5001) == 16
-  expect offsets_in_data(buffers) == [0, 2, 5, 15]
+  data = List.filled(19, u8(0))
+  expect offset_in_data(buffers, data, 1012) == 12 and offset_in_data(buffers, data, 5001) == 16
+  expect buffers.map(buffer => buffer.offset) == [0, 2, 5, 15]
   expect positions(buffers) == [45, 40, 42, 72]
 }
 
@@ -34,11 +35,13 @@ test "the pieces have each wanted byte once, in order" (ranges: List<(u8, u8)>) 
   carried =
     buffers.flat_map(buffer => List.filled_by(buffer.piece.size, i => buffer.piece.start + i))
   expect carried == wanted and total == wanted.size
-  for offset, address in wanted { expect offset_in_data(buffers, address) == offset }
-  offsets = offsets_in_data(buffers)
-  expect offsets == buffers.map(buffer => wanted.count(address => address < buffer.start))
+  for buffer in buffers {
+    expect buffer.offset == wanted.count(address => address < buffer.start)
+  }
+
+  data = List.filled(total, u8(0))
   for end in 0..300 {
-    expect look_up_offset(buffers, offsets, total, end) == wanted.count(address => address < end)
+    expect offset_in_data(buffers, data, end) == wanted.count(address => address < end)
   }
 }
 

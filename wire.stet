@@ -106,20 +106,14 @@ pub inline fn scatter(buffers: [Buffer], data: [u8], edit memory: Space) {
 // or none if that pointer is null. All of its bytes have to be wanted.
 pub fn integer_in(buffers: [Buffer], data: [u8], holder: Size) -> u64? {
   proved require can_hold(buffers, holder)
-  proved require layout.pieces_are_exact(buffers) and data.size == layout.data_size(buffers)
+  proved require layout.lays_out(buffers, data)
   claim never panics
   claim every count: u64 { (result == count) == stores(data, buffers, holder, count) }
 
   index = try buffers.find_where(buffer => buffer.parameter == holder)
   integer = buffers[index]
-  at = layout.offset_in_data(buffers, integer.start)
-  proof {
-    layout.wanted_bytes_are_consecutive(buffers, index, integer.size)
-    layout.offset_is_in_data(buffers, integer.start)
-  }
-
-  bytes = data.slice(at, at + integer.size) else panic("the data has all of a stored integer")
-  bytes.load_le64_padded()
+  proof layout.wanted_bytes_are_in_data(buffers, index)
+  data[integer.offset..integer.offset + integer.size].load_le64_padded()
 }
 
 // The claims are written in terms of these definitions, which are never compiled.

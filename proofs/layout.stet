@@ -72,6 +72,37 @@ proof fn offset_is_back_from_the_end(buffers: [Buffer], index: Int, furthest: In
   prove offset_of(buffers[..index + 1], end) == data_size(buffers[..index + 1])
 }
 
+// Where the wanted bytes end.
+spec fn wanted_end(buffers: [Buffer]) -> Int {
+  claim every buffer in buffers { buffer.start + buffer.wanted <= result }
+  claim if buffers.is_empty() {
+    result == 0
+  } else {
+    any buffer in buffers { buffer.start + buffer.wanted == result }
+  }
+
+  last = buffers.last() else return 0
+  max(wanted_end(buffers[..buffers.size - 1]), last.start + last.wanted)
+}
+
+// The offset that `assign_pieces` gives the last of the buffers.
+spec fn offset_from_the_end(buffers: [Buffer]) -> Int {
+  last = buffers.last() else return 0
+  data_size(buffers) - (wanted_end(buffers) - last.start)
+}
+
+proof fn offsets_are_found(buffers: [Buffer]) {
+  require is_sorted(buffers) and pieces_are_exact(buffers)
+  claim every i, buffer in buffers {
+    offset_from_the_end(buffers[..i + 1]) == offset_of(buffers, buffer.start)
+  } by {
+    end = wanted_end(buffers[..i + 1])
+    if buffers[..i + 1].find_where(it => it.start + it.wanted == end) is some(furthest) {
+      offset_is_back_from_the_end(buffers, i, furthest)
+    }
+  }
+}
+
 // An offset only grows past a byte that's wanted.
 internal proof fn offset_grows_by_wanted_bytes(buffers: [Buffer], address: Int) {
   require pieces_are_exact(buffers)
