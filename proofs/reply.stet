@@ -2,6 +2,26 @@ part of reply
 
 // These describe a reply at each stage of being read.
 
+// `Signature.new` refuses an input that says how much of it is filled.
+spec fn count_no_input(buffers: [Buffer]) -> Bool {
+  every buffer in buffers {
+    buffer.pointer.direction != :input or buffer.pointer.filled == :all
+  }
+}
+
+spec fn is_spared(buffer: Buffer, returned: Int) -> Bool {
+  returned < 0 and buffer.pointer.is_spared
+}
+
+spec fn is_whole_string(buffer: Buffer, returned: Int) -> Bool {
+  claims_about(buffer, returned).filled is :whole_string
+}
+
+spec fn returns_a_string(buffer: Buffer, returned: Int) -> Bool {
+  is_whole_string(buffer, returned)
+    or (claims_about(buffer, returned).filled is :through_terminator and buffer.size > 0)
+}
+
 // How many of a buffer's bytes the header says are filled.
 spec fn filled_in(message: [u8], buffers: [Buffer], index: Int) -> Int {
   buffer = buffers.get(index) else return 0
@@ -116,7 +136,7 @@ spec fn has_its_length(buffer: Buffer, buffers: [Buffer]) -> Bool {
 
 // Any length that the data claims for the buffer fits it.
 spec fn leaves_room(buffer: Buffer, buffers: [Buffer], data: [u8], returned: Int) -> Bool {
-  holder = claimed_length_at(buffer, returned) else return true
+  holder = claims_about(buffer, returned).length_at else return true
   any length in 0..=buffer.room() { wire.stores(data, buffers, holder, length) }
 }
 
@@ -131,7 +151,8 @@ spec fn leave_room(message: [u8], buffers: [Buffer]) -> Bool {
 proof fn room_is_the_length(call: Call, buffer: Buffer, returned: Int) {
   require call.is_valid() and terms.is_argument(buffer, call.signature, call.arguments)
   require buffer.size == call.size(buffer.parameter)
-  claim claimed_length_at(buffer, returned) == call.claimed_length_at(buffer.parameter, returned)
+  claim claims_about(buffer, returned).length_at
+    == call.claimed_length_at(buffer.parameter, returned)
   claim if buffer.pointer.length is :stored_at(holder) {
     buffer.room() == call.stored(holder, call.memory)
       and signature.is_integer(call.signature.parameters, holder)
