@@ -90,14 +90,9 @@ pub fn spared_by_failure(parameter: Parameter) -> Parameter {
 }
 
 // What the caller remembers about a call until its reply comes.
-pub unique type Pending {
-  call: ProofOnly<terms.Call>,
-  has_strings: Bool,
-  buffers: List<Buffer>,
-  since: Int,
-}
+pub unique type Pending { call: ProofOnly<terms.Call>, buffers: List<Buffer>, since: Int }
   claim @call.is_valid() and @call.has_buffers(@buffers)
-  claim @has_strings == @call.signature.has_strings and @since == @call.memory.allocations
+  claim @since == @call.memory.allocations
 
 // Begins a call on the caller's side, by appending its request to the message. Each argument is a
 // 64-bit word, and a pointer is an address in `memory`, or 0 for null. A failure appends nothing.
@@ -118,12 +113,7 @@ pub fn pack(function: Signature, memory: Space, arguments: [Int], edit message: 
   }
 
   buffers = request.write(function, memory, arguments, edit message)
-  Pending {
-    call: proof_only(call),
-    has_strings: function.has_strings,
-    buffers,
-    since: memory.allocations,
-  }
+  Pending { call: proof_only(call), buffers, since: memory.allocations }
 }
 
 // Returns the id of the signature that a request was packed with, so that a callee that offers
@@ -316,7 +306,7 @@ pub fn Pending.finish(take self, edit memory: Space, answer: [u8]) -> Int
   claim if reply.is_honest(answer, call) and call.is_mapped_in(old memory) { succeeds }
 
   var buffers = take @buffers
-  returned = reply.apply(@call, @has_strings, @since, edit buffers, answer, edit memory)
+  returned = reply.apply(@call, @since, edit buffers, answer, edit memory)
   proof terms.returned_strings_end(call, memory, returned)
   proof terms.added_terminators_end(call, memory, returned)
   returned

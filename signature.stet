@@ -65,14 +65,12 @@ pub type Parameter = value | pointer(Pointer)
 pub type Signature {
   pub readonly id: u32,
   pub readonly parameters: List<Parameter>,
-  // Whether any buffer is measured or filled by its terminator. Other calls skip those checks.
+  // Whether any buffer is measured by its terminator. Other requests skip that check.
   internal readonly has_strings: Bool,
 }
   claim are_well_declared(@parameters)
   claim @has_strings or every parameter in @parameters {
-    if parameter is :pointer(pointer) {
-      not is_string(pointer) and pointer.filled != :through_terminator
-    }
+    if parameter is :pointer(pointer) { not is_string(pointer) }
   }
 
 pub table Mistake     | text: Str {
@@ -109,11 +107,7 @@ pub fn Signature.new(id: u32, parameters: [Parameter]) -> Signature fails BadSig
     }
   }
 
-  has_strings = parameters.any(parameter => {
-    :pointer(pointer) = parameter else return false
-    pointer.length.is_string() or pointer.filled is :through_terminator
-  })
-
+  has_strings = parameters.any(it => it is :pointer(pointer) and pointer.length.is_string())
   Signature { id, parameters, has_strings }
 }
 

@@ -60,8 +60,9 @@ pub fn read_integer(function: Signature, memory: Space, arguments: [Int], holder
   bytes.load_le64_padded()
 }
 
-// Appends the buffers' pieces, which have to be mapped.
-pub fn gather(buffers: [Buffer], memory: Space, edit message: List<u8>) {
+// Appends the buffers' pieces, which have to be mapped. It's `inline` for the same reason as
+// `scatter`.
+pub inline fn gather(buffers: [Buffer], memory: Space, edit message: List<u8>) {
   proved require are_mapped(buffers, memory)
   spec head = old message
   claim never panics
