@@ -62,16 +62,8 @@ pub data Pointer {
 pub type Parameter = value | pointer(Pointer)
 
 // A declaration that has been checked. Both sides of a call need the same one.
-pub type Signature {
-  pub readonly id: u32,
-  pub readonly parameters: List<Parameter>,
-  // Whether any buffer is measured by its terminator. Other requests skip that check.
-  internal readonly has_strings: Bool,
-}
+pub type Signature { pub readonly id: u32, pub readonly parameters: List<Parameter> }
   claim are_well_declared(@parameters)
-  claim @has_strings or every parameter in @parameters {
-    if parameter is :pointer(pointer) { not is_string(pointer) }
-  }
 
 pub table Mistake     | text: Str {
   length_not_a_value  | "its length has to come from a parameter that's a value"
@@ -107,8 +99,7 @@ pub fn Signature.new(id: u32, parameters: [Parameter]) -> Signature fails BadSig
     }
   }
 
-  has_strings = parameters.any(it => it is :pointer(pointer) and pointer.length.is_string())
-  Signature { id, parameters, has_strings }
+  Signature { id, parameters }
 }
 
 // Returns the width in bytes of an integer that some parameter names with `:stored_at`.

@@ -1,4 +1,11 @@
-// What requests and replies have in common.
+// What requests and replies have in common, which includes their words:
+//
+// - A buffer's *length* is how many items it has room for. A request *measures* it.
+// - Its *count* is how many of those items are filled. A reply *counts* them.
+// - Its *size* is in bytes.
+// - A message's writer finds such a number *in memory*. Its reader finds it in the header, and
+//   checks it *in the data*, which is the rest of the message, before any of that is written to
+//   memory.
 
 import ./layout { Buffer }
 
@@ -115,6 +122,21 @@ pub fn integer_in(buffers: [Buffer], data: [u8], holder: Size) -> u64? {
   integer = buffers[index]
   proof layout.wanted_bytes_are_in_data(buffers, index)
   data[integer.offset..integer.offset + integer.size].load_le64_padded()
+}
+
+// Checks that the data stores the same length or count for a parameter as the header gave it.
+pub inline fn check_stored(
+  buffers: [Buffer],
+  data: [u8],
+  holder: Size,
+  number: Size,
+  parameter: Size,
+) fails BadMessage {
+  proved require can_hold(buffers, holder) and layout.lays_out(buffers, data)
+  claim never panics
+  claim succeeds == stores(data, buffers, holder, number)
+
+  if integer_in(buffers, data, holder) != u64(number) { fail :wrong_count(parameter) }
 }
 
 // The claims are written in terms of these definitions, which are never compiled.
