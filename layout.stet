@@ -6,7 +6,8 @@ part proofs/layout
 import ./signature { Pointer }
 import ./space { Address, address_limit, alignment }
 
-// What one pointer argument that isn't null refers to.
+// What one pointer argument that isn't null refers to. All but its plan holds for the whole call,
+// once it has been measured in that side's memory.
 pub data Buffer {
   parameter: Size,
   pointer: Pointer,
@@ -14,24 +15,36 @@ pub data Buffer {
   is_length_returned: Bool = false,
   start: Address,
   size: Size = 0,
-  // How many bytes from its start have to be in the message that's being written or read.
-  wanted: Size = 0,
-  // The wanted bytes that no earlier buffer wants. A message's data is these pieces, end to end.
-  piece: Piece = Piece { start: 0, size: 0 },
-  // Where its wanted bytes start in that data. They're side by side, whichever pieces they're in.
-  offset: Int = 0,
-  // Where it goes in the callee's frame, which is the one block that holds all the buffers. It
-  // starts as `start`, which is already right for a buffer that's read from a request.
+  plan: Plan = Plan {},
+}
+
+// How a buffer travels in the message that's being written or read. A reply's plan replaces the
+// request's. Each field only means something once the stage that's named has set it.
+pub data Plan {
+  // Where it goes in the callee's frame, which is the one block that holds all the buffers. Only a
+  // request has this. Its writer calls `assign_positions`, and its reader finds it in the header.
   position: Address = 0,
+  // How many bytes from its start have to be in the message. The request or the reply decides that,
+  // before it calls `assign_pieces`.
+  wanted: Size = 0,
+  // How many of those no earlier buffer wants, from `assign_pieces`. They're the last ones.
+  piece_size: Size = 0,
+  // Where the wanted bytes start in the message's data, from `assign_pieces`. They're side by side
+  // there, whichever pieces they're in.
+  offset: Int = 0,
 }
 
 // How many items it has room for.
 pub fn Buffer.room(self) -> Size { @size / @pointer.item_size }
 
-pub fn Buffer.wanted_items(self) -> Size { @wanted / @pointer.item_size }
+pub fn Buffer.wanted_items(self) -> Size { @plan.wanted / @pointer.item_size }
 
-// Its start isn't an Address, since that would cost `assign_pieces` a test for each buffer.
+// A message's data is the buffers' pieces, end to end.
 pub data Piece { start: Int, size: Size }
+
+pub fn Buffer.piece(self) -> Piece {
+  Piece { start: @start + @plan.wanted - @plan.piece_size, size: @plan.piece_size }
+}
 
 // Buffers that start together stay in the order of their parameters, so both sides get one order.
 pub fn sort(edit buffers: [Buffer]) {
@@ -78,10 +91,13 @@ pub fn find_shared_exclusive(buffers: [Buffer]) -> Size? {
 // are in the data. Returns the data's size.
 pub fn assign_pieces(edit buffers: [Buffer]) -> Size {
   proved require is_sorted(buffers)
-  proved require every buffer in buffers { buffer.start + buffer.wanted <= address_limit }
+  proved require every buffer in buffers { buffer.start + buffer.plan.wanted <= address_limit }
   claim never panics
   claim every i, buffer in buffers {
-    identical(buffer, Buffer { ..(old buffers)[i], piece: buffer.piece, offset: buffer.offset })
+    was = (old buffers)[i]
+    buffer.is_same_argument(was)
+      and buffer.plan.wanted == was.plan.wanted
+      and buffer.plan.position == was.plan.position
   }
 
   claim pieces_are_exact(buffers) and offsets_are_exact(buffers)
@@ -90,25 +106,26 @@ pub fn assign_pieces(edit buffers: [Buffer]) -> Size {
   var covered_to = 0, total = 0
   spec var last_start = 0
   for at, edit buffer in buffers {
-    invariant every done in buffers[..at] { done.start + done.wanted <= covered_to }
+    invariant every done in buffers[..at] { done.start + done.plan.wanted <= covered_to }
     invariant every later in buffers[at..] { last_start <= later.start }
     invariant 0 <= total <= covered_to <= address_limit and covered_to - last_start <= total
     invariant every address in last_start..covered_to {
-      any done in buffers[..at] { done.piece.has(address) }
+      any done in buffers[..at] { done.piece().has(address) }
     }
 
     invariant covered_to == wanted_end(buffers[..at]) and total == data_size(buffers[..at])
-    invariant every i in 0..at { buffers[i].offset == offset_from_the_end(buffers[..i + 1]) }
+    invariant every i in 0..at {
+      buffers[i].plan.offset == offset_from_the_end(buffers[..i + 1])
+    }
 
     spec last_start = buffer.start
-    end = buffer.start + buffer.wanted
-    start = min(max(buffer.start, covered_to), end)
-    buffer.piece = Piece { start, size: end - start }
-    covered_to = max(covered_to, end)
-    total += end - start
 
     // The data so far ends with each byte from this buffer's start up to `covered_to`.
-    buffer.offset = total - (covered_to - buffer.start)
+    covered = max(covered_to - buffer.start, 0)
+    buffer.plan.offset = total - covered
+    buffer.plan.piece_size = max(buffer.plan.wanted - covered, 0)
+    total += buffer.plan.piece_size
+    covered_to = max(covered_to, buffer.start + buffer.plan.wanted)
   }
 
   proof offsets_are_found(buffers)
@@ -127,8 +144,8 @@ pub fn offset_in_data(buffers: [Buffer], data: [u8], address: Address) -> Int {
 
   // From one buffer's start to the next, the wanted bytes come first, and then any others.
   proof offset_is_between_starts(buffers, after - 1, address)
-  next = if after < buffers.size { buffers[after].offset } else { data.size }
-  min(buffers[after - 1].offset + (address - buffers[after - 1].start), next)
+  next = if after < buffers.size { buffers[after].plan.offset } else { data.size }
+  min(buffers[after - 1].plan.offset + (address - buffers[after - 1].start), next)
 }
 
 // Packs the buffers into a frame. Only the gaps between them shrink. Each loses a multiple of the
@@ -137,12 +154,15 @@ pub fn assign_positions(edit buffers: [Buffer]) {
   proved require is_sorted(buffers)
   claim never panics
   claim every i, buffer in buffers {
-    identical(buffer, Buffer { ..(old buffers)[i], position: buffer.position })
+    was = (old buffers)[i]
+    identical(buffer, Buffer { ..was, plan: Plan { ..was.plan, position: buffer.plan.position } })
   }
 
   claim every buffer in buffers { is_well_placed(buffer) }
   claim keep_their_relations(buffers)
-  claim every buffer in buffers { buffer.position + buffer.size <= frame_limit(old buffers) }
+  claim every buffer in buffers {
+    buffer.plan.position + buffer.size <= frame_limit(old buffers)
+  }
 
   var covered_to = 0, removed = 0
   spec var last_start = 0
@@ -157,15 +177,15 @@ pub fn assign_positions(edit buffers: [Buffer]) {
     // A buffer has moved as far as the last one did, or else it ends before that one in the frame.
     invariant every done in buffers[..at] {
       done.start + done.size <= covered_to
-        and done.start - done.position <= removed
-        and (done.start - done.position == removed
-          or done.position + done.size < last_start - removed)
+        and done.start - done.plan.position <= removed
+        and (done.start - done.plan.position == removed
+          or done.plan.position + done.size < last_start - removed)
     }
 
     spec last_start = buffer.start
     gap = buffer.start - covered_to
     if gap > 0 { removed += (gap - 1) / alignment * alignment }
-    buffer.position = buffer.start - removed
+    buffer.plan.position = buffer.start - removed
     covered_to = max(covered_to, buffer.start + buffer.size)
   }
 }
@@ -195,6 +215,11 @@ pub spec fn is_in_order(buffers: [Buffer]) -> Bool {
   }
 }
 
+// The two only differ in their plans.
+pub spec fn Buffer.is_same_argument(self, other: Buffer) -> Bool {
+  identical(self, Buffer { ..other, plan: @plan })
+}
+
 pub spec fn Buffer.end(self) -> Int { @start + @size }
 
 pub spec fn keep_exclusives_apart(buffers: [Buffer]) -> Bool {
@@ -208,7 +233,7 @@ pub spec fn Buffer.clashes_with(self, other: Buffer) -> Bool {
     and max(@start, other.start) < min(@end(), other.end())
 }
 
-pub spec fn Buffer.wants(self, address: Int) -> Bool { @start <= address < @start + @wanted }
+pub spec fn Buffer.wants(self, address: Int) -> Bool { @start <= address < @start + @plan.wanted }
 
 pub spec fn Piece.has(self, address: Int) -> Bool { @start <= address < @start + @size }
 
@@ -217,12 +242,12 @@ pub spec fn pieces_are_exact(buffers: [Buffer]) -> Bool {
   (every buffer in buffers { buffer.piece_is_wanted() })
     and (every j in 0..buffers.size { takes_what_is_left(buffers, j) })
     and (every j in 0..buffers.size {
-      every i in 0..j { buffers[i].piece.precedes(buffers[j].piece) }
+      every i in 0..j { buffers[i].piece().precedes(buffers[j].piece()) }
     })
     and every address: Int {
       every buffer in buffers {
         if buffer.wants(address) {
-          any other in buffers { other.piece.has(address) }
+          any other in buffers { other.piece().has(address) }
         }
       }
     }
@@ -231,24 +256,24 @@ pub spec fn pieces_are_exact(buffers: [Buffer]) -> Bool {
 // A buffer's piece starts where the bytes that earlier buffers want have ended.
 spec fn takes_what_is_left(buffers: [Buffer], index: Int) -> Bool {
   buffer = buffers.get(index) else return true
-  end = buffer.start + buffer.wanted
-  buffer.piece.start + buffer.piece.size == end
-    and (every i in 0..index {
-      min(buffers[i].start + buffers[i].wanted, end) <= buffer.piece.start
+  end = buffer.start + buffer.plan.wanted
+  (every i in 0..index {
+    min(buffers[i].start + buffers[i].plan.wanted, end) <= buffer.piece().start
+  })
+    and (buffer.piece().start == buffer.start or any i in 0..index {
+      buffer.piece().start <= buffers[i].start + buffers[i].plan.wanted
     })
-    and (buffer.piece.start == buffer.start
-      or any i in 0..index { buffer.piece.start <= buffers[i].start + buffers[i].wanted })
 }
 
-pub spec fn data_size(buffers: [Buffer]) -> Int { buffers.sum(buffer => buffer.piece.size) }
+pub spec fn data_size(buffers: [Buffer]) -> Int { buffers.sum(buffer => buffer.piece().size) }
 
 // How many of the pieces' bytes lie below the address.
 pub spec fn offset_of(buffers: [Buffer], address: Int) -> Int {
-  buffers.sum(buffer => buffer.piece.bytes_below(address))
+  buffers.sum(buffer => buffer.piece().bytes_below(address))
 }
 
 pub spec fn offsets_are_exact(buffers: [Buffer]) -> Bool {
-  every buffer in buffers { buffer.offset == offset_of(buffers, buffer.start) }
+  every buffer in buffers { buffer.plan.offset == offset_of(buffers, buffer.start) }
 }
 
 // The buffers are as `assign_pieces` left them, and the data has the size that it returned.
@@ -259,7 +284,7 @@ pub spec fn lays_out(buffers: [Buffer], data: [u8]) -> Bool {
 spec fn Piece.bytes_below(self, address: Int) -> Int { max(0, min(address - @start, @size)) }
 
 pub spec fn Buffer.piece_is_wanted(self) -> Bool {
-  @start <= @piece.start and @piece.start + @piece.size <= @start + @wanted
+  @start <= @piece().start and @piece().start + @piece().size <= @start + @plan.wanted
 }
 
 spec fn Piece.precedes(self, later: Piece) -> Bool {
@@ -268,9 +293,9 @@ spec fn Piece.precedes(self, later: Piece) -> Bool {
 
 // A pointer keeps its alignment, doesn't become null, and doesn't move up.
 pub spec fn is_well_placed(buffer: Buffer) -> Bool {
-  buffer.position % alignment == buffer.start % alignment
-    and (buffer.position > 0 or buffer.start == 0)
-    and buffer.position <= buffer.start
+  buffer.plan.position % alignment == buffer.start % alignment
+    and (buffer.plan.position > 0 or buffer.start == 0)
+    and buffer.plan.position <= buffer.start
 }
 
 pub spec fn frame_limit(buffers: [Buffer]) -> Int { buffers.sum(buffer => buffer.size + alignment) }
@@ -284,8 +309,8 @@ pub spec fn keep_their_relations(buffers: [Buffer]) -> Bool {
 // Buffers that overlap or touch keep their exact distance, and others stay apart and in order.
 pub spec fn keep_their_relation(low: Buffer, high: Buffer) -> Bool {
   if high.start <= low.start + low.size {
-    high.position - low.position == high.start - low.start
+    high.plan.position - low.plan.position == high.start - low.start
   } else {
-    high.position > low.position + low.size
+    high.plan.position > low.plan.position + low.size
   }
 }

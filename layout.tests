@@ -3,7 +3,7 @@ fn buffers_at(ranges: [(Size, Size)]) -> List<Buffer> {
   pointer = Pointer { direction: :both, length: :fixed(0) }
   var buffers = List<Buffer>()
   for parameter, (start, size) in ranges {
-    buffers.push(Buffer { parameter, pointer, start, size, wanted: size })
+    buffers.push(Buffer { parameter, pointer, start, size, plan: Plan { wanted: size } })
   }
 
   sort(edit buffers)
@@ -13,16 +13,16 @@ fn buffers_at(ranges: [(Size, Size)]) -> List<Buffer> {
 fn positions(buffers: [Buffer]) -> List<Int> {
   var placed = copy buffers
   assign_positions(edit placed)
-  placed.sorted_by(buffer => buffer.parameter).map(buffer => Int(buffer.position))
+  placed.sorted_by(buffer => buffer.parameter).map(buffer => Int(buffer.plan.position))
 }
 
 test "overlapping, nested and separate buffers, worked by hand" {
   var buffers = buffers_at([(1005, 10), (1000, 10), (1002, 3), (5000, 4)])
   expect assign_pieces(edit buffers) == 19
-  expect buffers.map(buffer => buffer.piece.size) == [10, 0, 5, 4]
+  expect buffers.map(buffer => buffer.piece().size) == [10, 0, 5, 4]
   data = List.filled(19, u8(0))
   expect offset_in_data(buffers, data, 1012) == 12 and offset_in_data(buffers, data, 5001) == 16
-  expect buffers.map(buffer => buffer.offset) == [0, 2, 5, 15]
+  expect buffers.map(buffer => buffer.plan.offset) == [0, 2, 5, 15]
   expect positions(buffers) == [45, 40, 42, 72]
 }
 
@@ -33,10 +33,10 @@ test "the pieces have each wanted byte once, in order" (ranges: List<(u8, u8)>) 
     .filled_by(300, address => address)
     .filter(address => buffers.any(buffer => 0 <= address - buffer.start < buffer.size))
   carried =
-    buffers.flat_map(buffer => List.filled_by(buffer.piece.size, i => buffer.piece.start + i))
+    buffers.flat_map(buffer => List.filled_by(buffer.piece().size, i => buffer.piece().start + i))
   expect carried == wanted and total == wanted.size
   for buffer in buffers {
-    expect buffer.offset == wanted.count(address => address < buffer.start)
+    expect buffer.plan.offset == wanted.count(address => address < buffer.start)
   }
 
   data = List.filled(total, u8(0))

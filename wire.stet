@@ -76,7 +76,7 @@ pub inline fn gather(buffers: [Buffer], memory: Space, edit message: List<u8>) {
   claim message.starts_with(head) and carries(message[head.size..], buffers, memory)
 
   for buffer in buffers {
-    message.extend(memory.read(buffer.piece.start, buffer.piece.size) catch _ {
+    message.extend(memory.read(buffer.piece().start, buffer.piece().size) catch _ {
       panic("the pieces were checked to be mapped")
     })
   }
@@ -91,7 +91,7 @@ pub inline fn scatter(buffers: [Buffer], data: [u8], edit memory: Space) {
   claim memory.has_blocks_of(old memory)
   claim carries(data, buffers, memory)
   claim every address: Int {
-    (any buffer in buffers { buffer.piece.has(address) }) or memory.agrees_at(old memory, address)
+    (any buffer in buffers { buffer.piece().has(address) }) or memory.agrees_at(old memory, address)
   }
 
   var at = 0
@@ -100,8 +100,8 @@ pub inline fn scatter(buffers: [Buffer], data: [u8], edit memory: Space) {
     invariant carries(data[..at], buffers[..index], memory)
 
     spec before = memory
-    bytes = data.slice(at, at + buffer.piece.size) else panic("the data's size was checked")
-    memory.write(buffer.piece.start, bytes) catch _ {
+    bytes = data.slice(at, at + buffer.piece().size) else panic("the data's size was checked")
+    memory.write(buffer.piece().start, bytes) catch _ {
       panic("the pieces were checked to be mapped")
     }
 
@@ -121,7 +121,7 @@ pub fn integer_in(buffers: [Buffer], data: [u8], holder: Size) -> u64? {
   index = try buffers.find_where(buffer => buffer.parameter == holder)
   integer = buffers[index]
   proof layout.wanted_bytes_are_in_data(buffers, index)
-  data[integer.offset..integer.offset + integer.size].load_le64_padded()
+  data[integer.plan.offset..integer.plan.offset + integer.size].load_le64_padded()
 }
 
 // Checks that the data stores the same length or count for a parameter as the header gave it.
@@ -153,10 +153,10 @@ pub spec fn carries(data: [u8], buffers: [Buffer], memory: Space) -> Bool {
   claim if result { data.size == layout.data_size(buffers) }
 
   last = buffers.last() else return data.size == 0
-  cut = data.size - last.piece.size
+  cut = data.size - last.piece().size
   cut >= 0
     and carries(data[..cut], buffers[..buffers.size - 1], memory)
-    and every i, byte in data[cut..] { memory.byte_at(last.piece.start + i) == byte }
+    and every i, byte in data[cut..] { memory.byte_at(last.piece().start + i) == byte }
 }
 
 // The integer that the data has for one of the buffers.
@@ -174,8 +174,8 @@ pub spec fn integer_of(data: [u8], buffers: [Buffer], integer: Buffer) -> Int {
 pub spec fn string_in(data: [u8], buffers: [Buffer], buffer: Buffer) -> Int {
   opaque
   at = layout.offset_of(buffers, buffer.start)
-  if 0 <= at and at + buffer.wanted <= data.size {
-    terminator.items_through(data[at..at + buffer.wanted], buffer.pointer.item_size)
+  if 0 <= at and at + buffer.plan.wanted <= data.size {
+    terminator.items_through(data[at..at + buffer.plan.wanted], buffer.pointer.item_size)
   } else {
     0
   }
@@ -192,7 +192,7 @@ pub spec fn has_zeros_for(data: [u8], buffers: [Buffer], low: Int, high: Int) ->
 // Any buffer of the parameter `holder` is a whole integer in the data, and there's at most one.
 pub spec fn can_hold(buffers: [Buffer], holder: Int) -> Bool {
   layout.is_in_order(buffers) and every buffer in buffers {
-    buffer.parameter != holder or buffer.wanted == buffer.size <= 8
+    buffer.parameter != holder or buffer.plan.wanted == buffer.size <= 8
   }
 }
 
@@ -205,11 +205,11 @@ pub spec fn stores(data: [u8], buffers: [Buffer], holder: Int, count: Int) -> Bo
 }
 
 pub spec fn are_mapped(buffers: [Buffer], memory: Space) -> Bool {
-  every buffer in buffers { memory.is_mapped(buffer.piece.start, buffer.piece.size) }
+  every buffer in buffers { memory.is_mapped(buffer.piece().start, buffer.piece().size) }
 }
 
 pub spec fn are_mapped_since(buffers: [Buffer], memory: Space, since: Int) -> Bool {
   every buffer in buffers {
-    memory.is_mapped_since(buffer.piece.start, buffer.piece.size, since)
+    memory.is_mapped_since(buffer.piece().start, buffer.piece().size, since)
   }
 }

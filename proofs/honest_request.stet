@@ -16,8 +16,8 @@ spec fn was_sent(message: [u8], signature: Signature, room: Int, sent: [Buffer])
     and end_their_strings(message, signature, sent)
     and every i, buffer in sent {
       buffer.size == size_in(message, signature, sent, i)
-        and buffer.position + buffer.size <= min(room, address_limit)
-        and buffer.position + buffer.size <= layout.frame_limit(sent)
+        and buffer.plan.position + buffer.size <= min(room, address_limit)
+        and buffer.plan.position + buffer.size <= layout.frame_limit(sent)
         and wants_its_input(buffer)
         and stores_its_length(buffer, sent, message[data_at..])
         and if buffer.pointer.filled is :stored_at(holder) {
@@ -51,7 +51,7 @@ proof fn laid_out_was_sent(message: [u8], call: Call, room: Int, sent: [Buffer])
   laid_out_ends_its_strings(message, call, sent)
 
   prove every buffer in sent {
-    buffer.position + buffer.size <= min(room, address_limit)
+    buffer.plan.position + buffer.size <= min(room, address_limit)
       and stores_its_length(buffer, sent, data)
       and if buffer.pointer.filled is :stored_at(holder) {
         argument_in(message, holder) != 0
@@ -96,7 +96,7 @@ proof fn honest_pointers_are_found(message: [u8], signature: Signature, room: In
 spec fn were_found(message: [u8], signature: Signature, words: [Int], buffers: [Buffer]) -> Bool {
   are_its_words(words, message, signature)
     and are_the_pointers(buffers, signature, words)
-    and every buffer in buffers { buffer.position == buffer.start }
+    and every buffer in buffers { buffer.plan.position == buffer.start }
 }
 
 proof fn honest_lengths_are_read(
@@ -147,7 +147,7 @@ proof fn sent_data_is_accepted(
 ) {
   require was_sent(message, signature, room, sent) and are_listed(message, signature, buffers)
   require every i, buffer in buffers {
-    buffer.position == buffer.start and is_measured(message, signature, buffers, i)
+    buffer.plan.position == buffer.start and is_measured(message, signature, buffers, i)
   }
 
   require layout.pieces_are_exact(buffers)

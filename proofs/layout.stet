@@ -3,7 +3,7 @@ part of layout
 // The part of `pieces_are_exact` that's still true of a list's first buffers.
 internal spec fn pieces_are_in_order(buffers: [Buffer]) -> Bool {
   every j in 0..buffers.size {
-    every i in 0..j { buffers[i].piece.precedes(buffers[j].piece) }
+    every i in 0..j { buffers[i].piece().precedes(buffers[j].piece()) }
   }
 }
 
@@ -15,7 +15,7 @@ internal proof fn offset_is_in_data(buffers: [Buffer], address: Int) {
 internal proof fn offset_in_piece(buffers: [Buffer], index: Int, address: Int) {
   require pieces_are_in_order(buffers) and 0 <= index < buffers.size
 
-  spec piece = buffers[index].piece
+  spec piece = buffers[index].piece()
 
   require piece.size > 0 and piece.start <= address <= piece.start + piece.size
 
@@ -28,7 +28,7 @@ internal proof fn wanted_bytes_are_consecutive(buffers: [Buffer], index: Int, co
 
   spec start = buffers[index].start
 
-  require 0 <= count <= buffers[index].wanted
+  require 0 <= count <= buffers[index].plan.wanted
   decreases count
 
   claim offset_of(buffers, start + count) == offset_of(buffers, start) + count
@@ -36,7 +36,7 @@ internal proof fn wanted_bytes_are_consecutive(buffers: [Buffer], index: Int, co
   if count > 0 {
     wanted_bytes_are_consecutive(buffers, index, count - 1)
     address = start + count - 1
-    if buffers.find_where(buffer => buffer.piece.has(address)) is some(owner) {
+    if buffers.find_where(buffer => buffer.piece().has(address)) is some(owner) {
       offset_in_piece(buffers, owner, address)
       offset_in_piece(buffers, owner, address + 1)
     }
@@ -47,26 +47,26 @@ internal proof fn wanted_bytes_are_in_data(buffers: [Buffer], index: Int) {
   require pieces_are_exact(buffers) and 0 <= index < buffers.size
 
   spec buffer = buffers[index]
-  claim 0 <= offset_of(buffers, buffer.start) <= data_size(buffers) - buffer.wanted
+  claim 0 <= offset_of(buffers, buffer.start) <= data_size(buffers) - buffer.plan.wanted
 
-  wanted_bytes_are_consecutive(buffers, index, buffer.wanted)
+  wanted_bytes_are_consecutive(buffers, index, buffer.plan.wanted)
 }
 
 // The pieces up to a buffer's end where the furthest of those buffers does.
 proof fn offset_is_back_from_the_end(buffers: [Buffer], index: Int, furthest: Int) {
   require is_sorted(buffers) and pieces_are_exact(buffers) and 0 <= furthest <= index < buffers.size
 
-  spec end = buffers[furthest].start + buffers[furthest].wanted
+  spec end = buffers[furthest].start + buffers[furthest].plan.wanted
 
-  require every i in 0..=index { buffers[i].start + buffers[i].wanted <= end }
+  require every i in 0..=index { buffers[i].start + buffers[i].plan.wanted <= end }
 
   claim offset_of(buffers, buffers[index].start)
     == data_size(buffers[..index + 1]) - (end - buffers[index].start)
 
-  wanted_bytes_are_consecutive(buffers, furthest, buffers[furthest].wanted)
+  wanted_bytes_are_consecutive(buffers, furthest, buffers[furthest].plan.wanted)
   wanted_bytes_are_consecutive(buffers, furthest, buffers[index].start - buffers[furthest].start)
   prove every i in 0..buffers.size {
-    buffers[i].piece.bytes_below(end) == if i <= index { buffers[i].piece.size } else { 0 }
+    buffers[i].piece().bytes_below(end) == if i <= index { buffers[i].piece().size } else { 0 }
   }
 
   prove offset_of(buffers[..index + 1], end) == data_size(buffers[..index + 1])
@@ -74,15 +74,15 @@ proof fn offset_is_back_from_the_end(buffers: [Buffer], index: Int, furthest: In
 
 // Where the wanted bytes end.
 spec fn wanted_end(buffers: [Buffer]) -> Int {
-  claim every buffer in buffers { buffer.start + buffer.wanted <= result }
+  claim every buffer in buffers { buffer.start + buffer.plan.wanted <= result }
   claim if buffers.is_empty() {
     result == 0
   } else {
-    any buffer in buffers { buffer.start + buffer.wanted == result }
+    any buffer in buffers { buffer.start + buffer.plan.wanted == result }
   }
 
   last = buffers.last() else return 0
-  max(wanted_end(buffers[..buffers.size - 1]), last.start + last.wanted)
+  max(wanted_end(buffers[..buffers.size - 1]), last.start + last.plan.wanted)
 }
 
 // The offset that `assign_pieces` gives the last of the buffers.
@@ -97,7 +97,7 @@ proof fn offsets_are_found(buffers: [Buffer]) {
     offset_from_the_end(buffers[..i + 1]) == offset_of(buffers, buffer.start)
   } by {
     end = wanted_end(buffers[..i + 1])
-    if buffers[..i + 1].find_where(it => it.start + it.wanted == end) is some(furthest) {
+    if buffers[..i + 1].find_where(it => it.start + it.plan.wanted == end) is some(furthest) {
       offset_is_back_from_the_end(buffers, i, furthest)
     }
   }
@@ -109,7 +109,7 @@ internal proof fn offset_grows_by_wanted_bytes(buffers: [Buffer], address: Int) 
   claim offset_of(buffers, address + 1)
     == offset_of(buffers, address) + if is_wanted(buffers, address) { 1 } else { 0 }
 
-  if buffers.find_where(buffer => buffer.piece.has(address)) is some(owner) {
+  if buffers.find_where(buffer => buffer.piece().has(address)) is some(owner) {
     offset_in_piece(buffers, owner, address)
   }
 }
@@ -149,14 +149,14 @@ proof fn offset_is_between_starts(buffers: [Buffer], index: Int, address: Int) {
     offsets_are_in_order(buffers, address, buffers[index + 1].start)
   }
 
-  if buffers[..index + 1].find_where(it => address <= it.start + it.wanted) is some(reaching) {
+  if buffers[..index + 1].find_where(it => address <= it.start + it.plan.wanted) is some(reaching) {
     wanted_bytes_are_consecutive(buffers, reaching, address - buffers[reaching].start)
     wanted_bytes_are_consecutive(buffers, reaching, start - buffers[reaching].start)
   } else if is_last {
-    prove every buffer in buffers { buffer.piece.bytes_below(address) == buffer.piece.size }
+    prove every buffer in buffers { buffer.piece().bytes_below(address) == buffer.piece().size }
   } else {
     prove every buffer in buffers {
-      buffer.piece.bytes_below(address) == buffer.piece.bytes_below(buffers[index + 1].start)
+      buffer.piece().bytes_below(address) == buffer.piece().bytes_below(buffers[index + 1].start)
     }
   }
 }
@@ -181,17 +181,16 @@ internal spec fn have_one_shape(a: [Buffer], b: [Buffer]) -> Bool {
 
 // Both sides also want the same bytes.
 internal spec fn have_one_layout(a: [Buffer], b: [Buffer]) -> Bool {
-  have_one_shape(a, b)
-    and pieces_are_exact(a)
-    and pieces_are_exact(b)
-    and every i in 0..a.size { a[i].wanted == b[i].wanted and a[i].wanted <= a[i].size }
+  have_one_shape(a, b) and pieces_are_exact(a) and pieces_are_exact(b) and every i in 0..a.size {
+    a[i].plan.wanted == b[i].plan.wanted and a[i].plan.wanted <= a[i].size
+  }
 }
 
 internal proof fn same_data_size(a: [Buffer], b: [Buffer]) {
   require have_one_layout(a, b)
   claim data_size(a) == data_size(b)
 
-  prove every i in 0..a.size { a[i].piece.size == b[i].piece.size }
+  prove every i in 0..a.size { a[i].piece().size == b[i].piece().size }
 }
 
 internal proof fn same_offsets(a: [Buffer], b: [Buffer], index: Int) {
@@ -199,7 +198,7 @@ internal proof fn same_offsets(a: [Buffer], b: [Buffer], index: Int) {
   claim offset_of(a, a[index].start) == offset_of(b, b[index].start)
 
   prove every i in 0..a.size {
-    a[i].piece.bytes_below(a[index].start) == b[i].piece.bytes_below(b[index].start)
+    a[i].piece().bytes_below(a[index].start) == b[i].piece().bytes_below(b[index].start)
   }
 }
 
@@ -208,8 +207,8 @@ internal proof fn same_offsets_inside(a: [Buffer], b: [Buffer], index: Int, offs
   claim offset_of(a, a[index].start + offset) == offset_of(b, b[index].start + offset)
 
   prove every i in 0..a.size {
-    a[i].piece.bytes_below(a[index].start + offset)
-      == b[i].piece.bytes_below(b[index].start + offset)
+    a[i].piece().bytes_below(a[index].start + offset)
+      == b[i].piece().bytes_below(b[index].start + offset)
   }
 }
 

@@ -12,7 +12,7 @@ proof fn header_counts_the_buffers(
   claim are_counted(message, buffers)
 
   prove every i, buffer in buffers {
-    buffer.wanted == filled_in(message, buffers, i) and buffer.wanted <= buffer.size
+    buffer.plan.wanted == filled_in(message, buffers, i) and buffer.plan.wanted <= buffer.size
   } by {
     prove terms.is_argument(buffer, call.signature, call.arguments)
   }
