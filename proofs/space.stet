@@ -6,6 +6,13 @@ internal proof fn same_blocks_map_the_same(a: Space, b: Space, start: Int, size:
   claim a.has_block(start, size) == b.has_block(start, size)
 }
 
+// So `allocate` needn't claim these as well as `is_unused`.
+pub proof fn unused_is_in_bounds_and_unmapped(memory: Space, start: Int, size: Int) {
+  require memory.is_unused(start, size)
+  claim 0 < start <= address_limit - size and start % alignment == 0
+  claim every address in start..start + size { not memory.is_mapped(address, 1) }
+}
+
 internal proof fn integer_is_its_bytes(memory: Space, address: Int, bytes: [u8]) {
   require every i, byte in bytes { memory.byte_at(address + i) == byte }
   claim memory.integer_at(address, bytes.size) == little_endian(bytes)
@@ -45,16 +52,16 @@ internal proof fn string_ends(memory: Space, address: Int, width: Int, limit: In
   }
 }
 
-proof fn replacing_freed_blocks(blocks: [Block], first: Int, end: Int, places: [Block]) {
-  require 0 <= first <= end <= blocks.size
-  require every block in blocks[first..end] { block.is_freed and block.bytes.is_empty() }
-  require every block in places { block.is_freed and block.bytes.is_empty() }
+proof fn replacing_vacant_slots(slots: [Slot], first: Int, end: Int, vacant: [Slot]) {
+  require 0 <= first <= end <= slots.size
+  require every slot in slots[first..end] { slot.is_vacant() and slot.bytes.is_empty() }
+  require every slot in vacant { slot.is_vacant() and slot.bytes.is_empty() }
 
-  spec after = blocks[..first] + places + blocks[end..]
-  claim after.count(block => block.is_freed)
-    == blocks.count(block => block.is_freed) + places.size - (end - first)
-  claim after.sum(block => block.bytes.size) == blocks.sum(block => block.bytes.size)
+  spec after = slots[..first] + vacant + slots[end..]
+  claim after.count(slot => slot.is_vacant())
+    == slots.count(slot => slot.is_vacant()) + vacant.size - (end - first)
+  claim after.sum(slot => slot.bytes.size) == slots.sum(slot => slot.bytes.size)
 
-  prove identical(blocks, blocks[..first] + blocks[first..end] + blocks[end..])
-  prove places.count(block => block.is_freed) == places.size
+  prove identical(slots, slots[..first] + slots[first..end] + slots[end..])
+  prove vacant.count(slot => slot.is_vacant()) == vacant.size
 }
