@@ -1,41 +1,21 @@
-import ./helpers { new_caller, request_for, words }
+import ./helpers {
+  answered, call_writing, length_of, new_caller, reply_from, reply_writing, request_for, words,
+}
 import ./marshal {
-  ItemSize, both, exclusive, gets_terminator, input, integer, output, spared_by_failure,
+  ItemSize, Parameter, both, exclusive, gets_terminator, input, integer, output, spared_by_failure,
   stores_needed_size,
 }
 
-// Returns the reply that the callee writes when `body` is its function.
-fn reply_from<E>(
-  function: Signature,
-  request: [u8],
-  body: fn(edit Space, [Int]) -> Int fails E,
-) -> List<u8> {
-  var callee = Space.new(1000), answer = List<u8>()
-  marshal.serve(function, edit callee, request, edit answer, body)
-  answer
-}
-
-// Makes a call, and ends it with a reply of the test's choosing.
-fn answered(function: Signature, edit caller: Space, arguments: [Int], answer: [u8]) -> Int {
-  var request = List<u8>()
-  marshal.pack(function, caller, arguments, edit request).finish(edit caller, answer)
-}
-
 // Like `read(buffer, count)`, and like `uncompress(buffer, &count)`.
-fn by_result() -> Signature {
-  Signature.new(1, [output(:argument(1), :by_result, 2), :value])
-}
-
-fn by_count() -> Signature {
-  Signature.new(2, [output(:stored_at(1), :stored_at(1)), integer(:both, 8)])
-}
+const by_result = Signature.new(1, [output(:argument(1), :by_result, 2), :value])
+const by_count = Signature.new(2, [output(:stored_at(1), :stored_at(1)), integer(:both, 8)])
 
 test "the format, worked by hand" {
   var caller = new_caller()
   text = caller.place(".....")
   count = caller.place(words([5]))
-  request = request_for(by_count(), caller, [text, count])
-  answer = reply_from(by_count(), request, (edit memory, arguments) => {
+  request = request_for(by_count, caller, [text, count])
+  answer = reply_from(by_count, request, (edit memory, arguments) => {
     memory.write(arguments[0], "abcde")
     memory.write(arguments[1], words([3]))
     -9
@@ -62,10 +42,10 @@ test "what the callee writes over its input isn't copied back, and shared output
 test "only the items that the result counts are copied back, and none for an error" {
   var caller = new_caller()
   text = caller.place("......")
-  expect answered(by_result(), edit caller, [text, 3], words([-1])) == -1
-  expect answered(by_result(), edit caller, [text, 3], concat([words([1]), "ab"])) == 1
+  expect answered(by_result, edit caller, [text, 3], words([-1])) == -1
+  expect answered(by_result, edit caller, [text, 3], concat([words([1]), "ab"])) == 1
   expect caller.read(text, 6) == "ab....".bytes
-  expect answered(by_result(), edit caller, [text, 3], concat([words([3]), "uvwxyz"])) == 3
+  expect answered(by_result, edit caller, [text, 3], concat([words([3]), "uvwxyz"])) == 3
   expect caller.read(text, 6) == "uvwxyz".bytes
 }
 
@@ -73,7 +53,7 @@ test "a result that claims more than there's room for changes nothing" {
   var caller = new_caller()
   text = caller.place("........")
   claimed = each(4, 1 << 62, Int.max_value())
-  expect answered(by_result(), edit caller, [text, 3], concat([
+  expect answered(by_result, edit caller, [text, 3], concat([
     words([claimed]),
     "abcdefgh",
   ])) fails Overrun { parameter: 0, room: 3, .. }
@@ -86,11 +66,11 @@ test "a stored count that claims more than there's room for changes nothing" {
   count = caller.place(words([3]))
   claimed = each(4, -1)
   openly = concat([words([0, claimed]), "abcd", words([claimed])])
-  expect answered(by_count(), edit caller, [text, count], openly) fails Overrun { room: 3, .. }
+  expect answered(by_count, edit caller, [text, count], openly) fails Overrun { room: 3, .. }
 
   only_in_memory = concat([words([0, 3]), "abc", words([claimed])])
   expect answered(
-    by_count(),
+    by_count,
     edit caller,
     [text, count],
     only_in_memory,
@@ -101,7 +81,7 @@ test "a stored count that claims more than there's room for changes nothing" {
 test "a count can't be raised through a buffer that overlaps it" {
   var caller = new_caller()
   block = caller.place(words([0, 16]))
-  expect answered(by_count(), edit caller, [block, block + 8], words([
+  expect answered(by_count, edit caller, [block, block + 8], words([
     0, 16, 5, 99,
   ])) fails BadMessage.wrong_count(0)
   expect caller.read(block, 16) == words([0, 16])
@@ -113,9 +93,9 @@ test "a reply that's cut short or too long changes nothing" {
   answer = concat([words([0, 2]), "ab", words([2]), "!"])
   size = each(0..=answer.size)
   if size == answer.size - 1 {
-    expect answered(by_count(), edit caller, arguments, answer[..size]) == 0
+    expect answered(by_count, edit caller, arguments, answer[..size]) == 0
   } else {
-    expect answered(by_count(), edit caller, arguments, answer[..size]) fails BadMessage.wrong_size
+    expect answered(by_count, edit caller, arguments, answer[..size]) fails BadMessage.wrong_size
     expect caller.read(arguments[0], 4) == "....".bytes
   }
 }
@@ -123,7 +103,7 @@ test "a reply that's cut short or too long changes nothing" {
 test "the room is what the caller had when it made the call" {
   var caller = new_caller(), request = List<u8>()
   arguments = [caller.place("...."), caller.place(words([2]))]
-  pending = marshal.pack(by_count(), caller, arguments, edit request)
+  pending = marshal.pack(by_count, caller, arguments, edit request)
   caller.write(arguments[1], words([4]))
   expect pending.finish(edit caller, concat([words([0, 4]), "abcd", words([4])])) fails Overrun {
     room: 2,
@@ -144,7 +124,7 @@ test "if one output was freed during the call, the others aren't written" {
 test "a reply isn't written to a new block that has a freed output's address" {
   var caller = new_caller(), request = List<u8>()
   buffer = caller.place("......")
-  pending = marshal.pack(by_result(), caller, [buffer, 3], edit request)
+  pending = marshal.pack(by_result, caller, [buffer, 3], edit request)
   caller.free(buffer)
   expect caller.place("balance=100") == buffer
   expect pending.finish(edit caller, concat([words([2]), "late"])) fails Fault { .. }
@@ -153,7 +133,7 @@ test "a reply isn't written to a new block that has a freed output's address" {
 
 test "no count is held against a null buffer" {
   var caller = new_caller()
-  expect answered(by_result(), edit caller, [0, 0], words([500])) == 500
+  expect answered(by_result, edit caller, [0, 0], words([500])) == 500
 }
 
 data Crashed {}
@@ -161,17 +141,17 @@ data Crashed {}
 test "a function that fails or overruns sends nothing, and its frame is freed" {
   var caller = new_caller(), callee = Space.new(1000), answer = List<u8>()
   block = caller.allocate(6)
-  request = request_for(by_result(), caller, [block, 3])
+  request = request_for(by_result, caller, [block, 3])
   expect marshal.function_id(request) == 1
   expect marshal.serve(
-    by_result(),
+    by_result,
     edit callee,
     request,
     edit answer,
     (edit _, _) => 4,
   ) fails Overrun { parameter: 0, claimed: 4, room: 3 }
   expect marshal.serve(
-    by_result(),
+    by_result,
     edit callee,
     request,
     edit answer,
@@ -183,9 +163,9 @@ test "a function that fails or overruns sends nothing, and its frame is freed" {
 test "a function that frees its own frame sends nothing" {
   var caller = new_caller(), callee = Space.new(1000), answer = List<u8>()
   block = caller.allocate(6)
-  request = request_for(by_result(), caller, [block, 3])
+  request = request_for(by_result, caller, [block, 3])
   returned = each(0, 3)
-  expect marshal.serve(by_result(), edit callee, request, edit answer, (edit memory, arguments) => {
+  expect marshal.serve(by_result, edit callee, request, edit answer, (edit memory, arguments) => {
     memory.free(arguments[0] - 64)
     returned
   }) fails Fault { .. }
@@ -196,10 +176,10 @@ test "a function that frees its own frame sends nothing" {
 test "a new block that has a freed frame's address is neither sent nor freed" {
   var caller = new_caller(), callee = Space.new(1000), answer = List<u8>(), frame = 0
   block = caller.allocate(6)
-  request = request_for(by_result(), caller, [block, 3])
+  request = request_for(by_result, caller, [block, 3])
   secret = "SECRET".repeat(20)
   returned = each(0, 3)
-  expect marshal.serve(by_result(), edit callee, request, edit answer, (edit memory, arguments) => {
+  expect marshal.serve(by_result, edit callee, request, edit answer, (edit memory, arguments) => {
     frame = arguments[0] - 64
     memory.free(frame)
     expect memory.place(secret) == frame
@@ -210,35 +190,14 @@ test "a new block that has a freed frame's address is neither sent nor freed" {
 }
 
 // Like `getsockopt(value, &length)`.
-fn by_length() -> Signature { Signature.new(3, [output(:stored_at(1)), integer(:both, 4)]) }
-
-fn length_of(count: u32) -> List<u8> { copy count.le_bytes()[..] }
-
-// Makes a whole call to a function that fills its first argument, unless that's null, and stores a
-// length of 4 bytes through its second.
-fn call_storing(
-  function: Signature,
-  edit caller: Space,
-  arguments: [Int],
-  contents: [u8],
-  length: u32,
-  returned: Int,
-) -> Int {
-  answer = reply_from(function, request_for(function, caller, arguments), (edit memory, moved) => {
-    if moved[0] != 0 { memory.write(moved[0], contents) }
-    memory.write(moved[1], length_of(length))
-    returned
-  })
-
-  answered(function, edit caller, arguments, answer)
-}
+const by_length = Signature.new(3, [output(:stored_at(1)), integer(:both, 4)])
 
 test "a function that leaves a length larger than its buffer sends nothing" {
   var caller = new_caller(), callee = Space.new(1000), answer = List<u8>()
   arguments = [caller.place("...."), caller.place(length_of(4))]
-  request = request_for(by_length(), caller, arguments)
+  request = request_for(by_length, caller, arguments)
   returned = each(0, -1)
-  expect marshal.serve(by_length(), edit callee, request, edit answer, (edit memory, moved) => {
+  expect marshal.serve(by_length, edit callee, request, edit answer, (edit memory, moved) => {
     memory.write(moved[0], "ADDR")
     memory.write(moved[1], length_of(5))
     returned
@@ -252,7 +211,7 @@ test "a reply that leaves a length larger than its buffer changes nothing" {
   text = caller.place("....")
   length = caller.place(length_of(4))
   answer = concat([words([0]), "ADDR", length_of(1000)])
-  expect answered(by_length(), edit caller, [text, length], answer) fails Overrun {
+  expect answered(by_length, edit caller, [text, length], answer) fails Overrun {
     parameter: 0,
     claimed: 1000,
     room: 4,
@@ -265,10 +224,10 @@ test "a smaller length brings back the whole buffer, and none is held against a 
   var caller = new_caller()
   text = caller.place("....")
   length = caller.place(length_of(4))
-  expect call_storing(by_length(), edit caller, [text, length], "AB", 2, returned: 0) == 0
+  expect call_writing(by_length, edit caller, [text, length], "AB", returned: 0, stored: 2) == 0
   expect caller.read(text, 4) == concat(["AB", [0, 0]]) and caller.read(length, 4) == length_of(2)
 
-  expect call_storing(by_length(), edit caller, [0, length], "", 1000, returned: 0) == 0
+  expect call_writing(by_length, edit caller, [0, length], "", returned: 0, stored: 1000) == 0
   expect caller.read(length, 4) == length_of(1000)
 }
 
@@ -276,12 +235,15 @@ test "a length that's left counts items" {
   var caller = new_caller()
   arguments = [caller.place("abcdefgh"), caller.place(words([2]))]
   function = Signature.new(3, [both(:stored_at(1), item_size: 4), integer(:both, 8)])
-  expect call_storing(function, edit caller, arguments, "ABCDEFGH", 2, returned: 0) == 0
-  expect call_storing(function, edit caller, arguments, "12345678", 3, returned: 0) fails Overrun {
-    parameter: 0,
-    claimed: 3,
-    room: 2,
-  }
+  expect call_writing(function, edit caller, arguments, "ABCDEFGH", returned: 0, stored: 2) == 0
+  expect call_writing(
+    function,
+    edit caller,
+    arguments,
+    "12345678",
+    returned: 0,
+    stored: 3,
+  ) fails Overrun { parameter: 0, claimed: 3, room: 2 }
 
   // As bytes, this many items would wrap round to 0.
   forged = concat([words([0]), "12345678", words([1 << 62])])
@@ -298,7 +260,7 @@ test "a length isn't a claim about an input, or about a buffer that has a count 
     output(:stored_at(1), :stored_at(2)),
   )
   function = Signature.new(3, [buffer, integer(:both, 4), integer(:output, 1)])
-  expect call_storing(function, edit caller, arguments, "ADDR", 1000, returned: 0) == 0
+  expect call_writing(function, edit caller, arguments, "ADDR", returned: 0, stored: 1000) == 0
   expect caller.read(arguments[0], 4) == "....".bytes
   expect caller.read(arguments[1], 4) == length_of(1000)
 }
@@ -307,17 +269,17 @@ test "a length can't be raised through its own buffer, nor above an empty buffer
   var caller = new_caller()
   block = caller.place(concat(["....", length_of(8)]))
   forged = concat([words([0]), "ADDR", length_of(9)])
-  expect answered(by_length(), edit caller, [block, block + 4], forged) fails Overrun {
-    room: 8,
-    ..,
-  }
+  expect answered(by_length, edit caller, [block, block + 4], forged) fails Overrun { room: 8, .. }
 
   length = caller.place(length_of(0))
-  expect call_storing(by_length(), edit caller, [block, length], "", 1, returned: 0) fails Overrun {
-    parameter: 0,
-    claimed: 1,
-    room: 0,
-  }
+  expect call_writing(
+    by_length,
+    edit caller,
+    [block, length],
+    "",
+    returned: 0,
+    stored: 1,
+  ) fails Overrun { parameter: 0, claimed: 1, room: 0 }
 }
 
 test "a size that was needed comes back unchecked" {
@@ -325,7 +287,7 @@ test "a size that was needed comes back unchecked" {
   text = caller.place("....")
   length = caller.place(length_of(4))
   function = Signature.new(3, [stores_needed_size(output(:stored_at(1))), integer(:both, 4)])
-  expect call_storing(function, edit caller, [text, length], "ADDR", 16, returned: 0) == 0
+  expect call_writing(function, edit caller, [text, length], "ADDR", returned: 0, stored: 16) == 0
   expect caller.read(text, 4) == "ADDR".bytes and caller.read(length, 4) == length_of(16)
 }
 
@@ -335,22 +297,17 @@ test "a needed size excuses no count of filled items, and no other buffer" {
   needy = stores_needed_size(output(:stored_at(1)))
   other = each(output(:stored_at(1)), stores_needed_size(output(:stored_at(1), :stored_at(1))))
   function = Signature.new(3, [needy, integer(:both, 4), other])
-  expect call_storing(function, edit caller, arguments, "ADDR", 16, returned: 0) fails Overrun {
-    parameter: 2,
-    claimed: 16,
-    room: 4,
-  }
+  expect call_writing(
+    function,
+    edit caller,
+    arguments,
+    "ADDR",
+    returned: 0,
+    stored: 16,
+  ) fails Overrun { parameter: 2, claimed: 16, room: 4 }
 }
 
-// Returns the reply of a function that writes through its first argument.
-fn reply_writing(function: Signature, request: [u8], contents: [u8], returned: Int) -> List<u8> {
-  reply_from(function, request, (edit memory, moved) => {
-    memory.write(moved[0], contents)
-    returned
-  })
-}
-
-test "a negative result spares a buffer that's filled unless it's negative" {
+test "a failure brings nothing back to an :all_unless_negative buffer" {
   var caller = new_caller()
   text = caller.place("old stat")
   stat = Signature.new(4, [output(:fixed(8), :all_unless_negative)])
@@ -369,11 +326,11 @@ test "a negative result spares a buffer that's filled unless it's negative" {
   expect caller.read(text, 8) == concat(["XX", [0, 0, 0, 0, 0, 0]])
 }
 
-test "a spared buffer still gets the bytes that another argument fills" {
+test "an :all_unless_negative buffer still gets the bytes that another argument fills" {
   var caller = new_caller()
   text = caller.place("abcdefgh")
-  spared = each(output(:fixed(8), :all_unless_negative), both(:fixed(8), :all_unless_negative))
-  function = Signature.new(4, [spared, output(:fixed(2))])
+  buffer = each(output(:fixed(8), :all_unless_negative), both(:fixed(8), :all_unless_negative))
+  function = Signature.new(4, [buffer, output(:fixed(2))])
   arguments = [text, text + 3]
   answer = reply_writing(function, request_for(function, caller, arguments), "12345678", -1)
   expect answer == concat([words([-1]), "45"])
@@ -381,29 +338,29 @@ test "a spared buffer still gets the bytes that another argument fills" {
   expect caller.read(text, 8) == "abc45fgh".bytes
 }
 
-test "a spared buffer's length is only checked if the buffer comes back" {
+test "an :all_unless_negative buffer's length is only checked if the buffer comes back" {
   var caller = new_caller()
   text = caller.place("....")
   length = caller.place(length_of(4))
   buffer = output(:stored_at(1), :all_unless_negative)
   function = Signature.new(4, [buffer, integer(:both, 4)])
-  expect call_storing(function, edit caller, [text, length], "ADDR", 16, returned: -1) == -1
+  expect call_writing(function, edit caller, [text, length], "ADDR", returned: -1, stored: 16) == -1
   expect caller.read(text, 4) == "....".bytes and caller.read(length, 4) == length_of(16)
 
   caller.write(length, length_of(4))
-  expect call_storing(
+  expect call_writing(
     function,
     edit caller,
     [text, length],
     "ADDR",
-    16,
     returned: 0,
+    stored: 16,
   ) fails Overrun { parameter: 0, claimed: 16, room: 4 }
   forged = concat([words([0]), "ADDR", length_of(16)])
   expect answered(function, edit caller, [text, length], forged) fails Overrun { claimed: 16, .. }
 
   needy = Signature.new(4, [stores_needed_size(buffer), integer(:both, 4)])
-  expect call_storing(needy, edit caller, [text, length], "ADDR", 16, returned: 0) == 0
+  expect call_writing(needy, edit caller, [text, length], "ADDR", returned: 0, stored: 16) == 0
   expect caller.read(text, 4) == "ADDR".bytes and caller.read(length, 4) == length_of(16)
 }
 
@@ -479,11 +436,14 @@ test "a string's stored length is checked as a whole buffer's is" {
   buffer = output(:stored_at(1), :through_terminator)
   function = Signature.new(5, [buffer, integer(:both, 4)])
   returned = each(0, -1)
-  expect call_storing(function, edit caller, arguments, "hi\0", 20, returned) fails Overrun {
-    parameter: 0,
-    claimed: 20,
-    room: 8,
-  }
+  expect call_writing(
+    function,
+    edit caller,
+    arguments,
+    "hi\0",
+    returned,
+    stored: 20,
+  ) fails Overrun { parameter: 0, claimed: 20, room: 8 }
 
   forged = concat([words([returned, 3]), "hi\0", length_of(20)])
   expect answered(function, edit caller, arguments, forged) fails Overrun {
@@ -496,26 +456,19 @@ test "a string's stored length is checked as a whole buffer's is" {
 
   // That holds for a buffer with no room, too.
   no_room = caller.place(length_of(0))
-  expect call_storing(function, edit caller, [text, no_room], "", 20, returned) fails Overrun {
-    parameter: 0,
-    claimed: 20,
-    room: 0,
-  }
+  larger = each(u32(5), 20)
+  expect call_writing(
+    function,
+    edit caller,
+    [text, no_room],
+    "",
+    returned,
+    stored: larger,
+  ) fails Overrun { parameter: 0, claimed: u64(larger), room: 0 }
 
   needy = Signature.new(5, [stores_needed_size(buffer), integer(:both, 4)])
-  expect call_storing(needy, edit caller, arguments, "hi\0", 20, returned) == returned
+  expect call_writing(needy, edit caller, arguments, "hi\0", returned, stored: 20) == returned
   expect caller.read(text, 8) == "hi\0.....".bytes and caller.read(arguments[1], 4) == length_of(20)
-}
-
-test "a string with no room can't leave a larger length" {
-  var caller = new_caller()
-  arguments = [caller.place("........"), caller.place(length_of(0))]
-  function = Signature.new(5, [output(:stored_at(1), :through_terminator), integer(:both, 4)])
-  expect call_storing(function, edit caller, arguments, "", 5, returned: 0) fails Overrun {
-    parameter: 0,
-    claimed: 5,
-    room: 0,
-  }
 }
 
 test "the bytes after a terminator only come back if another argument fills them" {
@@ -579,18 +532,6 @@ test "a string that's measured by its terminator may come back through a new one
 // Like `readlink(buffer, size)`.
 const read_link = Signature.new(7, [gets_terminator(output(:argument(1), :by_result)), :value])
 
-// Makes a whole call to a function that writes through its first argument.
-fn call_writing(
-  function: Signature,
-  edit caller: Space,
-  arguments: [Int],
-  contents: [u8],
-  returned: Int,
-) -> Int {
-  answer = reply_writing(function, request_for(function, caller, arguments), contents, returned)
-  answered(function, edit caller, arguments, answer)
-}
-
 test "a terminator is added after the filled items, and doesn't travel" {
   var caller = new_caller()
   text = caller.place("........")
@@ -641,7 +582,7 @@ test "a terminator is added after a stored count, unless the result is negative"
   var caller = new_caller()
   arguments = [caller.place("........"), caller.place(length_of(8))]
   (returned, left) = each((0, "hey\0...."), (-2, "hey....."))
-  expect call_storing(read_line, edit caller, arguments, "hey", 3, returned) == returned
+  expect call_writing(read_line, edit caller, arguments, "hey", returned, stored: 3) == returned
   expect caller.read(arguments[0], 8) == left.bytes and caller.read(arguments[1], 4) == length_of(3)
 }
 
@@ -683,14 +624,17 @@ test "text that leaves no room for its terminator is sent as usual, but changes 
 test "a stored count can only fill the whole buffer if no terminator is due" {
   var caller = new_caller()
   arguments = [caller.place("....Z"), caller.place(length_of(4))]
-  expect call_storing(read_line, edit caller, arguments, "full", 4, returned: 0) fails Overrun {
-    parameter: 0,
-    claimed: 5,
-    room: 4,
-  }
+  expect call_writing(
+    read_line,
+    edit caller,
+    arguments,
+    "full",
+    returned: 0,
+    stored: 4,
+  ) fails Overrun { parameter: 0, claimed: 5, room: 4 }
 
   expect caller.read(arguments[0], 5) == "....Z".bytes
-  expect call_storing(read_line, edit caller, arguments, "full", 4, returned: -2) == -2
+  expect call_writing(read_line, edit caller, arguments, "full", returned: -2, stored: 4) == -2
   expect caller.read(arguments[0], 5) == "fullZ".bytes
 }
 
@@ -746,11 +690,14 @@ test "a terminator is only added where any other argument fills zeros" {
 test "a terminator isn't written over the count that it goes by, or over another's text" {
   var caller = new_caller()
   block = caller.place(concat(["....", length_of(8)]))
-  expect call_storing(read_line, edit caller, [block, block + 4], "text", 4, 0) fails Overrun {
-    parameter: 0,
-    claimed: 5,
-    room: 4,
-  }
+  expect call_writing(
+    read_line,
+    edit caller,
+    [block, block + 4],
+    "text",
+    returned: 0,
+    stored: 4,
+  ) fails Overrun { parameter: 0, claimed: 5, room: 4 }
 
   two = Signature.new(7, List.filled(2, gets_terminator(output(:fixed(4), :by_result))))
   expect call_writing(two, edit caller, [block, block + 1], "abc", 2) fails Overrun {
@@ -804,7 +751,7 @@ test "a failure adds neither text nor a terminator to a spared buffer" {
   arguments = [caller.place("precious"), caller.place(length_of(8))]
   function = Signature.new(9, [spared_by_failure(gets_terminator(counted)), integer(:both, 4)])
   (returned, left) = each((0, "hey\0ious"), (-2, "precious"))
-  expect call_storing(function, edit caller, arguments, "hey", 3, returned) == returned
+  expect call_writing(function, edit caller, arguments, "hey", returned, stored: 3) == returned
   expect caller.read(arguments[0], 8) == left.bytes and caller.read(arguments[1], 4) == length_of(3)
 }
 
@@ -814,7 +761,7 @@ test "a failure only changes the bytes of a spared buffer that another argument 
   arguments = [text, caller.place(length_of(8)), text]
   buffer = spared_by_failure(gets_terminator(counted))
   function = Signature.new(9, [buffer, integer(:both, 4), output(:fixed(2))])
-  expect call_storing(function, edit caller, arguments, "hey", 3, returned: -2) == -2
+  expect call_writing(function, edit caller, arguments, "hey", returned: -2, stored: 3) == -2
   expect caller.read(text, 8) == "heecious".bytes
 }
 
@@ -840,13 +787,16 @@ test "a failure's reply that brings bytes for a spared buffer changes nothing" {
 test "a failure's count isn't held against a spared buffer, but a success's is" {
   var caller = new_caller()
   arguments = [caller.place("precious"), caller.place(length_of(8))]
-  expect call_storing(spared_count, edit caller, arguments, "", 20, returned: 0) fails Overrun {
-    parameter: 0,
-    claimed: 20,
-    room: 8,
-  }
+  expect call_writing(
+    spared_count,
+    edit caller,
+    arguments,
+    "",
+    returned: 0,
+    stored: 20,
+  ) fails Overrun { parameter: 0, claimed: 20, room: 8 }
 
-  expect call_storing(spared_count, edit caller, arguments, "", 20, returned: -34) == -34
+  expect call_writing(spared_count, edit caller, arguments, "", returned: -34, stored: 20) == -34
   expect caller.read(arguments[0], 8) == "precious".bytes
   expect caller.read(arguments[1], 4) == length_of(20)
 }
@@ -856,7 +806,7 @@ test "a failure's stored length isn't held against a spared buffer" {
   arguments = [caller.place("precious"), caller.place(length_of(8))]
   buffer = spared_by_failure(output(:stored_at(1), each(:all, :through_terminator)))
   function = Signature.new(9, [buffer, integer(:both, 4)])
-  expect call_storing(function, edit caller, arguments, "", 20, returned: -34) == -34
+  expect call_writing(function, edit caller, arguments, "", returned: -34, stored: 20) == -34
   expect caller.read(arguments[0], 8) == "precious".bytes
   expect caller.read(arguments[1], 4) == length_of(20)
 }
@@ -865,11 +815,14 @@ test "a failure's count is still held against another buffer that uses its integ
   var caller = new_caller()
   arguments = [caller.place("precious"), caller.place(length_of(8)), caller.place("........")]
   function = Signature.new(9, [spared_by_failure(counted), integer(:both, 4), counted])
-  expect call_storing(function, edit caller, arguments, "", 20, returned: -34) fails Overrun {
-    parameter: 2,
-    claimed: 20,
-    room: 8,
-  }
+  expect call_writing(
+    function,
+    edit caller,
+    arguments,
+    "",
+    returned: -34,
+    stored: 20,
+  ) fails Overrun { parameter: 2, claimed: 20, room: 8 }
 }
 
 test "a spared string needs no terminator after a failure, but does after a success" {
@@ -943,32 +896,31 @@ test "a buffer can have all four extra declarations, in any order" {
   arguments = [caller.place("precious"), caller.place(length_of(8))]
   function = Signature.new(9, [buffer, integer(:both, 4)])
   (returned, left) = each((3, "hey\0ious"), (-1, "precious"))
-  expect call_storing(function, edit caller, arguments, "hey", 20, returned) == returned
+  expect call_writing(function, edit caller, arguments, "hey", returned, stored: 20) == returned
   expect caller.read(arguments[0], 8) == left.bytes
     and caller.read(arguments[1], 4) == length_of(20)
 }
 
-// Like `recv(buffer, size)`, with an item kept free for a terminator.
-fn receive(item_size: ItemSize = 1) -> Signature {
-  Signature.new(10, [gets_terminator(output(:argument_plus_one(1), :by_result, item_size)), :value])
+// The buffer of `recv(buffer, size)`, with an item kept free for a terminator.
+fn received_text(item_size: ItemSize) -> Parameter {
+  gets_terminator(output(:argument_plus_one(1), :by_result, item_size))
 }
+
+const receive = Signature.new(10, [received_text(1), :value])
+const receive_wide = Signature.new(10, [received_text(2), :value])
 
 test "text that has all of the size that the function was told gets its terminator" {
   var caller = new_caller()
   text = caller.place(".........")
-  answer = reply_from(
-    receive(),
-    request_for(receive(), caller, [text, 8]),
-    (edit memory, moved) => {
-      expect moved[1] == 8
-      memory.write(moved[0], "abcdefgh")
-      8
-    },
-  )
+  answer = reply_from(receive, request_for(receive, caller, [text, 8]), (edit memory, moved) => {
+    expect moved[1] == 8
+    memory.write(moved[0], "abcdefgh")
+    8
+  })
 
-  expect answered(receive(), edit caller, [text, 8], answer) == 8
+  expect answered(receive, edit caller, [text, 8], answer) == 8
   expect caller.read(text, 9) == "abcdefgh\0".bytes
-  expect call_writing(receive(), edit caller, [text, 8], "ABCDEFGHI", 9) fails Overrun {
+  expect call_writing(receive, edit caller, [text, 8], "ABCDEFGHI", 9) fails Overrun {
     parameter: 0,
     claimed: 10,
     room: 9,
@@ -980,9 +932,9 @@ test "text that has all of the size that the function was told gets its terminat
 test "the item that's kept for a terminator is a whole one, and is there for a size of 0" {
   var caller = new_caller()
   text = caller.place(".........")
-  expect call_writing(receive(), edit caller, [text, 0], "", 0) == 0
+  expect call_writing(receive, edit caller, [text, 0], "", 0) == 0
   expect caller.read(text, 9) == "\0........".bytes
-  expect call_writing(receive(2), edit caller, [text, 3], "abcdef", 3) == 3
+  expect call_writing(receive_wide, edit caller, [text, 3], "abcdef", 3) == 3
   expect caller.read(text, 9) == "abcdef\0\0.".bytes
 }
 
@@ -994,11 +946,12 @@ test "text that keeps to the size that the function was told always arrives" (
   width: Width,
 ) {
   var caller = new_caller(), callee = Space.new(1 << 20), sent = List<u8>(), answer = List<u8>()
+  function = Signature.new(10, [received_text(width), :value])
   count = text.size / width
   size = count + unused % 3
   block = caller.place(".".repeat((size + 1) * width))
-  pending = marshal.pack(receive(width), caller, [block, size], edit sent)
-  marshal.serve(receive(width), edit callee, sent, edit answer, (edit memory, moved) => {
+  pending = marshal.pack(function, caller, [block, size], edit sent)
+  marshal.serve(function, edit callee, sent, edit answer, (edit memory, moved) => {
     expect moved[1] == size
     memory.write(moved[0], text[..count * width])
     count
@@ -1014,8 +967,9 @@ test "no request tells the function a size that its buffer can't hold with a ter
   width: Width,
 ) {
   var callee = Space.new(8192), answer = List<u8>(), has_run = false
+  function = Signature.new(10, [received_text(width), :value])
   forged = concat([[10, 0, 0, 0], words([64, size])])
-  marshal.serve(receive(width), edit callee, forged, edit answer, (edit memory, moved) => {
+  marshal.serve(function, edit callee, forged, edit answer, (edit memory, moved) => {
     has_run = true
     expect moved[1] == size and memory.has(moved[0], (size + 1) * width)
     0

@@ -176,26 +176,6 @@ test "no order of allocating, using and freeing makes a large space slow" {
   expect space.available == 1 << 30 and space.allocate(1) == 0x1000 + alignment
 }
 
-// This takes a second or so, and minutes if each new block takes a pass over the others.
-test "a large space is no slower once its last address has been used" {
-  set_time_limit(30s)
-  count = 200_000
-  var space = Space.new(1 << 30, lowest: address_limit - 3 * count / 2 * alignment)
-  var addresses = List.filled_by(count, index => space.place(u64(index).le_bytes()))
-
-  // The oldest block is replaced each time, so they go round the space's addresses twice.
-  for _ in 0..3 {
-    for index, edit address in addresses {
-      next = space.place(u64(index).le_bytes())
-      expect space.read(address, 8) == u64(index).le_bytes()
-      space.free(address)
-      address = next
-    }
-  }
-
-  expect space.available == (1 << 30) - 8 * count
-}
-
 // These take a second or so, and minutes if each new block takes a pass over the others.
 
 test "a large space stays fast as its blocks go round and round its addresses" {
@@ -203,6 +183,8 @@ test "a large space stays fast as its blocks go round and round its addresses" {
   count = 200_000
   var space = Space.new(1 << 30, lowest: address_limit - 3 * count / 2 * alignment)
   var addresses = List.filled_by(count, index => space.place(u64(index).le_bytes()))
+
+  // The oldest block is replaced each time, so they go round the space's addresses twice.
   for _ in 0..3 {
     for index, edit address in addresses {
       next = space.place(u64(index).le_bytes())
