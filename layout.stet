@@ -6,15 +6,19 @@ part proofs/layout
 import ./signature { Pointer }
 import ./space { Address, address_limit, alignment }
 
-// What one pointer argument that isn't null refers to. All but its plan holds for the whole call,
-// once it has been measured in that side's memory.
+// What one pointer argument that isn't null refers to. Once the request has been written or read,
+// only its plan changes.
 pub data Buffer {
+  // These three are what the signature declares, which `finish` has no other record of.
   parameter: Size,
   pointer: Pointer,
   // Whether its length is stored in an integer that comes back.
   is_length_returned: Bool = false,
+
+  // These two say where it lies in that side's memory.
   start: Address,
   size: Size = 0,
+
   plan: Plan = Plan {},
 }
 
