@@ -30,7 +30,6 @@ None.
 - A string whose first byte is in no block is refused as `unmapped`, unless its limit is 0. One that runs to its block's end, even in the middle of an item, is refused as `unterminated`.
 - A reply whose string doesn't end at its first terminator is refused with `BadMessage`.
 - A buffer that's filled through its terminator and has no room still fails with `Overrun` if the function leaves a larger number in its `:both` length. To ask a function what size it needs, declare `stores_needed_size` or pass null.
-- Pointers inside buffers, and a result that's a pointer, are passed as plain numbers, and may point at anything on the other side.
 - A new block goes above the highest one if there's room. If not, it goes in some unused stretch below, so its address says nothing of its age.
 - A pointer that's negative or above 2^56 is refused, even to an empty buffer.
 - Passing the wrong number of arguments to `pack`, or `:value` to `exclusive`, `stores_needed_size`, `gets_terminator` or `spared_by_failure`, is a bug in the caller, and panics.

@@ -1,7 +1,15 @@
 # marshal
-Moving a library into another process breaks every argument that points into the caller's memory. With this package you declare each pointer as input, output or both, and say what gives its length. It gathers the bytes that are needed into one message, rebuilds the arguments in the callee's address space, and copies the results back. Overlapping buffers travel once, and still overlap on arrival.
+This package lets you call a function that has been moved into another process, even though its arguments point into your memory. You declare each pointer as input, output or both, and say what gives its length. The package gathers the bytes that are needed into one message, rebuilds the arguments on the far side, and copies the results back. Buffers that overlap travel once, and still overlap when they arrive.
 
-The two address spaces are simulated, and carrying the messages between them is up to you. Add the package with `stet add DIR local/marshal`, where DIR is this folder.
+The two processes' memories are simulated, and carrying the messages between them is up to you. To add the package to a project, run `stet add DIR local/marshal`, where DIR is this folder.
+
+- [Making a call](#making-a-call) has an example to start from.
+- [Warnings](#warnings) lists what you have to guard against yourself. **Read it before you rely on the package.**
+- [Declaring a function](#declaring-a-function) and [Memory and speed](#memory-and-speed) are for reference.
+- [What's proved](#whats-proved) and [What's only tested](#whats-only-tested) say how far you can trust it.
+
+## Making a call
+The side that makes the call is the *caller*, and the side that runs the function is the *callee*. Each has a `Space`, which is its memory. A space hands out *blocks* of bytes, as `malloc` does, and a *buffer* is the part of a block that one argument points to. Both sides have the same `Signature`, which declares the function's parameters.
 
 ```stet
 import local/marshal { Signature, Space, output }
@@ -31,10 +39,46 @@ fn main() {
 }
 ```
 
-demo/main.stet is a longer example, with several functions, an overlap and a forged reply. To build and run it: `stet build demo/main.stet -o tmp/demo && tmp/demo`.
+A call has three steps:
+1. The caller's `pack` appends a *request* to a list of bytes, and returns a `Pending` that remembers the call. It fails with `BadArgument` if a pointer can't be passed.
+2. The callee's `serve` runs your function on the request, and appends a *reply* to another list. It can fail with `BadMessage`, `BadArgument`, `OutOfMemory`, `Overrun`, `Fault` or your function's own failure, and then there's no reply.
+3. The caller's `Pending.finish` copies the reply's bytes back, and returns the function's result. It can fail with `Overrun`, `BadMessage` or `Fault`, and then it changes nothing.
+
+`Overrun` means that the function reported more than a buffer has room for. `Fault` means that an address isn't in a block, as when a buffer has been freed. A callee that offers several functions can call `function_id` to learn which one a request is for, and that fails with `BadMessage` if the request is too short.
+
+demo/main.stet is a longer example, with several functions, an overlap and a forged reply. To build and run it, use `stet build demo/main.stet -o tmp/demo && tmp/demo`.
+
+## Warnings
+The package doesn't protect you from any of these.
+
+### When you make a call
+- **Don't write to an output buffer while its call is under way.** `finish` writes every byte that's declared to come back, whether or not the function changed it, so it undoes your write to any of those. Of two calls on one buffer, the one that finishes last wins.
+- **Don't assume that a `serve` that failed did nothing.** It may have run the function, and its failure doesn't always tell you, so trying again may do the work twice.
+- **Test for a negative result before you use it as a size.** A negative result is never refused as too large.
+- **Declare an output as `spared_by_failure` if an error should leave it alone.** Otherwise it comes back even from a function that gives up early, with zeros in any output bytes that the function didn't write. Only a negative result spares a buffer, so an error that's reported as 0 or a positive number doesn't.
+- **Don't look for a terminator after a negative result.** None is added then, even if a stored count brought text back, and a spared buffer only has one if it did before.
+- **Don't read up to a stored length or count that wasn't checked.** Use the smaller of it and the length that you passed. [Stored lengths](#stored-lengths) lists the cases.
+
+### When you write the function
+- **Test each pointer for null.** A null pointer arrives as null whatever its length says, and is never checked against a length or a count.
+- **Stay inside each buffer.** They all lie in one block, so nothing stops you from writing past one of them into another. Nor does anything stop your function from panicking.
+- **Don't keep a pointer to a buffer.** That block is freed when `serve` returns, and a later call's buffers may get its addresses.
+- **Only count on a terminator in a buffer whose length is `:terminated`.** A string that reaches its limit arrives with none. So may a buffer that's filled `:through_terminator` but has another kind of length.
+
+### When you declare the function
+- **Don't pass a pointer inside a buffer, or return one.** It arrives as a plain number. Both spaces hand out the same addresses by default, so it may point at the other side's private data, and using it there causes no fault.
+- **Don't trust a pointer to a buffer's end.** You can declare one as an empty buffer, and it keeps its distance if it's just at the end. But it isn't checked against that buffer, so a forged request or a wrong pointer can put it anywhere. Pass a length instead.
+- **Tie each size to its buffer.** A size that you pass as a `:value` is only checked if a buffer declares it as its length or its limit.
+- **Declare a buffer as `exclusive` if an overlap would do harm.** A request can make any other buffers overlap. Writing an output may then change a stored length or remove an `input` string's terminator, both while the function runs and in your memory afterward.
+
+### When you connect the two sides
+- **Give both sides the same signature.** Only its id is checked.
+- **Bring each reply to its own `Pending`, and give `finish` the space that you gave `pack`.** Neither is checked. A reply isn't tied to its request, and a forged one that fits can put any bytes in your outputs.
+- **Mark where each message ends, and tell the caller when `serve` fails.** The messages do neither. Their formats are at the top of request.stet and reply.stet.
+- **Keep the callee's `capacity` under half of the machine's memory.** If an output's length isn't fixed, a request of 20 bytes can ask for all of that capacity, and its reply can be as large again. The process stops if the machine can't supply that.
 
 ## Declaring a function
-`Signature.new(id, parameters)` checks a declaration, which both sides then use. Parameters name each other by position, counting from 0. Arguments and the result are 64-bit words.
+`Signature.new(id, parameters)` checks a declaration, which both sides then use. Parameters name each other by position, counting from 0. Arguments and the result are 64-bit words, and a null pointer is 0. Lengths count *items*, and an item is a byte unless you give an `item_size`. A *terminator* is an item whose bytes are all zero, like the one that ends a string in C.
 
 | Parameter | What it is |
 |-|-|
@@ -57,6 +101,8 @@ demo/main.stet is a longer example, with several functions, an overlap and a for
 | `:terminated` | Those that it holds through its first terminator when the call is packed. Not for an `output` |
 | `:terminated_within(limit)` | The same, or the limit if that's fewer. The limit is `:fixed(n)` or `:argument(i)`. Only for an `input` |
 
+A buffer's *filled* items are those that are copied back, counting from its start. The declaration decides which they are, whether or not the function wrote them.
+
 | Filled | How many items are copied back |
 |-|-|
 | `:all`, the default | All of them, so any that the callee didn't write in an `output` come back as zeros |
@@ -65,11 +111,18 @@ demo/main.stet is a longer example, with several functions, an overlap and a for
 | `:stored_at(i)` | The integer that argument i points to afterward |
 | `:through_terminator` | Those through its first terminator, even after a negative result |
 
-An item is a byte unless you give an `item_size`. So zlib's `uncompress(to, &to_size, from, from_size)` is `[output(:stored_at(1), :stored_at(1)), integer(:both, 8), input(:argument(3)), :value]`.
+For example, zlib's `uncompress(to, &to_size, from, from_size)` is `[output(:stored_at(1), :stored_at(1)), integer(:both, 8), input(:argument(3)), :value]`.
 
-If a buffer comes back whole or through its terminator, and its length is stored in an `integer(:both, …)`, the number that's left there is a claim about the buffer. If that's more items than there was room for at `pack`, the call fails with `Overrun`. So `getsockopt`'s last two are `[output(:stored_at(1)), integer(:both, 4)]`. With `:all_unless_negative`, the number isn't checked after a negative result, since a function often fails in order to say how much room it needs.
+### Stored lengths
+Many functions are told a buffer's length through a pointer, and leave another number there. If a buffer comes back whole or through its terminator, and its length is stored in an `integer(:both, …)`, that number is checked. If it's more items than there was room for at `pack`, the call fails with `Overrun`. So `getsockopt`'s last two parameters are `[output(:stored_at(1)), integer(:both, 4)]`.
 
-Some functions store the size that they would have needed, as `getsockname` does when it cuts an address short. Declare such a buffer as `stores_needed_size(output(:stored_at(1)))`, and it and the number come back unchecked. **That number isn't safe to read up to.** Use the smaller of it and the length that you passed.
+Some functions store the size that they would have needed, as `getsockname` does when it cuts an address short. Declare such a buffer as `stores_needed_size(output(:stored_at(1)))`, and it and the number come back unchecked.
+
+**A stored length may come back larger than its buffer** in any of these cases:
+- The buffer is only input, or is declared `stores_needed_size`.
+- The buffer is filled `:by_result`, or by a count in another integer.
+- The result is negative, and the buffer is declared `spared_by_failure` or filled `:all_unless_negative`. A spared buffer's stored count may then be any number too.
+- The length is in an `integer(:input, …)` that an output overlaps.
 
 ### Functions that fail
 A buffer comes back as it's declared to even if the function fails, since some functions fail with useful partial output. So one that gives up early can wipe your output, and one that stores the size that it needs as its count fails the call with `Overrun`. To prevent both, declare the buffer as `spared_by_failure(output(:stored_at(1), :stored_at(1)))`, say. That's for any `output` or `both` buffer, however it's filled.
@@ -79,7 +132,7 @@ After a negative result, none of its bytes is then in the reply or changes in yo
 After any other result the declaration makes no difference, and it never changes a request. An `input` can't be spared, and is refused with the mistake `:spared_input`. Nor can an integer that holds a length or a count, for which the buffer that uses it is refused with `:spared_integer`.
 
 ### Strings
-A terminator is an item whose bytes are all zero. Items count from the buffer's start, so a wide string just needs its `item_size`.
+Items count from the buffer's start, so a wide string just needs its `item_size`.
 
 | Function | Its parameters |
 |-|-|
@@ -99,93 +152,88 @@ A `both(:terminated)` string comes back whole, so the function can cut it into w
 
 **The text has to leave room for it.** If the text fills the whole buffer, or the buffer has no room at all, `finish` fails with `Overrun`, which claims one item more than the room, and changes nothing. So if a function may use all the room that it's told of, as `readlink` and `recv` may, declare the length as `:argument_plus_one(i)`. Told 255, it then has a buffer of 256, which both sides check. `finish` also fails with `Overrun` if an overlapping argument fills the terminator's place with anything but zeros. The room that it reports is then the count.
 
-## Making a call
-| Call | What it does | It fails with |
-|-|-|-|
-| `pack` | Appends a request to a list, and returns a `Pending` | `BadArgument` |
-| `function_id` | Says which signature a request is for | `BadMessage` |
-| `serve` | Runs your function on a request, and appends the reply to a list | `BadMessage`, `BadArgument`, `OutOfMemory`, `Overrun`, `Fault`, or your function's failure |
-| `Pending.finish` | Copies a reply back, and returns the result | `Overrun`, `BadMessage`, `Fault` |
+## Memory and speed
+A `Space` has the methods `allocate`, `free`, `read`, `write` and `has`, and `place` allocates a block that holds a copy of some bytes. Its `capacity` is the most bytes that its blocks may hold together.
 
-Your transport has to mark where each message ends, bring each reply to its own `Pending`, and tell the caller when `serve` fails, since there's no reply then. The formats are at the top of request.stet and reply.stet.
+A call needs its buffers' bytes in the callee's space, and up to 64 more for each buffer. They're one block, which has to fit in what's left of that space's capacity. The reply isn't counted in it.
 
-A `Space` has `allocate`, `place`, `free`, `read`, `write` and `has`. A call needs its buffers' bytes in the callee's space, and up to 64 more for each buffer. They're one block, which has to fit in what's left of that space's `capacity`. The reply isn't counted in it, and can be as large again, so keep the capacity under half of what the machine has.
+A space's addresses are the only other limit on a request, however long the space has been in use. They run from just above `lowest` to 2^56. A block that fits the capacity is only refused if no unused stretch of them can hold it, starting at a multiple of 64 and touching no other block. Blocks never move, so that can happen if `lowest` leaves few addresses, or a great many blocks are scattered over them. When the stretches that are left are few or short, each new block may take a pass over the others.
 
-A space's addresses are the only other limit on a request, however long it has been in use. They run from just above `lowest` to 2^56. **A block that fits the capacity is only refused if no unused stretch of them can hold it,** starting at a multiple of 64 and touching no other block. Blocks never move, so that can happen if `lowest` leaves few addresses, or a great many blocks are scattered over them. When the stretches that are left are few or short, each new block may take a pass over the others.
-
-bench/main.stet times whole calls. On one core of a small server, a `memmove` of 64 bytes took about 180 ns, one of 64 KiB took 10 µs, and one of 512 MiB took 0.4 s. A string of 64 KiB that goes both ways took 15 µs, or 140 µs with items of 2 bytes.
+bench/main.stet times whole calls. On one core of a small server, a `memmove` of 64 bytes took about 180 ns, one of 64 KiB took 10 µs, and one of 512 MiB took 0.4 s. A string of 64 KiB that goes both ways took 15 µs, or 140 µs with items of 2 bytes. Each stored length or count takes a pass over the call's buffers, so a signature with many thousands of those is slow.
 
 ## What's proved
-A byte is *filled* if its buffer's declaration says that it's copied back, whether or not the function wrote it. After a negative result, a `spared_by_failure` buffer fills none, claims nothing, and has no count or string in the reply.
+The compiler proves these promises for every signature, every set of arguments and every function.
 
-**Of a whole call,** for any signature, arguments and function, if the messages arrive as they were sent and you free no buffer before `finish`:
-- **The callee finds your input.** Values and nulls are as you passed them, and each buffer has its declared length and its alignment up to 64. It holds your input bytes, and zeros in place of bytes that are only output.
-- **Overlapping buffers keep their exact distance,** and so do those that touch. Others stay apart and in order.
-- **You get the function's result, each filled byte, and zeros for each added terminator.** No other byte of yours changes.
-- **`pack` accepts exactly the valid calls.** In those, each pointer is null or an address. For each that isn't null:
-  - its length isn't negative, nor is an argument that it adds one to, and it's empty or lies within one block, as a string has to through its terminator or its limit
-  - the pointers to its stored length and count aren't null
-  - if it's exclusive, it shares no byte with another.
-- **A valid call runs the function once,** if the callee can allocate the buffers' bytes and 64 more for each.
-- **Once the function returns, the call succeeds,** unless one of these happens:
-  - it has freed a block that was there when it began
-  - it claims more than there's room for, by its result, a stored count or length, or a string with no terminator
-  - an added terminator would be outside its buffer, or would change a filled byte.
-- **So a function's own error reaches you,** if it freed no such block, and you've spared each buffer that comes back and has a stored count, a stored length or a string's end.
+1. **Bytes that are only output are never sent,** and nor is any byte outside your buffers.
+2. **Bytes that are only input are never copied back.** No reply, even a forged one, changes a byte outside your output buffers.
+3. **Buffers that overlap keep their exact distance,** and the bytes that they share travel once.
+4. **The function finds your input,** and a call that succeeds gives you its result and its output.
+5. **A reply that has more for a buffer than it has room for is refused,** and a refused reply changes nothing.
+6. **No message makes the package panic,** however it was damaged or forged.
 
-**Of the messages that are written:**
-- **Bytes that are only output are never sent.** A request has the id, the values, the buffers' positions, the lengths that are stored or a string's, and each input byte once, and nothing else.
-- **Bytes that are only input are never in a reply.** It has the result, the counts that are stored or a string's, and each filled byte once, and nothing else. So it has no added terminator. None of its bytes comes from a block that the function allocated.
-- **No byte beyond a measured string is sent,** and none beyond the terminator that a buffer is filled through is copied back, unless another argument calls for it.
-- A `pack` or a `serve` that fails appends nothing.
+The third and the fourth are about messages that arrive as they were sent. All of them go by the signature, so they can't tell if you've declared the function wrongly, and none covers the machine running out of memory. The rest of this section gives the detail.
 
-**Of any message that's read,** however it was damaged or forged:
-- **When the function begins, each buffer is as long as its declared length,** whether that's fixed, an argument, one more than an argument that isn't negative, or stored. No exclusive buffer shares a byte, and no byte that the callee already had has changed.
-- **Each string that's sent has a terminator inside its buffer when the function begins,** unless it reaches its limit. That's each buffer whose length is `:terminated` or `:terminated_within`.
-- **Each string that comes back has one too,** unless it has no room. That's each `both` string, and each buffer that's filled `:through_terminator`, unless a failure spares it.
-- **Each `gets_terminator` buffer has a whole item of zeros just after its filled items,** and inside the buffer, when `finish` returns a result that isn't negative. The filled bytes, the result and the stored counts are still the reply's.
-- **No request takes more of the callee's space than its buffers need,** which is their declared lengths and 64 bytes for each.
-- **No reply changes a byte outside your output buffers,** nor in a block that you allocated after `pack`, wherever that lies, even at a freed buffer's address.
-- **A reply that claims more than there's room for is refused,** whether it claims by its result, a stored count, a string's end or the length that it leaves in an `integer(:both, …)`. The lengths that aren't checked are listed below.
-- **A refused reply changes nothing.**
-- **After a negative result, a `spared_by_failure` or `:all_unless_negative` buffer has the bytes that it had,** except those that another argument fills.
-- **No message makes `function_id`, `serve` or `finish` panic.** Nor does `pack`, given the right number of arguments.
+### Which calls are accepted
+`pack` accepts a call exactly if each pointer that isn't null meets these conditions:
+- It's an address, and its buffer is empty or lies within one block. A string has to do so through its terminator or its limit.
+- Its length isn't negative, and nor is an argument that its length adds one to.
+- The pointers to its stored length and its stored count aren't null.
+- If it's `exclusive`, it shares no byte with another buffer.
 
-**Of a space:**
-- **`allocate` succeeds exactly if the block fits the capacity that's left and some unused stretch of addresses,** in any space that has made fewer than 2^63 - 1 blocks. The block holds zeros, touches no other, and changes no other byte.
-- `free` unmaps its block, gives back its capacity, and leaves every other byte alone.
+Given the right number of arguments, `pack` never panics. A `pack` or a `serve` that fails appends nothing.
 
-The claims are on those functions in marshal.stet and space.stet, and on a whole call in proved.stet. terms.stet defines their words, and proofs/ has the lemmas.
+### What a call does
+These hold if the messages arrive as they were sent, and you free no buffer before `finish`.
+- A call that `pack` accepted runs the function once, if the callee can allocate the buffers' bytes and 64 more for each.
+- The function finds values and nulls as you passed them, and no other pointer becomes null. Each buffer has its declared length, and the same address modulo 64. It holds your input, and zeros in place of bytes that are only output.
+- Buffers that overlap or touch keep their distance. Others stay apart and in order.
+- You get the function's result, each filled byte, and zeros for each added terminator. No other byte of yours changes.
 
-### Where the proofs stop
-- **Running out of real memory isn't covered.** If an output's length isn't fixed, a request of 20 bytes can ask for all of the callee's `capacity`, and the process stops if the machine can't supply that.
-- Your function may still panic. And it's given one block for all of its buffers, so nothing stops it from writing past one of them into another.
-- That block is freed when `serve` returns. A pointer that the function keeps may point into a later call's buffers, and one that it returns means nothing to you.
-- **A function that returns an error can still overwrite the outputs that aren't spared.** A filled byte that's only output comes back as zero if the function didn't write it. So a function that gives up early, leaving your length as its stored count, wipes the whole buffer.
-- Only a negative result spares a buffer. A function that reports an error as 0 or a positive number doesn't.
-- **A null pointer is never checked against a length or a count,** and gets no terminator. It arrives as null whatever its length says, so your function has to test for it.
-- A size that you pass as a `:value` is only checked if a buffer declares it as its length or its limit.
-- **A request can make any buffers overlap, unless they're `exclusive`.** Writing an output may then change a stored length or remove an `input` string's terminator, while the function runs and in your memory afterward.
-- A buffer that's filled `:through_terminator` but has another kind of length may reach the function with no terminator.
-- After a negative result, a `gets_terminator` buffer may hold no terminator, even if a stored count brought text back.
-- A negative result is never refused as too large, so test for one before you use the result as a size.
-- **After a negative result, a spared buffer's stored count may be any number,** and the buffer only has a terminator if the bytes that it kept have one.
-- **A stored length may come back larger than its buffer** if:
-  - the buffer is only input, or is declared `stores_needed_size`
-  - the buffer is filled `:by_result`, or by a count in another integer
-  - the buffer is declared `spared_by_failure` or filled `:all_unless_negative`, and the result is negative
-  - the length is in an `integer(:input, …)` that an output overlaps.
-- The proofs go by the `Signature`, and both sides need the same one. Only the id is checked.
-- A reply isn't tied to its request. A forged one that fits can put any bytes in your outputs. Nor does `finish` check that it's given the same space as `pack`.
+Once the function has returned, only three things can make the call fail:
+- The function has freed a block that was there when it began.
+- It has reported more than a buffer has room for. It can do that by its result, by a stored count or length, or by leaving a string with no terminator.
+- An added terminator would be outside its buffer, or would change a filled byte.
+
+So suppose that you spare each buffer that comes back and has a stored count, a stored length or a string's end. Then a negative result always reaches you, from any function that frees no such block.
+
+### What the messages hold
+- A request holds the id, the values, the buffers' positions, the stored lengths, the strings' lengths and each input byte once. It holds nothing else.
+- A reply holds the result, the stored counts, the counts of buffers that are filled through a terminator, and each filled byte once. It holds nothing else, so it has no added terminator. After a negative result, a spared buffer has no count and fills no byte.
+- None of a reply's bytes comes from a block that the function allocated.
+- A byte beyond a string's end only travels if another argument calls for it. That goes for a string that's sent, and for a buffer that's filled through its terminator.
+
+### What a forged request can't do
+These hold when the function begins, whatever the request was.
+- Each buffer is as long as its declared length says.
+- Each string has a terminator inside its buffer, or has reached its limit. A string here is a buffer whose length is `:terminated` or `:terminated_within`.
+- No `exclusive` buffer shares a byte with another.
+- No byte that the callee already had has changed.
+- The call has taken no more of the callee's space than its buffers' bytes, and 64 more for each.
+
+### What a forged reply can't do
+These hold when `finish` returns, whatever the reply was.
+- No byte has changed outside your output buffers. Nor has one in a block that you allocated after `pack`, even at a freed buffer's address.
+- Each count of filled items fits its buffer, and so does each length that [Stored lengths](#stored-lengths) says is checked.
+- Each string that came back has a terminator inside its buffer, if that has any room. That covers `both` strings, and buffers that are filled `:through_terminator`.
+- After a result that isn't negative, each `gets_terminator` buffer that isn't null has a whole item of zeros inside it, just after its filled items. The filled bytes, the result and the stored counts are still the reply's.
+- After a negative result, nothing has come back for a `spared_by_failure` or `:all_unless_negative` buffer. Its bytes have only changed where another argument fills them.
+
+### What a space does
+- `allocate` succeeds exactly if the block fits both the capacity that's left and some unused stretch of addresses. That holds until a space has made 2^63 - 1 blocks. The new block holds zeros and touches no other, and no other byte changes.
+- `free` removes its block, gives back its capacity, and leaves every other byte alone.
+
+To check these words against the code, read the claims on the public functions in marshal.stet and space.stet, and those on a whole call in proved.stet. terms.stet defines their terms, and proofs/ has the lemmas.
 
 ## What's only tested
-These are tested on examples, on damaged messages, and on generated calls against a plain version that follows each byte. The generated calls have null and exclusive pointers, strings with and without limits, added terminators, spared buffers, each kind of length and each way of being filled, lie in three blocks, and store counts and lengths in integers of each width that may overlap.
-- That `input`, `output`, `both`, `integer`, `exclusive`, `stores_needed_size`, `gets_terminator` and `spared_by_failure` make the declarations that they should.
-- That a request doesn't give away your addresses. It does show your buffers' order, their overlaps and their alignment up to 64.
-- That the example above and the demo's functions return -1 for a null buffer, whatever its length.
-- That `function_id` returns the request's id.
-- Which failure a refusal has, and which parameter and numbers it names.
-- That both messages are the same, byte for byte, with `gets_terminator` as without it. The same goes for `spared_by_failure`, apart from the reply after a negative result.
-- That `serve` frees its own block, and no other.
-- That a large space stays fast as its blocks come and go, even once its last address has been used.
-- That finding a string's end takes no time for the rest of its block, and that adding a terminator takes no pass over the other buffers.
+The tests use examples, damaged messages and generated calls. Each generated call is compared with a plain version that follows every byte, which is in plain.tests. Those calls have every kind of declaration, null pointers, and buffers and integers that overlap.
+
+These things are tested, but aren't proved:
+- `input`, `output`, `both`, `integer`, `exclusive`, `stores_needed_size`, `gets_terminator` and `spared_by_failure` make the declarations that they should.
+- A request doesn't give away your addresses. It does show your buffers' order, their overlaps and their addresses modulo 64.
+- The example above and the demo's functions return -1 for a null buffer, whatever its length.
+- `function_id` returns the request's id.
+- A refusal has the right failure, and names the right parameter and numbers.
+- Both messages are the same, byte for byte, with `gets_terminator` as without it. The same goes for `spared_by_failure`, apart from the reply after a negative result.
+- `serve` frees its own block, and no other.
+- A large space stays fast as its blocks come and go, even once its last address has been used.
+- Finding a string's end takes no time for the rest of its block, and adding a terminator takes no pass over the other buffers.
