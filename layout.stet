@@ -108,21 +108,11 @@ pub fn assign_pieces(edit buffers: [Buffer]) -> Size {
   claim result == data_size(buffers)
 
   var covered_to = 0, total = 0
-  spec var last_start = 0
   for at, edit buffer in buffers {
-    invariant every done in buffers[..at] { done.start + done.plan.wanted <= covered_to }
-    invariant every later in buffers[at..] { last_start <= later.start }
-    invariant 0 <= total <= covered_to <= address_limit and covered_to - last_start <= total
-    invariant every address in last_start..covered_to {
-      any done in buffers[..at] { done.piece().has(address) }
-    }
-
     invariant covered_to == wanted_end(buffers[..at]) and total == data_size(buffers[..at])
     invariant every i in 0..at {
       buffers[i].plan.offset == offset_from_the_end(buffers[..i + 1])
     }
-
-    spec last_start = buffer.start
 
     // The data so far ends with each byte from this buffer's start up to `covered_to`.
     covered = max(covered_to - buffer.start, 0)

@@ -399,8 +399,6 @@ fn check_strings_in_data(buffers: [Buffer], data: [u8], returned: Int) fails Bad
   claim succeeds == every buffer in buffers { holds_its_string(buffer, buffers, data, returned) }
 
   for index, buffer in buffers {
-    invariant every done in buffers[..index] { holds_its_string(done, buffers, data, returned) }
-
     proof layout.wanted_bytes_are_in_data(buffers, index)
     match extent_of(buffer, returned) {
       :whole_string => check_room(buffer, u64(count_string_in_data(buffer, data)))
@@ -449,7 +447,6 @@ fn check_terminators(buffers: [Buffer], data: [u8]) fails Overrun {
 
     if not buffer.pointer.gets_terminator { continue }
     count = buffer.wanted_items()
-    proof one_more_item(buffer)
     check_room(buffer, u64(count + 1))
 
     end = buffer.start + buffer.plan.wanted + buffer.pointer.item_size
@@ -457,7 +454,6 @@ fn check_terminators(buffers: [Buffer], data: [u8]) fails Overrun {
     proof {
       layout.wanted_bytes_are_consecutive(buffers, index, buffer.plan.wanted)
       layout.offsets_are_in_order(buffers, buffer.start + buffer.plan.wanted, end)
-      layout.offset_is_in_data(buffers, buffer.start)
       layout.offset_is_in_data(buffers, end)
     }
 

@@ -160,6 +160,7 @@ fn find_in_memory(signature: Signature, memory: Space, arguments: [Int]) -> List
     // Measuring a buffer changes nothing else about it.
     invariant every i, done in buffers[..index] { is_resized(done, found[i]) }
 
+    // Each buffer so far has its declared size, and can be passed.
     invariant every done in buffers[..index] {
       done.size == call.size(done.parameter)
         and call.can_pass(done.parameter)

@@ -110,7 +110,6 @@ proof fn sent_data_is_accepted(message: [u8], buffers: [Buffer], sent: [Buffer])
   sides_have_one_layout(message, buffers, sent)
   layout.same_data_size(buffers, sent)
   prove every i, buffer in buffers { holds_its_string(buffer, buffers, data, returned) } by {
-    prove holds_its_string(sent[i], sent, data, returned)
     wire.same_strings(data, buffers, sent, i)
   }
 

@@ -152,9 +152,7 @@ proof fn offset_is_between_starts(buffers: [Buffer], index: Int, address: Int) {
   if buffers[..index + 1].find_where(it => address <= it.start + it.plan.wanted) is some(reaching) {
     wanted_bytes_are_consecutive(buffers, reaching, address - buffers[reaching].start)
     wanted_bytes_are_consecutive(buffers, reaching, start - buffers[reaching].start)
-  } else if is_last {
-    prove every buffer in buffers { buffer.piece().bytes_below(address) == buffer.piece().size }
-  } else {
+  } else if not is_last {
     prove every buffer in buffers {
       buffer.piece().bytes_below(address) == buffer.piece().bytes_below(buffers[index + 1].start)
     }
